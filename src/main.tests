@@ -1,0 +1,72 @@
+// These tests run the real main on a simulated network and clock.
+import server/scenarios { checkpoint, send_sigterm, wait, write_bytes }
+
+fn with_server(scenario: fn()) {
+  scenarios.run(main, settings: ["--listen", "127.0.0.1:8090"], scenario)
+}
+
+// Sends text on the named connection, which stays open, and returns what arrives within a second.
+fn send(connection: Str, text: Str) -> Text {
+  write_bytes(connection, text, 1s).bytes().utf8_lossy()
+}
+
+fn receive(connection: Str) -> Text { send(connection, "") }
+
+test "a board's revision goes up when it changes" with scenarios {
+  with_server(() => {
+    expect send("a", "board pond S.G\nboard pond S.G\r\nboard pond S,G\n") == "ok 1\nok 1\nok 2\n"
+    expect send("a", "show pond\n") == "ok 2 S,G\n"
+  })
+}
+
+test "each connection has its own boards, up to 256" with scenarios {
+  with_server(() => {
+    expect send("a", List.filled_by(256, i => "board b{i} SG\n").join("")) == "ok 1\n".repeat(256)
+    expect send("a", "board more SG\n").starts_with("error too_many_boards ")
+    expect send("a", "board b0 GS\n") == "ok 2\n"
+    expect send("b", "show b0\n") == "error unknown_board no board has that name\n"
+    expect send("b", "board more SG\n") == "ok 1\n"
+  })
+}
+
+test "a mistake in a command changes nothing, and the connection goes on" with scenarios {
+  with_server(() => {
+    expect send("a", "board pond S.G\n") == "ok 1\n"
+    expect send("a", "board pond S.G/.\n") == "error ragged the rows differ in length\n"
+    expect send("a", "board pond\n").starts_with("error bad_arguments ")
+    expect send("a", "board p/nd SG\n").starts_with("error bad_name ")
+    expect send("a", "board {"p".repeat(65)} SG\n").starts_with("error bad_name ")
+    expect send("a", "show pond\n") == "ok 1 S.G\n"
+  })
+}
+
+test "a line that isn't a command, or is too long, closes the connection" with scenarios {
+  with_server(() => {
+    unknown = write_bytes("a", "hello\nboard pond SG\n", 1s)
+    expect unknown.bytes() == "error not_a_command that isn't a command\n" and unknown.is_closed()
+
+    long = write_bytes("b", "board pond {".".repeat(16 << 10)}\n", 1s)
+    expect long.bytes() == "bye line_too_long\n" and long.is_closed()
+  })
+}
+
+test "an editor may be silent for hours, but not partway through a line" with scenarios {
+  with_server(() => {
+    expect send("a", "board pond SG\n") == "ok 1\n"
+    expect send("b", "board pond SG\nshow") == "ok 1\n"
+    wait(2h)
+    expect send("a", "show pond\n") == "ok 1 SG\n"
+    expect receive("b") == "bye idle\n"
+  })
+}
+
+test "a shutdown doesn't wait for an idle editor" with scenarios {
+  with_server(() => {
+    expect send("a", "board pond SG\n") == "ok 1\n"
+    since = checkpoint()
+    send_sigterm()
+    expect since.exit_codes() == [0]
+    expect checkpoint().at - since.at < 1000
+    expect receive("a") == "bye shutting_down\n"
+  })
+}
