@@ -1,0 +1,73 @@
+// A slow, plain version of the game for tests. It works on drawings, by rows and columns, and calls
+// none of the program's code.
+
+// Ice is the likeliest square, so that generated boards have room to skate.
+pub type Square = Int where 0 <= it < 10
+const symbols = ".....##,,~"
+
+pub type Side = Int where 2 <= it <= 5
+pub type Place = Int where 0 <= it < 25
+pub data Sketch { width: Side, height: Side, squares: [Square; 25], start: Place, goal: Place }
+
+pub fn Sketch.drawing(self) -> Text {
+  size = @width * @height
+  start = @start % size
+  goal = (start + 1 + @goal % (size - 1)) % size
+  var drawing = ""
+  for at in 0..size {
+    if at > 0 and at % @width == 0 { drawing.add("/") }
+    symbol = symbols[@squares[at]..@squares[at] + 1]
+    drawing.add(if at == start { "S" } else if at == goal { "G" } else { symbol })
+  }
+
+  drawing
+}
+
+// `crossings` counts how often the skater has left each square, by its column and row.
+pub data Game { rows: List<Text>, x: Int, y: Int, crossings: Map<(Int, Int), Int> = Map() }
+
+pub fn start(drawing: Str) -> Game {
+  rows: List<Text> = drawing.split('/').map(row => "{row}")
+  y = rows.find_where(row => row.has('S')) else panic("no start")
+  Game { x: rows[y].find('S') else panic("no start"), y, rows }
+}
+
+fn Game.symbol(self, x: Int, y: Int) -> u8 {
+  row = @rows.get(y) else return '#'
+  row.get(x) else '#'
+}
+
+fn Game.is_broken(self, x: Int, y: Int) -> Bool {
+  strength = match @symbol(x, y) {
+    '~' => 0
+    ',' => 1
+    else => 2
+  }
+
+  (@crossings.get((x, y)) else 0) >= strength
+}
+
+pub fn Game.is_won(self) -> Bool { @symbol(@x, @y) == 'G' }
+
+// The game after moves such as "RDL", or none if one of them is illegal.
+pub fn Game.after(self, moves: Str) -> Game? {
+  var game = self
+  for letter in moves.bytes {
+    (dx, dy) = match letter {
+      'U' => (0, -1)
+      'D' => (0, 1)
+      'L' => (-1, 0)
+      else => (1, 0)
+    }
+
+    if game.symbol(game.x + dx, game.y + dy) == '#' { return none }
+    while game.symbol(game.x + dx, game.y + dy) != '#' {
+      game.crossings.increment((game.x, game.y))
+      game.x += dx
+      game.y += dy
+      if game.is_broken(game.x, game.y) { return none }
+    }
+  }
+
+  game
+}

@@ -1,0 +1,67 @@
+// The rules of the game, a square at a time. Only claims use them, and they share no code with the
+// program that they judge.
+import ./board { Board, Tile }
+import ./skating { Direction }
+
+// The square next to the skater, unless that's over the edge.
+pub spec fn square_ahead(board: Board, direction: Direction) -> Int? {
+  claim if result is some(square) { 0 <= square < board.tiles.size and square != board.skater }
+
+  column = board.skater % board.width
+  (square, is_in_row) = match direction {
+    :up => (board.skater - board.width, true)
+    :down => (board.skater + board.width, true)
+    :left => (board.skater - 1, column > 0)
+    :right => (board.skater + 1, column < board.width - 1)
+  }
+
+  if is_in_row and 0 <= square < board.tiles.size { square } else { none }
+}
+
+pub spec fn is_blocked(board: Board, direction: Direction) -> Bool {
+  square = square_ahead(board, direction) else return true
+  board.tiles[square] is :rock
+}
+
+pub spec fn crossed(tile: Tile) -> Tile {
+  match tile {
+    :ice => :cracked
+    :cracked | :water => :water
+    :rock => :rock
+  }
+}
+
+// The skater goes on to `square`, and so has crossed the one that they were on.
+pub spec fn stepped(board: Board, square: Int) -> Board {
+  require 0 <= square < board.tiles.size
+
+  tiles = board.tiles.with_item_at(board.skater, crossed(board.tiles[board.skater]))
+  Board { ..board, tiles, skater: square }
+}
+
+// The board once the skater is blocked, or none if they reach water first.
+pub spec fn glided(board: Board, direction: Direction) -> Board? {
+  decreases if direction is :up | :left { board.skater } else { board.tiles.size - board.skater }
+
+  square = square_ahead(board, direction) else return board
+  match board.tiles[square] {
+    :rock => board
+    :water => none
+    :ice | :cracked => glided(stepped(board, square), direction)
+  }
+}
+
+// The board after a move, or none if that's illegal. A move has to go somewhere.
+pub spec fn moved(board: Board, direction: Direction) -> Board? {
+  if is_blocked(board, direction) { none } else { glided(board, direction) }
+}
+
+// The board after some moves, or none if any of them is illegal.
+pub spec fn replayed(board: Board, moves: [Direction]) -> Board? {
+  if moves.size == 0 { return board }
+  replayed(try moved(board, moves[0]), moves[1..])
+}
+
+pub spec fn is_solution(board: Board, moves: [Direction]) -> Bool {
+  replayed(board, moves) is some(last) and last.skater == last.goal
+}
