@@ -65,3 +65,13 @@ pub spec fn replayed(board: Board, moves: [Direction]) -> Board? {
 pub spec fn is_solution(board: Board, moves: [Direction]) -> Bool {
   replayed(board, moves) is some(last) and last.skater == last.goal
 }
+
+pub spec fn is_solvable_within(board: Board, move_count: Int) -> Bool {
+  decreases move_count
+
+  if move_count < 0 { return false }
+  board.skater == board.goal
+    or move_count > 0 and any direction: Direction {
+      moved(board, direction) is some(next) and is_solvable_within(next, move_count - 1)
+    }
+}

@@ -1,6 +1,7 @@
 // Makes moves on a board.
 import ./board { Board, Tile }
 import ./rules
+import ./wear { placed }
 
 pub table Direction | letter: Str {
   up                | "U"
@@ -17,9 +18,9 @@ pub fn slide(board: Board, direction: Direction) -> Board fails Mishap {
   claim if fails { rules.moved(board, direction) is none }
   claim (fails :blocked) == rules.is_blocked(board, direction)
 
-  if open_square_ahead(board, direction) is none { fail Mishap.blocked }
+  if open_square_ahead(board, board.skater, direction) is none { fail Mishap.blocked }
   var after = copy board
-  while open_square_ahead(after, direction) is some(square) {
+  while open_square_ahead(after, after.skater, direction) is some(square) {
     invariant rules.glided(after, direction) == rules.glided(board, direction)
 
     if after.tiles[square] is :water { fail Mishap.water }
@@ -30,17 +31,43 @@ pub fn slide(board: Board, direction: Direction) -> Board fails Mishap {
   after
 }
 
-// The square next to the skater, unless a rock or the edge is in the way.
-fn open_square_ahead(board: Board, direction: Direction) -> Int? {
-  claim result
-    == if rules.is_blocked(board, direction) { none } else { rules.square_ahead(board, direction) }
+// Where a move from `start` would end, or none if it's illegal. It doesn't wear the ice.
+pub fn stop_from(board: Board, start: Int, direction: Direction) -> Int? {
+  require 0 <= start < board.tiles.size
+  claim if result is some(stop) { 0 <= stop < board.tiles.size }
+  claim if rules.moved(placed(board, start), direction) is some(after) { result == after.skater }
 
-  Board { width, skater, .. } = board
+  if open_square_ahead(board, start, direction) is none { return none }
+  spec stop = rules.glided(placed(board, start), direction)?.skater
+  var at = start
+  while open_square_ahead(board, at, direction) is some(square) {
+    invariant 0 <= at < board.tiles.size
+    invariant stop is none or rules.glided(placed(board, at), direction)?.skater == stop
+
+    if board.tiles[square] is :water { return none }
+    proof wear.fresher_ice_glides_alike(
+      rules.stepped(placed(board, at), square),
+      placed(board, square),
+      direction,
+    )
+    at = square
+  }
+
+  at
+}
+
+// The square next to `at`, unless a rock or the edge is in the way.
+fn open_square_ahead(board: Board, at: Int, direction: Direction) -> Int? {
+  require 0 <= at < board.tiles.size
+  claim (result is none) == rules.is_blocked(placed(board, at), direction)
+  claim result is none or result == rules.square_ahead(placed(board, at), direction)
+
+  width = board.width
   square = match direction {
-    :up if skater >= width => skater - width
-    :down if skater < board.tiles.size - width => skater + width
-    :left if skater % width > 0 => skater - 1
-    :right if skater % width < width - 1 and skater < board.tiles.size - 1 => skater + 1
+    :up if at >= width => at - width
+    :down if at < board.tiles.size - width => at + width
+    :left if at % width > 0 => at - 1
+    :right if at % width < width - 1 and at < board.tiles.size - 1 => at + 1
     else => return none
   }
 

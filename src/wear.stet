@@ -39,6 +39,22 @@ pub proof fn gliding_wears_the_ice(board: Board, direction: Direction) {
   }
 }
 
+// Wear can make a move illegal, but it never changes where a move ends.
+pub proof fn fresher_ice_glides_alike(worn: Board, fresh: Board, direction: Direction) {
+  require is_worn_from(worn, fresh), worn.skater == fresh.skater
+  decreases if direction is :up | :left { worn.skater } else { worn.tiles.size - worn.skater }
+  claim is_blocked(worn, direction) == is_blocked(fresh, direction)
+  claim if glided(worn, direction) is some(worn_after) {
+    glided(fresh, direction) is some(fresh_after)
+      and fresh_after.skater == worn_after.skater
+      and is_worn_from(worn_after, fresh_after)
+  }
+
+  if square_ahead(worn, direction) is some(square) {
+    fresher_ice_glides_alike(stepped(worn, square), stepped(fresh, square), direction)
+  }
+}
+
 // The squares that a skater enters in one move, on ice that never breaks.
 pub spec fn lane(board: Board, direction: Direction) -> [Int] {
   decreases if direction is :up | :left { board.skater } else { board.tiles.size - board.skater }
