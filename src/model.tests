@@ -71,3 +71,15 @@ pub fn Game.after(self, moves: Str) -> Game? {
 
   game
 }
+
+// The length of a shortest solution, by trying every legal move. The ice runs out, so it ends.
+pub fn Game.fewest_moves(self) -> Int? {
+  var games: List<Game> = [self], length = 0
+  while not games.is_empty() {
+    if games.any(game => game.is_won()) { return length }
+    games = games.flat_map(game => ["U", "D", "L", "R"].filter_map(letter => game.after(letter)))
+    length += 1
+  }
+
+  none
+}

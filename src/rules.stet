@@ -75,3 +75,13 @@ pub spec fn is_solvable_within(board: Board, move_count: Int) -> Bool {
       moved(board, direction) is some(next) and is_solvable_within(next, move_count - 1)
     }
 }
+
+pub spec fn has_no_solution_within(board: Board, move_count: Int) -> Bool {
+  every moves: List<Direction> {
+    if is_solution(board, moves) { moves.size > move_count }
+  }
+}
+
+pub spec fn has_no_solution(board: Board) -> Bool {
+  every moves: List<Direction> { not is_solution(board, moves) }
+}

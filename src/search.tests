@@ -1,0 +1,67 @@
+import ./model { Sketch }
+
+const plenty = 1_000_000
+
+fn verdict_of(drawing: Str, budget: Size = plenty) -> Verdict {
+  solve(Board.parse(drawing), budget)
+}
+
+test "it finds a shortest solution" {
+  expect verdict_of("S.G") == :shortest([:right])
+  expect verdict_of("#S#/G../#..") == :shortest([:down, :right, :up, :left])
+}
+
+test "a level is impossible if the skater can't stop on the goal, or the ice gives out first" {
+  expect verdict_of("SG.") == :impossible
+  expect verdict_of("S~G") == :impossible
+  expect verdict_of("#S#/G,./#..") == :impossible
+}
+
+test "a skater who's on the goal needs no moves, and no budget" {
+  expect solve(skating.play(Board.parse("SG"), [:right]), 0) == :shortest([])
+}
+
+test "a search that runs out of budget is undecided, and says how deep it looked" {
+  expect verdict_of("#S#/G../#..", 1) == :undecided(3)
+  expect verdict_of("#S#/G,./#..", 1) == :undecided(3)
+}
+
+fn expect_to_match_the_model(drawing: Str, budget: Size) {
+  game = model.start(drawing)
+  fewest = game.fewest_moves()
+  match verdict_of(drawing, budget) {
+    :shortest(moves) => {
+      expect moves.size == fewest
+      expect game.after(skating.moves_text(moves)) is some(last) and last.is_won()
+    }
+    :impossible => expect fewest is none
+    :undecided(depth) => {
+      expect budget < plenty
+      if fewest is some(length) { expect length > depth }
+    }
+  }
+}
+
+test "verdicts agree with the model, whatever the budget" (sketch: Sketch, budget: u8) {
+  expect_to_match_the_model(sketch.drawing(), plenty)
+  expect_to_match_the_model(sketch.drawing(), budget)
+}
+
+test "verdicts agree with the model on every 3 by 3 board of ice, cracks and rocks" {
+  for (start, goal) in [(1, 3), (0, 4), (4, 8)] {
+    for number in 0..2187 {
+      var drawing = "", digits = number
+      for square in 0..9 {
+        if square is 3 | 6 { drawing.add("/") }
+        if square == start or square == goal {
+          drawing.add(if square == start { "S" } else { "G" })
+        } else {
+          drawing.add([".", ",", "#"][digits % 3])
+          digits /= 3
+        }
+      }
+
+      expect_to_match_the_model(drawing, plenty)
+    }
+  }
+}
