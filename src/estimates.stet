@@ -3,14 +3,14 @@
 import ./board { Board }
 import ./rules { is_solvable_within, moved }
 import ./skating { Direction }
-import ./wear { is_worn_from, placed }
+import ./wear { placed }
 
 // A breadth-first search backward from the goal.
-pub fn estimate(board: Board) -> List<Int?> {
+pub fn estimate(board: Board) -> List<Size?> {
   claim are_lower_bounds(result, board)
 
   origins = origins_of(board)
-  var estimates = List<Int?>.filled(board.tiles.size, none), queue = Deque<Int>()
+  var estimates = List<Size?>.filled(board.tiles.size, none), queue = Deque<Int>()
   estimates[board.goal] = 0
   queue.push_back(board.goal)
   while queue.pop_front() is some(stop) {
@@ -28,7 +28,7 @@ pub fn estimate(board: Board) -> List<Int?> {
 }
 
 // Lowers the estimates of `squares` to `move_count`, and queues those that change.
-fn lower_to(edit estimates: [Int?], edit queue: Deque<Int>, squares: [Int], move_count: Int) {
+fn lower_to(edit estimates: [Size?], edit queue: Deque<Int>, squares: [Int], move_count: Int) {
   claim every square in squares { is_at_most(estimates[square], move_count) }
   claim every square in (old queue).items() { queue.items().has(square) }
   claim every square, before in old estimates {
@@ -73,12 +73,12 @@ spec fn is_listed(origins: [List<Int>], board: Board, square: Int) -> Bool {
   }
 }
 
-pub spec fn is_at_most(estimate: Int?, move_count: Int) -> Bool {
+pub spec fn is_at_most(estimate: Size?, move_count: Int) -> Bool {
   estimate is some(least) and least <= move_count
 }
 
 // A move from `origin` to `stop` lowers the estimate by one at most.
-pub spec fn allows_move(estimates: [Int?], origin: Int, stop: Int) -> Bool {
+pub spec fn allows_move(estimates: [Size?], origin: Int, stop: Int) -> Bool {
   if 0 <= origin < estimates.size and 0 <= stop < estimates.size and estimates[stop] is some(rest) {
     is_at_most(estimates[origin], rest + 1)
   } else {
@@ -86,7 +86,7 @@ pub spec fn allows_move(estimates: [Int?], origin: Int, stop: Int) -> Bool {
   }
 }
 
-pub spec fn are_lower_bounds(estimates: [Int?], board: Board) -> Bool {
+pub spec fn are_lower_bounds(estimates: [Size?], board: Board) -> Bool {
   estimates.size == board.tiles.size
     and is_at_most(estimates[board.goal], 0)
     and every square in 0..board.tiles.size {
@@ -99,22 +99,41 @@ pub spec fn are_lower_bounds(estimates: [Int?], board: Board) -> Bool {
 }
 
 // The estimates for a board stay good as its ice wears.
-pub proof fn hold_on_worn_ice(estimates: [Int?], fresh: Board, worn: Board, move_count: Int) {
-  require are_lower_bounds(estimates, fresh), is_worn_from(worn, fresh)
-  decreases move_count
-  claim if is_solvable_within(worn, move_count) { is_at_most(estimates[worn.skater], move_count) }
+pub proof fn hold_after_move(estimates: [Size?], board: Board, direction: Direction) {
+  require are_lower_bounds(estimates, board)
+  claim if moved(board, direction) is some(next) { are_lower_bounds(estimates, next) }
 
+  wear.gliding_wears_the_ice(board, direction)
+  if moved(board, direction) is some(worn) {
+    prove every square in 0..worn.tiles.size {
+      every way: Direction {
+        if moved(placed(worn, square), way) is some(after) {
+          allows_move(estimates, square, after.skater)
+        }
+      }
+    } by {
+      wear.fresher_ice_glides_alike(placed(worn, square), placed(board, square), way)
+    }
+  }
+}
+
+pub proof fn never_overestimate(estimates: [Size?], board: Board, move_count: Int) {
+  require are_lower_bounds(estimates, board)
+  decreases move_count
+  claim if is_solvable_within(board, move_count) { is_at_most(estimates[board.skater], move_count) }
+
+  prove placed(board, board.skater) == board
   prove every direction: Direction {
     if move_count > 0
-        and moved(worn, direction) is some(next)
+        and moved(board, direction) is some(next)
         and is_solvable_within(next, move_count - 1) {
-      is_at_most(estimates[worn.skater], move_count)
+      is_at_most(estimates[board.skater], move_count)
     }
   } by {
-    wear.gliding_wears_the_ice(worn, direction)
-    wear.fresher_ice_glides_alike(worn, placed(fresh, worn.skater), direction)
-    if moved(worn, direction) is some(after) {
-      hold_on_worn_ice(estimates, fresh, after, move_count - 1)
+    wear.gliding_wears_the_ice(board, direction)
+    hold_after_move(estimates, board, direction)
+    if moved(board, direction) is some(after) {
+      never_overestimate(estimates, after, move_count - 1)
     }
   }
 }
