@@ -1,4 +1,5 @@
 // These tests run the real main on a simulated network and clock.
+import tasks
 import server/scenarios { checkpoint, send_sigterm, wait, write_bytes }
 
 fn with_server(scenario: fn()) {
@@ -11,6 +12,9 @@ fn send(connection: Str, text: Str) -> Text {
 }
 
 fn receive(connection: Str) -> Text { send(connection, "") }
+
+// Its only solution is DRUL, which crosses the middle square twice.
+const spiral = "#S#/G../#.."
 
 test "a board's revision goes up when it changes" with scenarios {
   with_server(() => {
@@ -68,5 +72,50 @@ test "a shutdown doesn't wait for an idle editor" with scenarios {
     expect since.exit_codes() == [0]
     expect checkpoint().at - since.at < 1000
     expect receive("a") == "bye shutting_down\n"
+  })
+}
+
+test "a search reports its depth and then its verdict" with scenarios {
+  with_server(() => {
+    expect send("a", "board pond {spiral}\nboard thin #S#/G,./#..\n") == "ok 1\nok 1\n"
+    expect send("a", "solve s pond\n") == "ok\nstarted s 1\ndepth s 1 3\ndone s 1 shortest 4 DRUL\n"
+    expect send("a", "solve s thin\n").ends_with("\ndone s 1 impossible\n")
+    expect send("a", "solve s thin 2\n") == "ok\nstarted s 1\ndepth s 1 3\ndone s 1 undecided 3\n"
+  })
+}
+
+test "a search needs a board, a free tag and a budget in range" with scenarios {
+  with_server(() => {
+    expect send("a", "board pond {spiral}\n") == "ok 1\n"
+    expect send("a", "solve s lake\n").starts_with("error unknown_board ")
+    expect send("a", "solve s pond 1 2\n").starts_with("error bad_arguments ")
+    for budget in ["0", "-1", "1000000001", "99999999999999999999", "lots"] {
+      expect send("a", "solve s pond {budget}\n").starts_with("error bad_budget ")
+    }
+
+    expect send("a", "solve s pond\nsolve s pond\n").contains("\nerror tag_in_use ")
+  })
+}
+
+test "a canceled search says no more, even if its tag is used again at once" with scenarios {
+  with_server(() => {
+    expect send("a", "board pond {spiral}\nboard easy SG\n") == "ok 1\nok 1\n"
+    expect send("a", "solve s pond\ncancel s\nsolve s easy\n")
+      == "ok\nstarted s 1\nok\ndone s 1 canceled\nok\nstarted s 1\ndepth s 1 0\ndone s 1 shortest 1 R\n"
+    expect send("a", "cancel s\n").starts_with("error unknown_search ")
+  })
+}
+
+test "editors who use the same names at once each get their own answers" with scenarios {
+  with_server(() => {
+    boards = ["SG", "GS", spiral]
+    replies = simulate(only: [], () => tasks.map_index(3, i => {
+      send("editor-{i}", "board pond {boards[i]}\nsolve s pond\nsolve t pond\n")
+    }))
+
+    for i, solution in ["1 R", "1 L", "4 DRUL"] {
+      endings = replies[i].lines().filter(line => line.starts_with("done ")).sorted()
+      expect endings == ["done s 1 shortest {solution}", "done t 1 shortest {solution}"]
+    }
   })
 }

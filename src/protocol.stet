@@ -1,24 +1,74 @@
 // The lines that an editor sends, and those that it gets back. README.md describes them.
 import ./board { Board, BoardError }
-import ./session { Name, SessionError }
+import ./jobs { Ending, Question }
+import ./search { Verdict }
+import ./session { Name, Notice, Request }
+import ./skating
 
-pub type Command = put_board(name: Name, board: Board) | show(name: Name)
+const default_budget = 1_000_000
+const max_budget = 1_000_000_000
+
+pub type Command =
+  | put_board(name: Name, board: Board)
+  | show(name: Name)
+  | start(tag: Name, request: Request)
+  | cancel(tag: Name)
 
 pub table SyntaxError | message: Str {
   not_a_command       | "that isn't a command"
   bad_arguments       | "the command has too few or too many words"
   bad_name            | "a name is 1 to 64 letters, digits, dots, dashes or underscores"
+  bad_budget          | "a budget is a number from 1 to 1000000000"
 }
 
 pub fn parse_command(line: Str) -> Command {
-  match line.words().list() {
+  words = line.words().list()
+  match words {
     ["board", name, drawing] => :put_board(parse_name(name), Board.parse(drawing))
     ["show", name] => :show(parse_name(name))
-    ["board" | "show", ..] => fail SyntaxError.bad_arguments
+    ["solve", tag, name, ..] => :start(parse_name(tag), parse_request(name, :solve, words[3..]))
+    ["cancel", tag] => :cancel(parse_name(tag))
+    ["board" | "show" | "solve" | "cancel", ..] => fail SyntaxError.bad_arguments
     else => fail SyntaxError.not_a_command
   }
 }
 
 fn parse_name(word: Str) -> Name { Name.of(word) else fail SyntaxError.bad_name }
+
+fn parse_request(name: Str, question: Question, rest: [Str]) -> Request {
+  budget = match rest {
+    [] => default_budget
+    [word] if word.parse_digits(10) is some(number) and 1 <= number <= max_budget => Int(number)
+    [_] => fail SyntaxError.bad_budget
+    else => fail SyntaxError.bad_arguments
+  }
+
+  Request { level: parse_name(name), question, budget }
+}
+
+pub fn notice_line(notice: Notice) -> Text {
+  about = "{notice.tag} {notice.revision}"
+  match notice.event {
+    :started => "started {about}\n"
+    :depth(depth) => "depth {about} {depth}\n"
+    :done(ending) => "done {about} {ending_text(ending)}\n"
+  }
+}
+
+fn ending_text(ending: Ending) -> Text {
+  match ending {
+    :verdict(verdict) => verdict_text(verdict)
+    :canceled => "canceled"
+    :failed => "failed"
+  }
+}
+
+fn verdict_text(verdict: Verdict) -> Text {
+  match verdict {
+    :shortest(moves) => "shortest {moves.size} {skating.moves_text(moves)}"
+    :impossible => "impossible"
+    :undecided(depth) => "undecided {depth}"
+  }
+}
 
 pub fn error_line(code: Str, message: Str) -> Text { "error {code} {message}\n" }

@@ -1,7 +1,9 @@
 // What the server knows about one connection. Nothing here waits, and no other connection sees it.
 import ./board { Board }
+import ./jobs { Event, Job, JobId, Question }
 
 const max_levels = 256
+const max_searches = 32
 
 pub type Name = Text where 1 <= it.size <= 64, it.bytes.all(byte => is_name_byte(byte))
 
@@ -12,10 +14,25 @@ fn is_name_byte(byte: u8) -> Bool {
 // The revision starts at 1, and goes up whenever the board changes.
 pub data Level { board: Board, revision: Int }
 
-pub type Session { levels: Map<Text, Level> = Map() }
+pub data Request { level: Name, question: Question, budget: Size }
+
+// A request that's still open, with the job that's working on it.
+type Search { request: Request, revision: Int, job: Job }
+
+// Something to tell the editor about the search with this tag.
+pub data Notice { tag: Text, revision: Int, event: Event }
+
+pub type Session {
+  levels: Map<Text, Level> = Map(),
+  searches: Map<Text, Search> = Map(),
+  pub readonly jobs_started: Int = 0,
+}
 
 pub table SessionError | message: Str {
   unknown_board        | "no board has that name"
+  unknown_search       | "no search has that tag"
+  tag_in_use           | "another search has that tag"
+  too_many_searches    | "a connection has at most 32 searches"
   too_many_boards      | "a connection has at most 256 boards"
 }
 
@@ -30,4 +47,37 @@ pub fn Session.put_board(edit self, name: Str, board: Board) {
   if not @levels.has(name) and @levels.size >= max_levels { fail SessionError.too_many_boards }
   if @levels.get(name) is some(level) and level.board == board { return }
   @levels[name] = Level { board, revision: (@levels.get(name)?.revision else 0) + 1 }
+}
+
+pub fn Session.start(edit self, tag: Str, request: Request) -> List<Notice> {
+  if @searches.has(tag) { fail SessionError.tag_in_use }
+  if @searches.size >= max_searches { fail SessionError.too_many_searches }
+  Level { board, revision } = @level(request.level)
+  id = JobId { tag, number: @jobs_started }
+  job = Job { id, board, question: request.question, budget: request.budget }
+  @searches[tag] = Search { request, revision, job }
+  @jobs_started += 1
+  [Notice { tag, revision, event: :started }]
+}
+
+pub fn Session.cancel(edit self, tag: Str) -> List<Notice> {
+  search = @searches.swap_remove(tag) else fail SessionError.unknown_search
+  [Notice { tag, revision: search.revision, event: :done(:canceled) }]
+}
+
+// Takes in a job's report. It may have been on its way when the job was canceled, and is then
+// dropped.
+pub fn Session.hear(edit self, job: JobId, event: Event) -> Notice? {
+  search = try @searches.get(job.tag)
+  if search.job.id != job { return none }
+  notice = Notice { tag: job.tag, revision: search.revision, event }
+  if event is :done(_) { @searches.swap_remove(job.tag) }
+  notice
+}
+
+pub fn Session.running_jobs(self) -> List<JobId> { @searches.map((_, search) => search.job.id) }
+
+// The running jobs that have started since `jobs_started` was `count`.
+pub fn Session.jobs_since(self, count: Int) -> List<Job> {
+  @searches.filter_map((_, search) => if search.job.id.number >= count { search.job } else { none })
 }

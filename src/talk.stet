@@ -1,10 +1,11 @@
-// Handles one connection: it reads each line, carries it out, and sends the reply.
+// Handles one connection: it answers each command, and passes on what the searches report.
 import net
 import tasks
 import server/listener
 import ./board { BoardError }
 import ./protocol { Command, SyntaxError, error_line }
-import ./session { Session, SessionError }
+import ./session { Notice, Session, SessionError }
+import ./workers { Desk, Trays }
 
 const max_line_size = 16 << 10
 
@@ -12,22 +13,40 @@ pub const options: listener.Options = listener.Options {
   shutdown_timeout: 4s,
   read_timeout: 60s,
   files_per_connection: 0,
-  memory_per_connection: 2 << 20,
+  memory_per_connection: 8 << 20,
   limits: tasks.Limits { cpu: :per_slice(10s), memory: 16 << 20 },
 }
 
 pub fn handle_connection(edit connection: listener.Connection) {
+  with Desk = Trays.new() {
+    tasks.cancel_when(() => converse(edit connection), workers.run_jobs)
+  }
+}
+
+fn converse(edit connection: listener.Connection) {
   var session = Session.new()
+  reports_changed = Desk.signals().reports_changed
   loop {
+    notices = Desk.take_reports().filter_map(report => session.hear(report.job, report.event))
+    connection.send(lines_for(notices))
+
     connection.mark_idle()
-    line = connection.read_line(max_line_size)
+    line = connection.read_line_or(max_line_size, reports_changed, () => Desk.has_reports())
+      else continue
+
+    jobs_before = session.jobs_started
     reply = answer(edit session, line.utf8_lossy())
+    Desk.assign(session.jobs_since(jobs_before), session.running_jobs())
     connection.send(reply.text)
     if reply.is_last { return }
 
     // The boards go with the connection, so a designer's coffee break mustn't end it.
     connection.idle_timeout = forever
   }
+}
+
+fn lines_for(notices: [Notice]) -> Text {
+  notices.map(notice => protocol.notice_line(notice)).join("")
 }
 
 data Reply { text: Text, is_last: Bool = false }
@@ -53,6 +72,8 @@ fn run_command(edit session: Session, command: Command) -> Text {
       level = session.level(name)
       "ok {level.revision} {level.board.drawing()}\n"
     }
+    :start(tag, request) => "ok\n" + lines_for(session.start(tag, request))
+    :cancel(tag) => "ok\n" + lines_for(session.cancel(tag))
   }
 }
 

@@ -1,0 +1,42 @@
+// A job answers one question about one revision of a board. It computes on helper threads, and
+// reports as it goes.
+import cores
+import ./board { Board }
+import ./search { Search, Verdict }
+
+pub type Question = solve
+
+// No two jobs on a connection have the same number.
+pub data JobId { tag: Text, number: Int }
+pub data Job { id: JobId, board: Board, question: Question, budget: Size }
+
+pub type Event = started | depth(Int) | done(Ending)
+
+pub type Ending =
+  | verdict(Verdict)
+  | canceled
+  | failed  // The job panicked or ran out of memory.
+
+// Returns none if the task is canceled.
+pub fn run(job: Job, report: fn(Event)) -> Ending? {
+  match job.question {
+    :solve => :verdict(try solve(job.board, job.budget, depth => report(:depth(depth))))
+  }
+}
+
+// Like `search.solve`, but it reports the depth after each round, and can be canceled.
+fn solve(board: Board, budget: Size, report_depth: fn(Int)) -> Verdict? {
+  claim if result is some(verdict) { search.is_true_of(verdict, board) }
+
+  var progress = try cores.compute(() => Search.new(board, budget))
+  loop {
+    invariant progress.board == board
+
+    match try cores.compute(() => progress.next_round()) {
+      :deeper(next) => progress = next
+      :ended(verdict) => return verdict
+    }
+
+    report_depth(progress.depth())
+  }
+}

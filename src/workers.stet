@@ -1,0 +1,98 @@
+// Runs one connection's jobs side by side. The connection's own task says which jobs it wants and
+// collects their reports, so only that task touches the session or the socket.
+import tasks
+import ./jobs { Ending, Event, Job, JobId }
+
+// Beyond this, jobs wait for the editor to read, so a slow one can't fill the server's memory.
+const max_unread_reports = 64
+const job_limits = tasks.Limits { memory: 64 << 20 }
+
+pub data Report { job: JobId, event: Event }
+
+pub shared port Desk = Trays {
+  signals,
+  assign,
+  next_job,
+  is_wanted,
+  has_room,
+  post,
+  has_reports,
+  take_reports,
+}
+
+pub data Signals { jobs_changed: tasks.Notify, reports_changed: tasks.Notify }
+
+// A panic in one of its methods would end the server, so they only move things between lists.
+pub type Trays {
+  wakers: Signals,
+  wanted: List<JobId> = [],
+  waiting: Deque<Job> = Deque(),
+  reports: List<Report> = [],
+}
+
+pub fn Trays.new() -> Trays {
+  Trays {
+    wakers: Signals { jobs_changed: tasks.Notify.new(), reports_changed: tasks.Notify.new() },
+  }
+}
+
+fn Trays.signals(self) -> Signals { @wakers }
+
+// Starts the fresh jobs, and cancels each job that isn't wanted.
+fn Trays.assign(edit self, take fresh: List<Job>, take wanted: List<JobId>) {
+  for job in take fresh { @waiting.push_back(job) }
+  @waiting.retain(job => wanted.has(job.id))
+  @wanted = wanted
+  @wakers.jobs_changed.wake_all()
+}
+
+fn Trays.next_job(edit self) -> Job? { @waiting.pop_front() }
+
+fn Trays.is_wanted(self, job: JobId) -> Bool { @wanted.has(job) }
+
+fn Trays.has_room(self) -> Bool { @reports.size < max_unread_reports }
+
+fn Trays.post(edit self, take report: Report) {
+  @reports.push(report)
+  @wakers.reports_changed.wake_all()
+}
+
+fn Trays.has_reports(self) -> Bool { not @reports.is_empty() }
+
+fn Trays.take_reports(edit self) -> List<Report> {
+  if @has_reports() { @wakers.reports_changed.wake_all() }
+  replace(edit @reports, [])
+}
+
+// Runs until it's canceled. The session limits the number of jobs, so none waits for another.
+pub fn run_jobs() {
+  jobs_changed = Desk.signals().jobs_changed
+  tasks.workers(
+    max_tasks: tasks.unlimited,
+    () => jobs_changed.wait_for_item(() => Desk.next_job()),
+    job => tasks.cancel_when(
+      () => run_job(job),
+      () => {
+        _ = jobs_changed.wait_until(forever, () => not Desk.is_wanted(job.id))
+      },
+    ),
+  )
+}
+
+fn run_job(job: Job) {
+  ending = tasks.isolated(
+    limits: job_limits,
+    () => jobs.run(job, event => report(job, event)),
+  ) catch tasks.StopReport(why) {
+    if tasks.is_canceled() { return }
+    Log.line("a search was stopped: {why}")
+    some(Ending.failed)
+  }
+
+  report(job, :done(ending else return))
+}
+
+fn report(job: Job, event: Event) {
+  has_room = Desk.signals().reports_changed.wait_until(forever, () => Desk.has_room())
+  if has_room and not tasks.is_canceled() { Desk.post(Report { job: job.id, event }) }
+}
