@@ -16,6 +16,7 @@ pub table BoardError | message: Str {
   too_large          | "a board has at most 64 rows and 64 columns"
   ragged             | "the rows differ in length"
   unknown_symbol     | "a square is one of . , ~ # S G"
+  off_board          | "that square isn't on the board"
   not_one_start      | "a board has exactly one S"
   not_one_goal       | "a board has exactly one G"
 }
@@ -78,4 +79,18 @@ pub fn Board.drawing(self) -> Text {
 
 fn Board.symbol_at(self, square: Int) -> Symbol {
   if square == @skater { :start } else if square == @goal { :goal } else { :tile(@tiles[square]) }
+}
+
+// Returns the board with one square redrawn. Drawing the start or the goal moves it there.
+pub fn Board.with_symbol(self, column: Int, row: Int, symbol: Symbol) -> Board {
+  if not (0 <= column < @width and 0 <= row < @tiles.size / @width) { fail BoardError.off_board }
+  square = row * @width + column
+  if square == @skater and symbol is not :start { fail BoardError.not_one_start }
+  if square == @goal and symbol is not :goal { fail BoardError.not_one_goal }
+
+  var board = self
+  board.tiles[square] = symbol.ground()
+  if symbol is :start { board.skater = square }
+  if symbol is :goal { board.goal = square }
+  board
 }

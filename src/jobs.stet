@@ -15,7 +15,8 @@ pub type Event = started | depth(Int) | done(Ending)
 pub type Ending =
   | verdict(Verdict)
   | canceled
-  | failed  // The job panicked or ran out of memory.
+  | outdated  // The board changed.
+  | failed    // The job panicked or ran out of memory.
 
 // Returns none if the task is canceled.
 pub fn run(job: Job, report: fn(Event)) -> Ending? {

@@ -119,3 +119,25 @@ test "editors who use the same names at once each get their own answers" with sc
     }
   })
 }
+
+test "an edit changes the board that later searches see" with scenarios {
+  with_server(() => {
+    expect send("a", "board pond {spiral}\nedit pond 1 2 #\n") == "ok 1\nok 2\n"
+    expect send("a", "show pond\n") == "ok 2 #S#/G../##.\n"
+    expect send("a", "solve s pond\n") == "ok\nstarted s 2\ndepth s 2 1\ndone s 2 shortest 2 DL\n"
+    expect send("a", "drop pond\n") == "ok\n"
+    expect send("a", "drop pond\n").starts_with("error unknown_board ")
+  })
+}
+
+test "an edit that's refused, or changes nothing, keeps the revision" with scenarios {
+  with_server(() => {
+    expect send("a", "board pond {spiral}\n") == "ok 1\n"
+    expect send("a", "edit pond 1 0 #\n").starts_with("error not_one_start ")
+    expect send("a", "edit pond 3 0 #\n").starts_with("error off_board ")
+    expect send("a", "edit pond x 0 #\n").starts_with("error off_board ")
+    expect send("a", "edit pond 1 1 ##\n").starts_with("error unknown_symbol ")
+    expect send("a", "edit pond 1 1 ?\n").starts_with("error unknown_symbol ")
+    expect send("a", "edit pond 0 0 #\n") == "ok 1\n"
+  })
+}

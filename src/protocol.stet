@@ -1,5 +1,5 @@
 // The lines that an editor sends, and those that it gets back. README.md describes them.
-import ./board { Board, BoardError }
+import ./board { Board, BoardError, Symbol }
 import ./jobs { Ending, Question }
 import ./search { Verdict }
 import ./session { Name, Notice, Request }
@@ -10,6 +10,8 @@ const max_budget = 1_000_000_000
 
 pub type Command =
   | put_board(name: Name, board: Board)
+  | edit_square(name: Name, column: Int, row: Int, symbol: Symbol)
+  | drop_board(name: Name)
   | show(name: Name)
   | start(tag: Name, request: Request)
   | cancel(tag: Name)
@@ -25,15 +27,26 @@ pub fn parse_command(line: Str) -> Command {
   words = line.words().list()
   match words {
     ["board", name, drawing] => :put_board(parse_name(name), Board.parse(drawing))
+    ["edit", name, column, row, symbol] => {
+      :edit_square(parse_name(name), parse_place(column), parse_place(row), parse_symbol(symbol))
+    }
+    ["drop", name] => :drop_board(parse_name(name))
     ["show", name] => :show(parse_name(name))
     ["solve", tag, name, ..] => :start(parse_name(tag), parse_request(name, :solve, words[3..]))
     ["cancel", tag] => :cancel(parse_name(tag))
-    ["board" | "show" | "solve" | "cancel", ..] => fail SyntaxError.bad_arguments
+    ["board" | "edit" | "drop" | "show" | "solve" | "cancel", ..] => fail SyntaxError.bad_arguments
     else => fail SyntaxError.not_a_command
   }
 }
 
 fn parse_name(word: Str) -> Name { Name.of(word) else fail SyntaxError.bad_name }
+
+fn parse_place(word: Str) -> Int { word.to_int() else fail BoardError.off_board }
+
+fn parse_symbol(word: Str) -> Symbol {
+  [byte] = word.bytes else fail BoardError.unknown_symbol
+  board.parse_symbol(byte) else fail BoardError.unknown_symbol
+}
 
 fn parse_request(name: Str, question: Question, rest: [Str]) -> Request {
   budget = match rest {
@@ -59,6 +72,7 @@ fn ending_text(ending: Ending) -> Text {
   match ending {
     :verdict(verdict) => verdict_text(verdict)
     :canceled => "canceled"
+    :outdated => "outdated"
     :failed => "failed"
   }
 }

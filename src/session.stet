@@ -19,6 +19,11 @@ pub data Request { level: Name, question: Question, budget: Size }
 // A request that's still open, with the job that's working on it.
 type Search { request: Request, revision: Int, job: Job }
 
+fn Search.new(id: JobId, request: Request, level: Level) -> Search {
+  job = Job { id, board: level.board, question: request.question, budget: request.budget }
+  Search { request, revision: level.revision, job }
+}
+
 // Something to tell the editor about the search with this tag.
 pub data Notice { tag: Text, revision: Int, event: Event }
 
@@ -42,22 +47,46 @@ pub fn Session.level(self, name: Str) -> read Level {
   @levels.get(name) else fail SessionError.unknown_board
 }
 
-// Adds a board or replaces one.
-pub fn Session.put_board(edit self, name: Str, board: Board) {
+// Adds a board or replaces one. If that changes it, each of its searches starts again.
+pub fn Session.put_board(edit self, name: Str, board: Board) -> List<Notice> {
   if not @levels.has(name) and @levels.size >= max_levels { fail SessionError.too_many_boards }
-  if @levels.get(name) is some(level) and level.board == board { return }
-  @levels[name] = Level { board, revision: (@levels.get(name)?.revision else 0) + 1 }
+  if @levels.get(name) is some(level) and level.board == board { return [] }
+  level = Level { board, revision: (@levels.get(name)?.revision else 0) + 1 }
+  @levels[name] = level
+
+  var notices = List<Notice>()
+  for tag, edit search in @searches {
+    if search.request.level != name { continue }
+    notices.push(Notice { tag, revision: search.revision, event: :done(:outdated) })
+    search = Search.new(JobId { tag, number: @jobs_started }, search.request, level)
+    @jobs_started += 1
+    notices.push(Notice { tag, revision: level.revision, event: :started })
+  }
+
+  notices
+}
+
+// Forgets a board, and cancels its searches.
+pub fn Session.drop_board(edit self, name: Str) -> List<Notice> {
+  if not @levels.has(name) { fail SessionError.unknown_board }
+  var notices = List<Notice>()
+  for tag, search in @searches {
+    if search.request.level != name { continue }
+    notices.push(Notice { tag, revision: search.revision, event: :done(:canceled) })
+  }
+
+  @searches.retain((_, search) => search.request.level != name)
+  @levels.swap_remove(name)
+  notices
 }
 
 pub fn Session.start(edit self, tag: Str, request: Request) -> List<Notice> {
   if @searches.has(tag) { fail SessionError.tag_in_use }
   if @searches.size >= max_searches { fail SessionError.too_many_searches }
-  Level { board, revision } = @level(request.level)
-  id = JobId { tag, number: @jobs_started }
-  job = Job { id, board, question: request.question, budget: request.budget }
-  @searches[tag] = Search { request, revision, job }
+  level = copy @level(request.level)
+  @searches[tag] = Search.new(JobId { tag, number: @jobs_started }, request, level)
   @jobs_started += 1
-  [Notice { tag, revision, event: :started }]
+  [Notice { tag, revision: level.revision, event: :started }]
 }
 
 pub fn Session.cancel(edit self, tag: Str) -> List<Notice> {

@@ -2,7 +2,7 @@
 import net
 import tasks
 import server/listener
-import ./board { BoardError }
+import ./board { Board, BoardError }
 import ./protocol { Command, SyntaxError, error_line }
 import ./session { Notice, Session, SessionError }
 import ./workers { Desk, Trays }
@@ -64,10 +64,11 @@ fn answer(edit session: Session, line: Str) -> Reply {
 
 fn run_command(edit session: Session, command: Command) -> Text {
   match command {
-    :put_board(name, board) => {
-      session.put_board(name, board)
-      "ok {session.level(name).revision}\n"
+    :put_board(name, board) => put_board(edit session, name, board)
+    :edit_square(name, column, row, symbol) => {
+      put_board(edit session, name, session.level(name).board.with_symbol(column, row, symbol))
     }
+    :drop_board(name) => "ok\n" + lines_for(session.drop_board(name))
     :show(name) => {
       level = session.level(name)
       "ok {level.revision} {level.board.drawing()}\n"
@@ -75,6 +76,11 @@ fn run_command(edit session: Session, command: Command) -> Text {
     :start(tag, request) => "ok\n" + lines_for(session.start(tag, request))
     :cancel(tag) => "ok\n" + lines_for(session.cancel(tag))
   }
+}
+
+fn put_board(edit session: Session, name: Str, board: Board) -> Text {
+  notices = session.put_board(name, board)
+  "ok {session.level(name).revision}\n" + lines_for(notices)
 }
 
 // The listener calls this whenever a connection ends, unless handle_connection returned normally.

@@ -1,0 +1,57 @@
+import ./protocol
+
+fn solving(level: Name) -> Request { Request { level, question: :solve, budget: 100 } }
+
+fn text_of(notices: [Notice]) -> Text { notices.map(each => protocol.notice_line(each)).join("") }
+
+// Searches s and t are on the pond, and u is on the lake.
+fn busy_session() -> Session {
+  var session = Session.new()
+  for name in ["pond", "lake"] { _ = session.put_board(name, Board.parse("S.G")) }
+  _ = session.start("s", solving("pond"))
+  _ = session.start("t", solving("pond"))
+  _ = session.start("u", solving("lake"))
+  session
+}
+
+test "an edit restarts that board's searches, and leaves the others alone" {
+  var session = busy_session()
+  before = session.running_jobs()
+  expect text_of(session.put_board("pond", Board.parse("S~G")))
+    == "done s 1 outdated\nstarted s 2\ndone t 1 outdated\nstarted t 2\n"
+  expect session.jobs_since(3).map(job => job.board.drawing()) == ["S~G", "S~G"]
+  expect session.running_jobs().filter(job => before.has(job)).map(job => job.tag) == ["u"]
+}
+
+test "a report that was on its way at an edit is dropped" {
+  var session = busy_session()
+  outdated = session.running_jobs()[0]
+  _ = session.put_board("pond", Board.parse("S~G"))
+  expect session.hear(outdated, :done(:verdict(:shortest([:right])))) is none
+  expect session.hear(session.running_jobs()[0], :done(:verdict(:impossible)))?.revision == 2
+}
+
+test "putting the same board again restarts nothing" {
+  var session = busy_session()
+  expect session.put_board("pond", Board.parse("S.G")).is_empty()
+  expect session == busy_session()
+}
+
+test "dropping a board cancels its searches, even if it's put back at once" {
+  var session = busy_session()
+  dropped = session.running_jobs()[0]
+  expect text_of(session.drop_board("pond")) == "done s 1 canceled\ndone t 1 canceled\n"
+  expect session.running_jobs().map(job => job.tag) == ["u"]
+
+  _ = session.put_board("pond", Board.parse("S~G"))
+  _ = session.start("s", solving("pond"))
+  expect session.hear(dropped, :depth(1)) is none
+}
+
+test "a connection has at most 32 searches, and one that ends makes room" {
+  var session = busy_session()
+  for i in 3..32 { _ = session.start("s{i}", solving("pond")) }
+  expect session.start("more", solving("pond")) fails :too_many_searches
+  _ = session.hear(session.running_jobs()[0], :done(:failed))
+  expect text_of(session.start("more", solving("pond"))) == "started more 1\n"
+}
