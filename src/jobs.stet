@@ -2,9 +2,11 @@
 // reports as it goes.
 import cores
 import ./board { Board }
+import ./hints { Hint }
 import ./search { Search, Verdict }
+import ./skating { Direction, IllegalMove }
 
-pub type Question = solve
+pub type Question = solve | hint(played: List<Direction>)
 
 // No two jobs on a connection have the same number.
 pub data JobId { tag: Text, number: Int }
@@ -14,6 +16,8 @@ pub type Event = started | depth(Int) | done(Ending)
 
 pub type Ending =
   | verdict(Verdict)
+  | hint(Hint)
+  | illegal(IllegalMove)  // The moves that were played break the rules.
   | canceled
   | outdated  // The board changed.
   | failed    // The job panicked or ran out of memory.
@@ -22,7 +26,14 @@ pub type Ending =
 pub fn run(job: Job, report: fn(Event)) -> Ending? {
   match job.question {
     :solve => :verdict(try solve(job.board, job.budget, depth => report(:depth(depth))))
+    :hint(played) => hint(job.board, played, job.budget, depth => report(:depth(depth)))
   }
+}
+
+fn hint(board: Board, played: [Direction], budget: Size, report_depth: fn(Int)) -> Ending? {
+  position = skating.play(board, played) catch illegal { return :illegal(illegal) }
+  verdict = try solve(position, budget, report_depth)
+  if verdict is :shortest(moves) { :hint(hints.from_solution(moves)) } else { :verdict(verdict) }
 }
 
 // Like `search.solve`, but it reports the depth after each round, and can be canceled.

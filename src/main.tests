@@ -141,3 +141,28 @@ test "an edit that's refused, or changes nothing, keeps the revision" with scena
     expect send("a", "edit pond 0 0 #\n") == "ok 1\n"
   })
 }
+
+fn last_line(text: Str) -> Text { text.lines().last() else "" }
+
+test "following the hints solves the level" with scenarios {
+  with_server(() => {
+    expect send("a", "board pond {spiral}\n") == "ok 1\n"
+    expect last_line(send("a", "hint h pond -\n")) == "done h 1 hint D 4"
+    expect last_line(send("a", "hint h pond D\n")) == "done h 1 hint R 3"
+    expect last_line(send("a", "hint h pond DR\n")) == "done h 1 hint U 2"
+    expect last_line(send("a", "hint h pond DRU\n")) == "done h 1 hint L 1"
+    expect last_line(send("a", "hint h pond DRUL\n")) == "done h 1 solved"
+  })
+}
+
+test "a hint knows about the ice that the player has broken" with scenarios {
+  with_server(() => {
+    expect send("a", "board pond {spiral}\n") == "ok 1\n"
+    expect last_line(send("a", "hint h pond DU\n")) == "done h 1 impossible"
+    expect last_line(send("a", "hint h pond DUD\n")) == "done h 1 illegal 3 water"
+    expect last_line(send("a", "hint h pond L\n")) == "done h 1 illegal 1 blocked"
+    expect last_line(send("a", "hint h pond D 1\n")) == "done h 1 undecided 2"
+    expect send("a", "hint h pond down\n").starts_with("error bad_moves ")
+    expect send("a", "hint h pond\n").starts_with("error bad_arguments ")
+  })
+}

@@ -20,6 +20,7 @@ pub table SyntaxError | message: Str {
   not_a_command       | "that isn't a command"
   bad_arguments       | "the command has too few or too many words"
   bad_name            | "a name is 1 to 64 letters, digits, dots, dashes or underscores"
+  bad_moves           | "moves are the letters U, D, L and R, or - for none"
   bad_budget          | "a budget is a number from 1 to 1000000000"
 }
 
@@ -33,8 +34,13 @@ pub fn parse_command(line: Str) -> Command {
     ["drop", name] => :drop_board(parse_name(name))
     ["show", name] => :show(parse_name(name))
     ["solve", tag, name, ..] => :start(parse_name(tag), parse_request(name, :solve, words[3..]))
+    ["hint", tag, name, moves, ..] => {
+      played = skating.parse_moves(moves) else fail SyntaxError.bad_moves
+      :start(parse_name(tag), parse_request(name, :hint(played), words[4..]))
+    }
     ["cancel", tag] => :cancel(parse_name(tag))
-    ["board" | "edit" | "drop" | "show" | "solve" | "cancel", ..] => fail SyntaxError.bad_arguments
+    ["board" | "edit" | "drop" | "show" | "solve" | "hint" | "cancel", ..] =>
+      fail SyntaxError.bad_arguments
     else => fail SyntaxError.not_a_command
   }
 }
@@ -71,6 +77,9 @@ pub fn notice_line(notice: Notice) -> Text {
 fn ending_text(ending: Ending) -> Text {
   match ending {
     :verdict(verdict) => verdict_text(verdict)
+    :hint(:go(direction, moves_left)) => "hint {direction.letter} {moves_left}"
+    :hint(:solved) => "solved"
+    :illegal(move) => "illegal {move.number} {move.mishap.name}"
     :canceled => "canceled"
     :outdated => "outdated"
     :failed => "failed"
