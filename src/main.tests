@@ -166,3 +166,22 @@ test "a hint knows about the ice that the player has broken" with scenarios {
     expect send("a", "hint h pond\n").starts_with("error bad_arguments ")
   })
 }
+
+test "a rocks search tests each rock against the whole board's verdict" with scenarios {
+  with_server(() => {
+    expect send("a", "board pond S.G#./#...#\n") == "ok 1\n"
+    expect send("a", "rocks r pond\n").lines() == [
+      "ok",
+      "started r 1",
+      "depth r 1 0",
+      "base r 1 shortest 1 R",
+      "rock r 1 3 0 matters impossible",
+      "rock r 1 0 1 spare shortest 1 R",
+      "rock r 1 4 1 spare shortest 1 R",
+      "done r 1 rocks 1 2 0",
+    ]
+
+    expect last_line(send("a", "rocks r pond 1\n")) == "done r 1 rocks 0 0 3"
+    expect last_line(send("a", "board bare SG\nrocks r bare\n")) == "done r 1 rocks 0 0 0"
+  })
+}

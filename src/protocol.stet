@@ -34,12 +34,13 @@ pub fn parse_command(line: Str) -> Command {
     ["drop", name] => :drop_board(parse_name(name))
     ["show", name] => :show(parse_name(name))
     ["solve", tag, name, ..] => :start(parse_name(tag), parse_request(name, :solve, words[3..]))
+    ["rocks", tag, name, ..] => :start(parse_name(tag), parse_request(name, :rocks, words[3..]))
     ["hint", tag, name, moves, ..] => {
       played = skating.parse_moves(moves) else fail SyntaxError.bad_moves
       :start(parse_name(tag), parse_request(name, :hint(played), words[4..]))
     }
     ["cancel", tag] => :cancel(parse_name(tag))
-    ["board" | "edit" | "drop" | "show" | "solve" | "hint" | "cancel", ..] =>
+    ["board" | "edit" | "drop" | "show" | "solve" | "hint" | "rocks" | "cancel", ..] =>
       fail SyntaxError.bad_arguments
     else => fail SyntaxError.not_a_command
   }
@@ -70,6 +71,10 @@ pub fn notice_line(notice: Notice) -> Text {
   match notice.event {
     :started => "started {about}\n"
     :depth(depth) => "depth {about} {depth}\n"
+    :base(verdict) => "base {about} {verdict_text(verdict)}\n"
+    :rock(rock) => {
+      "rock {about} {rock.column} {rock.row} {rock.effect.name} {verdict_text(rock.verdict)}\n"
+    }
     :done(ending) => "done {about} {ending_text(ending)}\n"
   }
 }
@@ -80,6 +85,7 @@ fn ending_text(ending: Ending) -> Text {
     :hint(:go(direction, moves_left)) => "hint {direction.letter} {moves_left}"
     :hint(:solved) => "solved"
     :illegal(move) => "illegal {move.number} {move.mishap.name}"
+    :tally(tally) => "rocks {tally.matter} {tally.spare} {tally.undecided}"
     :canceled => "canceled"
     :outdated => "outdated"
     :failed => "failed"
