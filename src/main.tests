@@ -185,3 +185,24 @@ test "a rocks search tests each rock against the whole board's verdict" with sce
     expect last_line(send("a", "board bare SG\nrocks r bare\n")) == "done r 1 rocks 0 0 0"
   })
 }
+
+test "a watch checks the level again after each edit, until it's canceled" with scenarios {
+  with_server(() => {
+    expect send("a", "board pond S.G\n") == "ok 1\n"
+    expect last_line(send("a", "watch solve w pond\n")) == "done w 1 shortest 1 R"
+    expect send("a", "solve w pond\n").starts_with("error tag_in_use ")
+    expect send("a", "edit pond 1 0 ~\n") == "ok 2\nstarted w 2\ndone w 2 impossible\n"
+    expect last_line(send("a", "board pond GS\n")) == "done w 3 shortest 1 L"
+    expect send("a", "cancel w\n") == "ok\n"
+    expect send("a", "board pond SG\n") == "ok 4\n"
+    expect send("a", "watch show w pond\n").starts_with("error bad_arguments ")
+  })
+}
+
+test "after an edit, a hint's moves are played again on the new board" with scenarios {
+  with_server(() => {
+    expect last_line(send("a", "board pond {spiral}\nwatch hint h pond DR\n"))
+      == "done h 1 hint U 2"
+    expect send("a", "edit pond 2 2 ~\n") == "ok 2\nstarted h 2\ndone h 2 illegal 2 water\n"
+  })
+}

@@ -18,7 +18,7 @@ pub type Command =
 
 pub table SyntaxError | message: Str {
   not_a_command       | "that isn't a command"
-  bad_arguments       | "the command has too few or too many words"
+  bad_arguments       | "the command doesn't take those words"
   bad_name            | "a name is 1 to 64 letters, digits, dots, dashes or underscores"
   bad_moves           | "moves are the letters U, D, L and R, or - for none"
   bad_budget          | "a budget is a number from 1 to 1000000000"
@@ -33,17 +33,26 @@ pub fn parse_command(line: Str) -> Command {
     }
     ["drop", name] => :drop_board(parse_name(name))
     ["show", name] => :show(parse_name(name))
-    ["solve", tag, name, ..] => :start(parse_name(tag), parse_request(name, :solve, words[3..]))
-    ["rocks", tag, name, ..] => :start(parse_name(tag), parse_request(name, :rocks, words[3..]))
-    ["hint", tag, name, moves, ..] => {
-      played = skating.parse_moves(moves) else fail SyntaxError.bad_moves
-      :start(parse_name(tag), parse_request(name, :hint(played), words[4..]))
-    }
+    ["solve" | "hint" | "rocks", ..] => parse_search(words, is_watch: false)
+    ["watch", ..] => parse_search(words[1..], is_watch: true)
     ["cancel", tag] => :cancel(parse_name(tag))
-    ["board" | "edit" | "drop" | "show" | "solve" | "hint" | "rocks" | "cancel", ..] =>
-      fail SyntaxError.bad_arguments
+    ["board" | "edit" | "drop" | "show" | "cancel", ..] => fail SyntaxError.bad_arguments
     else => fail SyntaxError.not_a_command
   }
+}
+
+fn parse_search(words: [Str], is_watch: Bool) -> Command {
+  (question, rest) = match words {
+    ["solve", _, _, ..] => (Question.solve, words[3..])
+    ["rocks", _, _, ..] => (Question.rocks, words[3..])
+    ["hint", _, _, moves, ..] => {
+      (Question.hint(skating.parse_moves(moves) else fail SyntaxError.bad_moves), words[4..])
+    }
+    else => fail SyntaxError.bad_arguments
+  }
+
+  request = Request { level: parse_name(words[2]), question, budget: parse_budget(rest), is_watch }
+  :start(parse_name(words[1]), request)
 }
 
 fn parse_name(word: Str) -> Name { Name.of(word) else fail SyntaxError.bad_name }
@@ -55,15 +64,13 @@ fn parse_symbol(word: Str) -> Symbol {
   board.parse_symbol(byte) else fail BoardError.unknown_symbol
 }
 
-fn parse_request(name: Str, question: Question, rest: [Str]) -> Request {
-  budget = match rest {
+fn parse_budget(words: [Str]) -> Size {
+  match words {
     [] => default_budget
     [word] if word.parse_digits(10) is some(number) and 1 <= number <= max_budget => Int(number)
     [_] => fail SyntaxError.bad_budget
     else => fail SyntaxError.bad_arguments
   }
-
-  Request { level: parse_name(name), question, budget }
 }
 
 pub fn notice_line(notice: Notice) -> Text {

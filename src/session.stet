@@ -1,6 +1,6 @@
 // What the server knows about one connection. Nothing here waits, and no other connection sees it.
 import ./board { Board }
-import ./jobs { Event, Job, JobId, Question }
+import ./jobs { Ending, Event, Job, JobId, Question }
 
 const max_levels = 256
 const max_searches = 32
@@ -14,14 +14,22 @@ fn is_name_byte(byte: u8) -> Bool {
 // The revision starts at 1, and goes up whenever the board changes.
 pub data Level { board: Board, revision: Int }
 
-pub data Request { level: Name, question: Question, budget: Size }
+// A watch is a background check: it stays open once it's answered, and runs again after each edit.
+pub data Request { level: Name, question: Question, budget: Size, is_watch: Bool = false }
 
-// A request that's still open, with the job that's working on it.
-type Search { request: Request, revision: Int, job: Job }
+// A request that's still open, with its latest job.
+type Search { request: Request, revision: Int, job: Job, is_running: Bool = true }
 
-fn Search.new(id: JobId, request: Request, level: Level) -> Search {
+fn Search.new(id: JobId, take request: Request, level: Level) -> Search {
   job = Job { id, board: level.board, question: request.question, budget: request.budget }
   Search { request, revision: level.revision, job }
+}
+
+// What to tell the editor when a search is cut short. A watch that's at rest has already had its
+// `done`.
+fn Search.last_words(self, ending: Ending) -> List<Notice> {
+  if not @is_running { return [] }
+  [Notice { tag: @job.id.tag, revision: @revision, event: :done(ending) }]
 }
 
 // Something to tell the editor about the search with this tag.
@@ -57,7 +65,7 @@ pub fn Session.put_board(edit self, name: Str, board: Board) -> List<Notice> {
   var notices = List<Notice>()
   for tag, edit search in @searches {
     if search.request.level != name { continue }
-    notices.push(Notice { tag, revision: search.revision, event: :done(:outdated) })
+    notices += search.last_words(:outdated)
     search = Search.new(JobId { tag, number: @jobs_started }, search.request, level)
     @jobs_started += 1
     notices.push(Notice { tag, revision: level.revision, event: :started })
@@ -70,9 +78,8 @@ pub fn Session.put_board(edit self, name: Str, board: Board) -> List<Notice> {
 pub fn Session.drop_board(edit self, name: Str) -> List<Notice> {
   if not @levels.has(name) { fail SessionError.unknown_board }
   var notices = List<Notice>()
-  for tag, search in @searches {
-    if search.request.level != name { continue }
-    notices.push(Notice { tag, revision: search.revision, event: :done(:canceled) })
+  for _, search in @searches {
+    if search.request.level == name { notices += search.last_words(:canceled) }
   }
 
   @searches.retain((_, search) => search.request.level != name)
@@ -91,22 +98,28 @@ pub fn Session.start(edit self, tag: Str, request: Request) -> List<Notice> {
 
 pub fn Session.cancel(edit self, tag: Str) -> List<Notice> {
   search = @searches.swap_remove(tag) else fail SessionError.unknown_search
-  [Notice { tag, revision: search.revision, event: :done(:canceled) }]
+  search.last_words(:canceled)
 }
 
 // Takes in a job's report. It may have been on its way when the job was canceled, and is then
 // dropped.
 pub fn Session.hear(edit self, job: JobId, event: Event) -> Notice? {
-  search = try @searches.get(job.tag)
-  if search.job.id != job { return none }
+  edit search = @searches.get(job.tag) else return none
+  if search.job.id != job or not search.is_running { return none }
   notice = Notice { tag: job.tag, revision: search.revision, event }
-  if event is :done(_) { @searches.swap_remove(job.tag) }
+  if event is :done(_) {
+    search.is_running = false
+    if not search.request.is_watch { @searches.swap_remove(job.tag) }
+  }
+
   notice
 }
 
-pub fn Session.running_jobs(self) -> List<JobId> { @searches.map((_, search) => search.job.id) }
+pub fn Session.running_jobs(self) -> List<JobId> {
+  @searches.filter_map((_, search) => if search.is_running { search.job.id } else { none })
+}
 
-// The running jobs that have started since `jobs_started` was `count`.
+// The open searches' jobs that have started since `jobs_started` was `count`.
 pub fn Session.jobs_since(self, count: Int) -> List<Job> {
   @searches.filter_map((_, search) => if search.job.id.number >= count { search.job } else { none })
 }
