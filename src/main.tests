@@ -1,6 +1,6 @@
 // These tests run the real main on a simulated network and clock.
 import tasks
-import server/scenarios { checkpoint, send_sigterm, wait, write_bytes }
+import server/scenarios { checkpoint, close, send_sigterm, wait, write_bytes, write_bytes_until }
 
 fn with_server(scenario: fn()) {
   scenarios.run(main, settings: ["--listen", "127.0.0.1:8090"], scenario)
@@ -84,7 +84,7 @@ test "a search reports its depth and then its verdict" with scenarios {
   })
 }
 
-test "a search needs a board, a free tag and a budget in range" with scenarios {
+test "a search needs a board, and a budget in range" with scenarios {
   with_server(() => {
     expect send("a", "board pond {spiral}\n") == "ok 1\n"
     expect send("a", "solve s lake\n").starts_with("error unknown_board ")
@@ -92,17 +92,6 @@ test "a search needs a board, a free tag and a budget in range" with scenarios {
     for budget in ["0", "-1", "1000000001", "99999999999999999999", "lots"] {
       expect send("a", "solve s pond {budget}\n").starts_with("error bad_budget ")
     }
-
-    expect send("a", "solve s pond\nsolve s pond\n").contains("\nerror tag_in_use ")
-  })
-}
-
-test "a canceled search says no more, even if its tag is used again at once" with scenarios {
-  with_server(() => {
-    expect send("a", "board pond {spiral}\nboard easy SG\n") == "ok 1\nok 1\n"
-    expect send("a", "solve s pond\ncancel s\nsolve s easy\n")
-      == "ok\nstarted s 1\nok\ndone s 1 canceled\nok\nstarted s 1\ndepth s 1 0\ndone s 1 shortest 1 R\n"
-    expect send("a", "cancel s\n").starts_with("error unknown_search ")
   })
 }
 
@@ -204,5 +193,77 @@ test "after an edit, a hint's moves are played again on the new board" with scen
     expect last_line(send("a", "board pond {spiral}\nwatch hint h pond DR\n"))
       == "done h 1 hint U 2"
     expect send("a", "edit pond 2 2 ~\n") == "ok 2\nstarted h 2\ndone h 2 illegal 2 water\n"
+  })
+}
+
+// Work takes no time in a scene, so a search may end between any two commands. But testing these
+// 300 rocks takes several batches of reports, and the server reads a command after each batch.
+const quarry = "S........G" + "/##########".repeat(30)
+
+// Sends commands, and returns the lines that arrive until one starts with `last`.
+fn send_until(connection: Str, text: Str, last: Str) -> List<Text> {
+  reply = write_bytes_until(connection, text, 60s, so_far => {
+    so_far.bytes().ends_with("\n") and so_far.bytes().contains("\n{last}")
+  })
+
+  reply.bytes().utf8_lossy().lines().map(line => "{line}")
+}
+
+fn without_progress(lines: [Text]) -> List<Text> {
+  lines.filter(line => not ["depth ", "base ", "rock "].any(start => line.starts_with(start)))
+}
+
+test "an edit cancels a running search, and nothing more is heard of the old board" with scenarios {
+  with_server(() => {
+    commands = "board pit {quarry}\nrocks r pit\nedit pit 1 0 ~\n"
+    lines = simulate(only: [], () => send_until("a", commands, "done r 2"))
+    expect without_progress(lines) == [
+      "ok 1",
+      "ok",
+      "started r 1",
+      "ok 2",
+      "done r 1 outdated",
+      "started r 2",
+      "done r 2 rocks 0 300 0",
+    ]
+
+    restart = lines.find("started r 2") else panic("no restart")
+    expect lines[restart..].all(line => line.contains(" r 2"))
+    expect lines[restart..].count(line => line.ends_with(" spare impossible")) == 300
+  })
+}
+
+test "however an edit races with a verdict, the last word is about the new board" with scenarios {
+  with_server(() => {
+    commands = "board pond {spiral}\nwatch solve s pond\nedit pond 1 2 #\n"
+    lines = simulate(only: [], () => send_until("a", commands, "done s 2"))
+    expect lines.count(line => line.starts_with("done s 1 ")) == 1
+    expect lines.last_items(3) == ["started s 2", "depth s 2 1", "done s 2 shortest 2 DL"]
+  })
+}
+
+test "a canceled search says no more, even if its tag is used again at once" with scenarios {
+  with_server(() => {
+    commands = "board pit {quarry}\nrocks s pit\nsolve s pit\ncancel s\nsolve s pit\n"
+    lines = simulate(only: [], () => send_until("a", commands, "done s 1 shortest"))
+    expect without_progress(lines)[3] == "error tag_in_use another search has that tag"
+    expect lines.last_items(6)
+      == ["ok", "done s 1 canceled", "ok", "started s 1", "depth s 1 0", "done s 1 shortest 1 R"]
+    expect send("a", "cancel s\n") == "error unknown_search no search has that tag\n"
+  })
+}
+
+test "a hint doesn't wait for a long search on the same connection" with scenarios {
+  with_server(() => {
+    lines = send_until("a", "board pit {quarry}\nrocks r pit\nhint h pit -\n", "done r 1")
+    expect without_progress(lines).last_items(2) == ["done h 1 hint R 1", "done r 1 rocks 0 300 0"]
+  })
+}
+
+test "an editor who leaves in the middle of a search disturbs nobody" with scenarios {
+  with_server(() => {
+    _ = write_bytes("a", "board pit {quarry}\nrocks r pit\nrocks s pit\n", 0s)
+    close("a")
+    expect last_line(send("b", "board pit SG\nsolve r pit\n")) == "done r 1 shortest 1 R"
   })
 }

@@ -55,3 +55,57 @@ test "a connection has at most 32 searches, and one that ends makes room" {
   _ = session.hear(session.running_jobs()[0], :done(:failed))
   expect text_of(session.start("more", solving("pond"))) == "started more 1\n"
 }
+
+// With only two of each, random steps often meet.
+type Place = pond | lake
+type Label = s | t
+
+type Step =
+  | put(Place, is_thawed: Bool)
+  | drop(Place)
+  | start(Label, Place, is_watch: Bool)
+  | cancel(Label)
+  | report(job: u8, is_last: Bool)  // Any job that ever started may report, at any time.
+
+// What an editor can work out from the notices alone: the revision of each search that's running.
+fn follow(edit running: Map<Text, Int>, notice: Notice) {
+  expect running.get(notice.tag) == if notice.event is :started { none } else { notice.revision }
+  if notice.event is :started { running[notice.tag] = notice.revision }
+  if notice.event is :done(_) { running.swap_remove(notice.tag) }
+}
+
+fn take_step(edit session: Session, step: Step, jobs: [Job]) -> List<Notice> {
+  match step {
+    :put(place, is_thawed) => {
+      session.put_board(place.name, Board.parse(if is_thawed { "S~G" } else { "S.G" }))
+    }
+    :drop(place) => session.drop_board(place.name)
+    :start(tag, place, is_watch) =>
+      session.start(tag.name, Request { ..solving(place.name), is_watch })
+    :cancel(tag) => session.cancel(tag.name)
+    :report(index, is_last) => {
+      if jobs.is_empty() { return [] }
+      job = jobs[index % jobs.size]
+      before = copy session
+      notice = session.hear(job.id, if is_last { :done(:failed) } else { :depth(1) })
+      expect (notice is not none) == before.running_jobs().has(job.id)
+
+      heard = notice else return []
+      level = before.level(before.searches[heard.tag].request.level)
+      expect level == Level { board: job.board, revision: heard.revision }
+      [heard]
+    }
+  }
+}
+
+test "each start gets one done, and only current boards are heard of" (steps: List<Step>) {
+  var session = Session.new(), jobs = List<Job>(), running = Map<Text, Int>()
+  _ = session.put_board("pond", Board.parse("S.G"))
+  for step in steps {
+    notices = take_step(edit session, step, jobs) catch SessionError(_) { [] }
+    for notice in notices { follow(edit running, notice) }
+    jobs += session.jobs_since(jobs.size)
+    expect jobs.size == session.jobs_started
+    expect session.running_jobs().map(job => job.tag).sorted() == running.keys().sorted()
+  }
+}
