@@ -1,6 +1,7 @@
 // A rock matters if turning it into ice changes whether the level can be solved, or in how few
 // moves.
 import ./board { Board }
+import ./rules { are_equally_hard, has_no_solution_within }
 import ./search { Verdict }
 
 pub type Effect = matters | spare | undecided
@@ -10,19 +11,40 @@ pub data RockTest { column: Int, row: Int, effect: Effect, verdict: Verdict }
 
 pub data Tally { matter: Int = 0, spare: Int = 0, undecided: Int = 0 }
 
-pub fn Tally.add(edit self, effect: Effect) {
+pub fn Tally.plus(self, effect: Effect) -> Tally {
   match effect {
-    :matters => @matter += 1
-    :spare => @spare += 1
-    :undecided => @undecided += 1
+    :matters => Tally { ..self, matter: @matter + 1 }
+    :spare => Tally { ..self, spare: @spare + 1 }
+    :undecided => Tally { ..self, undecided: @undecided + 1 }
+  }
+}
+
+pub spec fn is_true_of(found: RockTest, board: Board) -> Bool {
+  square = found.row * board.width + found.column
+  if not (0 <= found.column < board.width and 0 <= square < board.tiles.size) { return false }
+  without = Board { ..board, tiles: board.tiles.with_item_at(square, :ice) }
+  board.tiles[square] is :rock
+    and search.is_true_of(found.verdict, without)
+    and is_effect(found.effect, board, without)
+}
+
+spec fn is_effect(effect: Effect, a: Board, b: Board) -> Bool {
+  match effect {
+    :matters => not are_equally_hard(a, b)
+    :spare => are_equally_hard(a, b)
+    :undecided => true
   }
 }
 
 // `base` is the verdict on the board with all of its rocks.
 pub fn test_rock(board: Board, base: Verdict, square: Int, budget: Size) -> RockTest {
+  proved require search.is_true_of(base, board), board.tiles.get(square) == :rock
+  claim is_true_of(result, board)
+
   var without = copy board
   without.tiles[square] = :ice
   verdict = search.solve(without, budget)
+  proof comparing_is_right(base, board, verdict, without)
   RockTest {
     column: square % board.width,
     row: square / board.width,
@@ -33,6 +55,8 @@ pub fn test_rock(board: Board, base: Verdict, square: Int, budget: Size) -> Rock
 
 // An undecided search still settles it, if it looked as deep as the other one's solution.
 fn compare(a: Verdict, b: Verdict) -> Effect {
+  claim if result is :undecided { a is :undecided(_) or b is :undecided(_) }
+
   match (a, b) {
     (:shortest(x), :shortest(y)) => if x.size == y.size { :spare } else { :matters }
     (:impossible, :impossible) => :spare
@@ -42,4 +66,12 @@ fn compare(a: Verdict, b: Verdict) -> Effect {
     }
     (:undecided(_), _) | (_, :undecided(_)) => :undecided
   }
+}
+
+proof fn comparing_is_right(a: Verdict, board_a: Board, b: Verdict, board_b: Board) {
+  require search.is_true_of(a, board_a), search.is_true_of(b, board_b)
+  claim is_effect(compare(a, b), board_a, board_b)
+
+  prove if a is :shortest(moves) { not has_no_solution_within(board_a, moves.size) }
+  prove if b is :shortest(moves) { not has_no_solution_within(board_b, moves.size) }
 }

@@ -85,3 +85,10 @@ pub spec fn has_no_solution_within(board: Board, move_count: Int) -> Bool {
 pub spec fn has_no_solution(board: Board) -> Bool {
   every moves: List<Direction> { not is_solution(board, moves) }
 }
+
+// Neither board has a solution, or their shortest solutions are equally long.
+pub spec fn are_equally_hard(a: Board, b: Board) -> Bool {
+  every count: Int {
+    has_no_solution_within(a, count) == has_no_solution_within(b, count)
+  }
+}

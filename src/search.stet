@@ -86,6 +86,7 @@ spec fn rules_out(outcome: Outcome, move_count: Int) -> Bool {
 
 // Looks for a route of at most `moves_left` moves that never rests on a square twice, or on one
 // that's `visited`. Coming back would only put the skater on worse ice.
+// allow(deep-input): each level marks another square, and a board has at most 4,096.
 fn probe(
   board: Board,
   moves_left: Int,
@@ -94,6 +95,7 @@ fn probe(
   edit budget: Size,
 ) -> Outcome {
   proved require are_lower_bounds(bounds, board), visited.size == board.tiles.size
+  decreases moves_left
   claim visited == old visited
   claim if result is :found(moves) { rules.is_solution(board, moves) and moves.size <= moves_left }
   claim if result is :needs(least) { least > moves_left }

@@ -1,13 +1,12 @@
 // Runs one connection's jobs side by side. The connection's own task says which jobs it wants and
 // collects their reports, so only that task touches the session or the socket.
+import cores
 import tasks
-import ./jobs { Ending, Event, Job, JobId }
+import ./jobs { Job, JobId, Report, Step, Work }
 
 // Beyond this, jobs wait for the editor to read, so a slow one can't fill the server's memory.
 const max_unread_reports = 64
 const job_limits = tasks.Limits { memory: 64 << 20 }
-
-pub data Report { job: JobId, event: Event }
 
 pub shared port Desk = Trays {
   signals,
@@ -71,7 +70,7 @@ pub fn run_jobs() {
     max_tasks: tasks.unlimited,
     () => jobs_changed.wait_for_item(() => Desk.next_job()),
     job => tasks.cancel_when(
-      () => run_job(job),
+      () => run_job(Frozen.of(job)),
       () => {
         _ = jobs_changed.wait_until(forever, () => not Desk.is_wanted(job.id))
       },
@@ -79,20 +78,24 @@ pub fn run_jobs() {
   )
 }
 
-fn run_job(job: Job) {
-  ending = tasks.isolated(
-    limits: job_limits,
-    () => jobs.run(job, event => report(job, event)),
-  ) catch tasks.StopReport(why) {
+fn run_job(job: Frozen<Job>) {
+  tasks.isolated(limits: job_limits, () => work_through(job)) catch tasks.StopReport(why) {
     if tasks.is_canceled() { return }
     Log.line("a search was stopped: {why}")
-    some(Ending.failed)
+    send(Report.of_failure(job))
   }
-
-  report(job, :done(ending else return))
 }
 
-fn report(job: Job, event: Event) {
+// The steps run on helper threads, and a cancel stops one partway.
+fn work_through(job: Frozen<Job>) {
+  var work = Work.new(job)
+  while take cores.compute(() => work.step()) is some(Step { report, rest }) {
+    send(report)
+    work = rest else return
+  }
+}
+
+fn send(take report: Report) {
   has_room = Desk.signals().reports_changed.wait_until(forever, () => Desk.has_room())
-  if has_room and not tasks.is_canceled() { Desk.post(Report { job: job.id, event }) }
+  if has_room and not tasks.is_canceled() { Desk.post(report) }
 }
