@@ -1,6 +1,6 @@
 // What the server knows about one connection. Nothing here waits, and no other connection sees it.
 import ./board { Board }
-import ./jobs { Ending, Event, Job, JobId, Question }
+import ./jobs { Ending, Event, Job, JobId, Question, Report }
 
 const max_levels = 256
 const max_searches = 32
@@ -40,6 +40,17 @@ pub type Session {
   searches: Map<Text, Search> = Map(),
   pub readonly jobs_started: Int = 0,
 }
+  // No search is ever on an outdated board.
+  claim every tag, search in @searches {
+    search.job.id.tag == tag and is_up_to_date(search, @levels)
+  }
+
+spec fn is_up_to_date(search: Search, levels: Map<Text, Level>) -> Bool {
+  levels.get(search.request.level) is some(level)
+    and search.job.board == level.board
+    and search.revision == level.revision
+    and search.job.question == search.request.question
+}
 
 pub table SessionError | message: Str {
   unknown_board        | "no board has that name"
@@ -57,6 +68,16 @@ pub fn Session.level(self, name: Str) -> read Level {
 
 // Adds a board or replaces one. If that changes it, each of its searches starts again.
 pub fn Session.put_board(edit self, name: Str, board: Board) -> List<Notice> {
+  claim if succeeds { @levels.get(name)?.board == board }
+  claim if (old @levels).has(name) { succeeds }
+  claim every tag, before in old @searches {
+    if before.request.level == name and before.job.board != board {
+      @searches.get(tag) is some(after) and is_restart(after, before, old @jobs_started)
+    } else {
+      @searches.get(tag) == before
+    }
+  }
+
   if not @levels.has(name) and @levels.size >= max_levels { fail SessionError.too_many_boards }
   if @levels.get(name) is some(level) and level.board == board { return [] }
   level = Level { board, revision: (@levels.get(name)?.revision else 0) + 1 }
@@ -64,6 +85,18 @@ pub fn Session.put_board(edit self, name: Str, board: Board) -> List<Notice> {
 
   var notices = List<Notice>()
   for tag, edit search in @searches {
+    invariant @jobs_started >= old @jobs_started
+    invariant every key, after in @searches {
+      (old @searches).get(key) is some(before)
+        and if _rest.has(key) or before.request.level != name {
+          after == before
+        } else {
+          after.job.id.tag == key
+            and is_restart(after, before, old @jobs_started)
+            and is_up_to_date(after, @levels)
+        }
+    }
+
     if search.request.level != name { continue }
     notices += search.last_words(:outdated)
     search = Search.new(JobId { tag, number: @jobs_started }, search.request, level)
@@ -72,6 +105,10 @@ pub fn Session.put_board(edit self, name: Str, board: Board) -> List<Notice> {
   }
 
   notices
+}
+
+spec fn is_restart(after: Search, before: Search, jobs_before: Int) -> Bool {
+  after.request == before.request and after.is_running and after.job.id.number >= jobs_before
 }
 
 // Forgets a board, and cancels its searches.
@@ -103,13 +140,28 @@ pub fn Session.cancel(edit self, tag: Str) -> List<Notice> {
 
 // Takes in a job's report. It may have been on its way when the job was canceled, and is then
 // dropped.
-pub fn Session.hear(edit self, job: JobId, event: Event) -> Notice? {
-  edit search = @searches.get(job.tag) else return none
-  if search.job.id != job or not search.is_running { return none }
-  notice = Notice { tag: job.tag, revision: search.revision, event }
+pub fn Session.hear(edit self, report: Report) -> Notice? {
+  // The editor only hears of a search's current board, and hears all that its job reports.
+  claim (result is not none)
+    == ((old @searches).get(report.job.id.tag) is some(search)
+      and search.is_running
+      and search.job == report.job.value)
+  claim if result is some(notice) {
+    notice.event == report.event
+      and notice.tag == report.job.id.tag
+      and (old @searches).get(notice.tag) is some(search)
+      and search.request.question == report.job.question
+      and @levels.get(search.request.level)
+        == Level { board: report.job.board, revision: notice.revision }
+  }
+
+  Report { job, event } = report
+  edit search = @searches.get(job.id.tag) else return none
+  if search.job != job.value or not search.is_running { return none }
+  notice = Notice { tag: job.id.tag, revision: search.revision, event }
   if event is :done(_) {
     search.is_running = false
-    if not search.request.is_watch { @searches.swap_remove(job.tag) }
+    if not search.request.is_watch { @searches.swap_remove(job.id.tag) }
   }
 
   notice

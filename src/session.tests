@@ -1,8 +1,13 @@
+import ./jobs { Work }
 import ./protocol
 
 fn solving(level: Name) -> Request { Request { level, question: :solve, budget: 100 } }
 
 fn text_of(notices: [Notice]) -> Text { notices.map(each => protocol.notice_line(each)).join("") }
+
+fn first_report(job: Job) -> Report { Work.new(Frozen.of(job)).step().report }
+
+fn last_report(job: Job) -> Report { Report.of_failure(Frozen.of(job)) }
 
 // Searches s and t are on the pond, and u is on the lake.
 fn busy_session() -> Session {
@@ -25,10 +30,11 @@ test "an edit restarts that board's searches, and leaves the others alone" {
 
 test "a report that was on its way at an edit is dropped" {
   var session = busy_session()
-  outdated = session.running_jobs()[0]
+  outdated = session.jobs_since(0)[0]
   _ = session.put_board("pond", Board.parse("S~G"))
-  expect session.hear(outdated, :done(:verdict(:shortest([:right])))) is none
-  expect session.hear(session.running_jobs()[0], :done(:verdict(:impossible)))?.revision == 2
+  expect session.hear(last_report(outdated)) is none
+  expect session.hear(first_report(session.jobs_since(0)[0]))
+    == Notice { tag: "s", revision: 2, event: :done(:verdict(:impossible)) }
 }
 
 test "putting the same board again restarts nothing" {
@@ -39,20 +45,20 @@ test "putting the same board again restarts nothing" {
 
 test "dropping a board cancels its searches, even if it's put back at once" {
   var session = busy_session()
-  dropped = session.running_jobs()[0]
+  dropped = session.jobs_since(0)[0]
   expect text_of(session.drop_board("pond")) == "done s 1 canceled\ndone t 1 canceled\n"
   expect session.running_jobs().map(job => job.tag) == ["u"]
 
   _ = session.put_board("pond", Board.parse("S~G"))
   _ = session.start("s", solving("pond"))
-  expect session.hear(dropped, :depth(1)) is none
+  expect session.hear(first_report(dropped)) is none
 }
 
 test "a connection has at most 32 searches, and one that ends makes room" {
   var session = busy_session()
   for i in 3..32 { _ = session.start("s{i}", solving("pond")) }
   expect session.start("more", solving("pond")) fails :too_many_searches
-  _ = session.hear(session.running_jobs()[0], :done(:failed))
+  _ = session.hear(last_report(session.jobs_since(0)[0]))
   expect text_of(session.start("more", solving("pond"))) == "started more 1\n"
 }
 
@@ -74,7 +80,7 @@ fn follow(edit running: Map<Text, Int>, notice: Notice) {
   if notice.event is :done(_) { running.swap_remove(notice.tag) }
 }
 
-fn take_step(edit session: Session, step: Step, jobs: [Job]) -> List<Notice> {
+fn take_step(edit session: Session, step: Step, started: [Job]) -> List<Notice> {
   match step {
     :put(place, is_thawed) => {
       session.put_board(place.name, Board.parse(if is_thawed { "S~G" } else { "S.G" }))
@@ -84,10 +90,10 @@ fn take_step(edit session: Session, step: Step, jobs: [Job]) -> List<Notice> {
       session.start(tag.name, Request { ..solving(place.name), is_watch })
     :cancel(tag) => session.cancel(tag.name)
     :report(index, is_last) => {
-      if jobs.is_empty() { return [] }
-      job = jobs[index % jobs.size]
+      if started.is_empty() { return [] }
+      job = started[index % started.size]
       before = copy session
-      notice = session.hear(job.id, if is_last { :done(:failed) } else { :depth(1) })
+      notice = session.hear(if is_last { last_report(job) } else { first_report(job) })
       expect (notice is not none) == before.running_jobs().has(job.id)
 
       heard = notice else return []
@@ -99,13 +105,13 @@ fn take_step(edit session: Session, step: Step, jobs: [Job]) -> List<Notice> {
 }
 
 test "each start gets one done, and only current boards are heard of" (steps: List<Step>) {
-  var session = Session.new(), jobs = List<Job>(), running = Map<Text, Int>()
+  var session = Session.new(), started = List<Job>(), running = Map<Text, Int>()
   _ = session.put_board("pond", Board.parse("S.G"))
   for step in steps {
-    notices = take_step(edit session, step, jobs) catch SessionError(_) { [] }
+    notices = take_step(edit session, step, started) catch SessionError(_) { [] }
     for notice in notices { follow(edit running, notice) }
-    jobs += session.jobs_since(jobs.size)
-    expect jobs.size == session.jobs_started
+    started += session.jobs_since(started.size)
+    expect started.size == session.jobs_started
     expect session.running_jobs().map(job => job.tag).sorted() == running.keys().sorted()
   }
 }

@@ -27,7 +27,7 @@ fn converse(edit connection: listener.Connection) {
   var session = Session.new()
   reports_changed = Desk.signals().reports_changed
   loop {
-    notices = Desk.take_reports().filter_map(report => session.hear(report.job.id, report.event))
+    notices = Desk.take_reports().filter_map(report => session.hear(report))
     connection.send(lines_for(notices))
 
     connection.mark_idle()
