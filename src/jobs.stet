@@ -1,11 +1,15 @@
-// A job answers one question about one revision of a board. It goes in steps, which never wait,
-// and each step ends with a report.
+// A job answers one question about one revision of a board. It goes in short steps, which never
+// wait, so that jobs can take turns.
 import ./board { Board }
 import ./hints { Hint }
 import ./rocks { RockTest, Tally }
 import ./rules
 import ./search { Search, Verdict }
 import ./skating { Direction, IllegalMove }
+
+// A few milliseconds. A helper thread finishes one step before it takes another, so with long
+// steps, a few hard levels would hold up every other search.
+const slides_per_step = 100_000
 
 pub type Question = solve | hint(played: List<Direction>) | rocks
 
@@ -58,56 +62,88 @@ pub fn Report.of_failure(job: Frozen<Job>) -> Report { Report { job, event: :don
 pub type Work { job: Frozen<Job>, stage: Stage }
   claim fits(@stage, @job)
 
-type Stage = fresh | searching(Search) | testing_rocks(base: Verdict, from: Size, tally: Tally)
+type Stage =
+  | fresh
+  | searching(Search)
+  | between_rocks(survey: Survey, from: Size)
+  | testing_rock(survey: Survey, square: Size, search: Search)
+
+// The verdict on the whole board, and the effects of the rocks so far.
+data Survey { base: Verdict, tally: Tally = Tally {} }
 
 spec fn fits(stage: Stage, job: Job) -> Bool {
   match stage {
     :fresh => true
-    :searching(progress) => position_of(job) == progress.board
-    :testing_rocks(base, _, _) => search.is_true_of(base, job.board)
+    :searching(current) => position_of(job) == current.board
+    :between_rocks(survey, _) => search.is_true_of(survey.base, job.board)
+    :testing_rock(survey, square, current) => {
+      search.is_true_of(survey.base, job.board)
+        and job.board.tiles.get(square) == :rock
+        and current.board == rocks.cleared(job.board, square)
+    }
   }
 }
 
 pub fn Work.new(job: Frozen<Job>) -> Work { Work { job, stage: :fresh } }
 
-pub data Step { report: Report, rest: Work? }
+pub data Step { report: Report?, rest: Work? }
 
 pub fn Work.step(self) -> Step {
-  claim result.report.job == @job and (result.rest is none or result.rest?.job == @job)
-  claim (result.rest is none) == (result.report.event is :done(_))
+  claim if result.report is some(report) { report.job == @job }
+  claim if result.rest is some(rest) { rest.job == @job }
+  claim (result.rest is none) == (result.report?.event is some(:done(_)))
 
-  (event, next) = match @stage {
+  (news, next) = match @stage {
     :fresh => begin(@job)
-    :searching(progress) => search_deeper(@job, progress)
-    :testing_rocks(base, from, tally) => test_next_rock(@job, base, from, tally)
+    :searching(current) => search_on(@job, current)
+    :between_rocks(survey, from) => pick_rock(@job, survey, from)
+    :testing_rock(survey, square, current) => test_rock(@job, survey, square, current)
   }
 
-  Step { report: Report { job: @job, event }, rest: next.map(stage => Work { job: @job, stage }) }
+  Step {
+    report: news.map(event => Report { job: @job, event }),
+    rest: next.map(stage => Work { job: @job, stage }),
+  }
 }
 
-fn begin(job: Job) -> (Event, Stage?) {
+fn begin(job: Job) -> (Event?, Stage?) {
   var position = job.board
   if job.question is :hint(played) {
     position = skating.play(job.board, played) catch move { return (:done(:illegal(move)), none) }
   }
 
-  search_deeper(job, Search.new(position, job.budget))
+  search_on(job, Search.new(position, job.budget))
 }
 
-fn search_deeper(job: Job, progress: Search) -> (Event, Stage?) {
-  match (progress.next_round(), job.question) {
+fn search_on(job: Job, current: Search) -> (Event?, Stage?) {
+  match (current.advance(slides_per_step), job.question) {
+    (:paused(next), _) => (none, :searching(next))
     (:deeper(next), _) => (:depth(next.depth()), :searching(next))
-    (:ended(verdict), :rocks) => (:base(verdict), :testing_rocks(verdict, 0, Tally {}))
+    (:ended(base), :rocks) => (:base(base), :between_rocks(Survey { base }, 0))
     (:ended(:shortest(moves)), :hint(_)) => (:done(:hint(hints.from_solution(moves))), none)
     (:ended(verdict), :hint(_) | :solve) => (:done(:verdict(verdict)), none)
   }
 }
 
 // Each rock's search has the whole budget, so that one hard rock doesn't leave the rest undecided.
-fn test_next_rock(job: Job, base: Verdict, from: Size, tally: Tally) -> (Event, Stage?) {
-  proved require search.is_true_of(base, job.board)
+fn pick_rock(job: Job, survey: Survey, from: Size) -> (Event?, Stage?) {
+  offset = job.board.tiles[from..].find(:rock) else return (:done(:tally(survey.tally)), none)
+  square = from + offset
+  (
+    none,
+    :testing_rock(survey, square, Search.new(rocks.without_rock(job.board, square), job.budget)),
+  )
+}
 
-  square = from + (job.board.tiles[from..].find(:rock) else return (:done(:tally(tally)), none))
-  found = rocks.test_rock(job.board, base, square, job.budget)
-  (:rock(found), :testing_rocks(base, square + 1, tally.plus(found.effect)))
+fn test_rock(job: Job, survey: Survey, square: Size, current: Search) -> (Event?, Stage?) {
+  proved require fits(:testing_rock(survey, square, current), job)
+
+  match current.advance(slides_per_step) {
+    :paused(next) | :deeper(next) => (none, :testing_rock(survey, square, next))
+    :ended(verdict) => {
+      found = rocks.judge(job.board, survey.base, square, verdict)
+      tally = survey.tally.plus(found.effect)
+      (:rock(found), :between_rocks(Survey { ..survey, tally }, square + 1))
+    }
+  }
 }

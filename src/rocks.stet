@@ -22,10 +22,16 @@ pub fn Tally.plus(self, effect: Effect) -> Tally {
 pub spec fn is_true_of(found: RockTest, board: Board) -> Bool {
   square = found.row * board.width + found.column
   if not (0 <= found.column < board.width and 0 <= square < board.tiles.size) { return false }
-  without = Board { ..board, tiles: board.tiles.with_item_at(square, :ice) }
+  without = cleared(board, square)
   board.tiles[square] is :rock
     and search.is_true_of(found.verdict, without)
     and is_effect(found.effect, board, without)
+}
+
+pub spec fn cleared(board: Board, square: Int) -> Board {
+  require 0 <= square < board.tiles.size
+
+  Board { ..board, tiles: board.tiles.with_item_at(square, :ice) }
 }
 
 spec fn is_effect(effect: Effect, a: Board, b: Board) -> Bool {
@@ -36,15 +42,19 @@ spec fn is_effect(effect: Effect, a: Board, b: Board) -> Bool {
   }
 }
 
-// `base` is the verdict on the board with all of its rocks.
-pub fn test_rock(board: Board, base: Verdict, square: Int, budget: Size) -> RockTest {
-  proved require search.is_true_of(base, board), board.tiles.get(square) == :rock
-  claim is_true_of(result, board)
-
+pub fn without_rock(board: Board, square: Int) -> Board {
   var without = copy board
   without.tiles[square] = :ice
-  verdict = search.solve(without, budget)
-  proof comparing_is_right(base, board, verdict, without)
+  without
+}
+
+// `base` is the verdict on the whole board, and `verdict` is the one without this rock.
+pub fn judge(board: Board, base: Verdict, square: Int, take verdict: Verdict) -> RockTest {
+  proved require board.tiles.get(square) == :rock
+  proved require search.is_true_of(base, board), search.is_true_of(verdict, cleared(board, square))
+  claim is_true_of(result, board)
+
+  proof comparing_is_right(base, board, verdict, cleared(board, square))
   RockTest {
     column: square % board.width,
     row: square / board.width,

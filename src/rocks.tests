@@ -1,3 +1,4 @@
+import ./jobs { Job, JobId, Work }
 import ./model { Sketch }
 
 test "a search that's undecided shows that a rock matters only if it looked deep enough" {
@@ -10,19 +11,30 @@ test "a search that's undecided shows that a rock matters only if it looked deep
   expect compare(:undecided(9), each(Verdict.impossible, :undecided(9))) == :undecided
 }
 
+fn test_each_rock(drawing: Str, budget: Size) -> List<RockTest> {
+  id = JobId { tag: "r", number: 0 }
+  var work = Work.new(Frozen.of(Job { id, board: Board.parse(drawing), question: :rocks, budget }))
+  var tests = List<RockTest>()
+  loop {
+    step = work.step()
+    if step.report?.event is some(:rock(found)) { tests.push(found) }
+    work = step.rest else return tests
+  }
+}
+
 test "each rock's effect agrees with the model" (sketch: Sketch, small_budget: u8) {
   drawing = sketch.drawing()
-  board = Board.parse(drawing)
   fewest = model.start(drawing).fewest_moves()
-  for square, tile in board.tiles {
-    if tile is not :rock { continue }
-    found = test_rock(board, search.solve(board, 1_000_000), square, 1_000_000)
+  tests = test_each_rock(drawing, 1_000_000)
+  hurried = test_each_rock(drawing, small_budget)
+  expect Set.of(tests.map(found => (found.column, found.row))).size == drawing.count("#")
+  expect tests.size == drawing.count("#") and hurried.size == tests.size
+
+  for index, found in tests {
     at = found.row * (sketch.width + 1) + found.column
     expect drawing[at] == '#'
     without = model.start("{drawing[..at]}.{drawing[at + 1..]}").fewest_moves()
     expect found.effect == if without == fewest { Effect.spare } else { :matters }
-
-    hurried = test_rock(board, search.solve(board, small_budget), square, small_budget)
-    expect hurried.effect is :undecided or hurried.effect == found.effect
+    expect hurried[index].effect is :undecided or hurried[index].effect == found.effect
   }
 }

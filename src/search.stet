@@ -22,14 +22,21 @@ pub spec fn is_true_of(verdict: Verdict, board: Board) -> Bool {
 }
 
 // `budget` is the number of slides that the search may still try.
-pub type Search { pub readonly board: Board, bounds: List<Size?>, least_moves: Size, budget: Size }
+pub type Search {
+  pub readonly board: Board,
+  bounds: Frozen<List<Size?>>,
+  least_moves: Size,
+  budget: Size,
+  bookmarks: List<Bookmark> = [],  // Where this round paused, if it has begun.
+}
   claim are_lower_bounds(@bounds, @board)
   claim rules.has_no_solution_within(@board, @least_moves - 1)
+  claim are_honest(@bookmarks, @board, List.filled(@board.tiles.size, false), @least_moves)
 
 pub fn Search.new(board: Board, budget: Size) -> Search {
   claim result.board == board
 
-  Search { board, bounds: estimate(board), least_moves: 0, budget }
+  Search { board, bounds: Frozen.of(estimate(board)), least_moves: 0, budget }
 }
 
 // No solution has this many moves or fewer.
@@ -39,50 +46,43 @@ pub fn Search.depth(self) -> Int {
   @least_moves - 1
 }
 
-pub type Round = deeper(Search) | ended(Verdict)
+pub type Progress = paused(Search) | deeper(Search) | ended(Verdict)
 
-pub fn Search.next_round(self) -> Round {
+// Searches to the end of the round, or pauses after `max_slides` so that others can have a turn.
+pub fn Search.advance(self, max_slides: Size) -> Progress {
   claim if result is :ended(verdict) { is_true_of(verdict, @board) }
+  claim if result is :ended(:undecided(_)) { @budget <= max_slides }
+  claim if result is :paused(next) { next.board == @board and next.budget == @budget - max_slides }
   claim if result is :deeper(next) { next.board == @board and next.least_moves > @least_moves }
 
-  var visited = List.filled(@board.tiles.size, false), budget = @budget
+  var visited = List.filled(@board.tiles.size, false), fuel: Size = min(@budget, max_slides)
   prove every moves: List<Direction> {
     if rules.is_solution(@board, moves) { has_direct_route(@board, visited, moves.size) }
   } by {
     routes.solution_gives_direct_route(@board, visited, moves)
   }
 
-  match probe(@board, @least_moves, @bounds, edit visited, edit budget) {
+  reserve = @budget - fuel
+  match take probe(@board, @least_moves, @bookmarks, @bounds, edit visited, edit fuel) {
     :found(moves) => :ended(:shortest(moves))
-    :needs(least_moves) => :deeper(Search { ..self, least_moves, budget })
-    :dead_end => :ended(:impossible)
-    :out_of_budget => :ended(:undecided(@depth()))
-  }
-}
-
-pub fn solve(board: Board, budget: Size) -> Verdict {
-  claim is_true_of(result, board)
-
-  var search = Search.new(board, budget)
-  loop {
-    invariant search.board == board
-
-    match take search.next_round() {
-      :deeper(next) => search = next
-      :ended(verdict) => return verdict
+    :needs(some(least_moves)) => {
+      :deeper(Search { ..self, least_moves, budget: reserve + fuel, bookmarks: [] })
     }
+    :needs(none) => :ended(:impossible)
+    :paused(_) if reserve == 0 => :ended(:undecided(@depth()))
+    :paused(bookmarks) => :paused(Search { ..self, budget: reserve, bookmarks })
   }
 }
 
 type Outcome =
   | found(List<Direction>)
-  | needs(Size)  // Any route from here takes at least this many moves, which is too many.
-  | dead_end     // No route from here reaches the goal, however long it is.
-  | out_of_budget
+  // Any route from here takes at least this many moves. With none, there's no route.
+  | needs(Size?)
+  | paused(List<Bookmark>)
 
-spec fn rules_out(outcome: Outcome, move_count: Int) -> Bool {
-  outcome is :dead_end or (outcome is :needs(least) and move_count < least)
-}
+// How far a probe had got at one square of its route: the number of directions that it had
+// finished with, and what those need. A list of them has the deepest first.
+data Bookmark { tried: Int, least: Size? } where 0 <= tried < 4
 
 // Looks for a route of at most `moves_left` moves that never rests on a square twice, or on one
 // that's `visited`. Coming back would only put the skater on worse ice.
@@ -90,18 +90,21 @@ spec fn rules_out(outcome: Outcome, move_count: Int) -> Bool {
 fn probe(
   board: Board,
   moves_left: Int,
+  bookmarks: [Bookmark],
   bounds: [Size?],
   edit visited: [Bool],
-  edit budget: Size,
+  edit fuel: Size,
 ) -> Outcome {
   proved require are_lower_bounds(bounds, board), visited.size == board.tiles.size
+  proved require are_honest(bookmarks, board, visited, moves_left)
   decreases moves_left
   claim visited == old visited
   claim if result is :found(moves) { rules.is_solution(board, moves) and moves.size <= moves_left }
-  claim if result is :needs(least) { least > moves_left }
-  claim if result is :out_of_budget { budget == 0 }
-  claim every count: Int {
-    if rules_out(result, count) { not has_direct_route(board, old visited, count) }
+  claim if result is :paused(marks) { fuel == 0 and are_honest(marks, board, visited, moves_left) }
+  claim if result is :needs(least) {
+    not is_at_most(least, moves_left) and every count: Int {
+      if has_direct_route(board, visited, count) { is_at_most(least, count) }
+    }
   }
 
   prove every count: Int {
@@ -111,44 +114,78 @@ fn probe(
     estimates.never_overestimate(bounds, board, count)
   }
 
-  if visited[board.skater] { return :dead_end }
-  least = bounds[board.skater] else return :dead_end
-  if least > moves_left { return :needs(least) }
+  if visited[board.skater] { return :needs(none) }
+  bound = bounds[board.skater] else return :needs(none)
+  if bound > moves_left { return :needs(bound) }
   if board.skater == board.goal { return :found([]) }
 
-  var outcome = Outcome.dead_end
   visited[board.skater] = true
   spec marked = visited
-  for index, direction in Direction.all {
-    invariant visited == marked
-    invariant outcome is :dead_end or (outcome is :needs(fewest) and fewest > moves_left)
-    invariant every tried in Direction.all[..index] {
-      every count: Int {
-        if count > 0 and rules_out(outcome, count) and rules.moved(board, tried) is some(after) {
-          not has_direct_route(after, marked, count - 1)
-        }
-      }
-    }
+  resume = bookmarks.last() else Bookmark { tried: 0, least: none }
+  var least = resume.least, inner = bookmarks[..max(bookmarks.size - 1, 0)], ending: Outcome? = none
+  for tried in resume.tried..4 {
+    invariant visited == marked and ending is none
+    invariant has_ruled_out(tried, least, board, marked, moves_left)
+    invariant inner.is_empty()
+      or (tried == resume.tried and inner == bookmarks[..bookmarks.size - 1])
 
-    if budget == 0 {
-      outcome = :out_of_budget
+    // A slide that leads back to a bookmark was paid for before the pause.
+    if inner.is_empty() and fuel == 0 {
+      ending = :paused([Bookmark { tried, least }])
       break
     }
 
-    budget -= 1
+    if inner.is_empty() { fuel -= 1 }
+    deeper = replace(edit inner, [])
+    direction = Direction.all[tried]
     next = skating.slide(board, direction) catch _ { continue }
     proof estimates.hold_after_move(bounds, board, direction)
-    match probe(next, moves_left - 1, bounds, edit visited, edit budget) {
-      :found(rest) => outcome = :found([direction] + rest)
-      :out_of_budget => outcome = :out_of_budget
-      :needs(rest) if outcome is :needs(fewest) => outcome = :needs(min(fewest, rest + 1))
-      :needs(rest) => outcome = :needs(rest + 1)
-      :dead_end => {}
+    match take probe(next, moves_left - 1, deeper, bounds, edit visited, edit fuel) {
+      :found(rest) => ending = :found([direction] + rest)
+      :paused(marks) => ending = :paused(marks + [Bookmark { tried, least }])
+      :needs(some(rest)) => least = min(rest + 1, least else rest + 1)
+      :needs(none) => {}
     }
 
-    if outcome is :found(_) | :out_of_budget { break }
+    if ending is not none { break }
   }
 
   visited[board.skater] = false
-  outcome
+  ending else :needs(least)
+}
+
+// Each direct route that begins in one of the first `tried` directions takes at least `least`
+// moves, which is more than `moves_left`.
+spec fn has_ruled_out(
+  tried: Int,
+  least: Size?,
+  board: Board,
+  marked: [Bool],
+  moves_left: Int,
+) -> Bool {
+  not is_at_most(least, moves_left) and every direction: Direction {
+    every count: Int {
+      if Int(direction) < tried
+          and count > 0
+          and rules.moved(board, direction) is some(next)
+          and has_direct_route(next, marked, count - 1) {
+        is_at_most(least, count)
+      }
+    }
+  }
+}
+
+// A probe that resumes at these bookmarks skips only what has been ruled out.
+spec fn are_honest(bookmarks: [Bookmark], board: Board, visited: [Bool], moves_left: Int) -> Bool {
+  decreases bookmarks.size
+
+  mark = bookmarks.last() else return true
+  if visited.size != board.tiles.size { return false }
+  marked = visited.with_item_at(board.skater, true)
+  has_ruled_out(mark.tried, mark.least, board, marked, moves_left)
+    and if rules.moved(board, Direction.all[mark.tried]) is some(next) {
+      are_honest(bookmarks[..bookmarks.size - 1], next, marked, moves_left - 1)
+    } else {
+      true
+    }
 }

@@ -2,8 +2,23 @@ import ./model { Sketch }
 
 const plenty = 1_000_000
 
+// Returns the verdict, and the depths that were reached on the way.
+fn run(board: Board, budget: Size, max_slides: Size) -> (Verdict, List<Int>) {
+  var search = Search.new(board, budget), depths = List<Int>()
+  loop {
+    match take search.advance(max_slides) {
+      :paused(next) => search = next
+      :deeper(next) => {
+        depths.push(next.depth())
+        search = next
+      }
+      :ended(verdict) => return (verdict, depths)
+    }
+  }
+}
+
 fn verdict_of(drawing: Str, budget: Size = plenty) -> Verdict {
-  solve(Board.parse(drawing), budget)
+  run(Board.parse(drawing), budget, plenty).0
 }
 
 test "it finds a shortest solution" {
@@ -18,12 +33,17 @@ test "a level is impossible if the skater can't stop on the goal, or the ice giv
 }
 
 test "a skater who's on the goal needs no moves, and no budget" {
-  expect solve(skating.play(Board.parse("SG"), [:right]), 0) == :shortest([])
+  expect run(skating.play(Board.parse("SG"), [:right]), 0, 1).0 == :shortest([])
 }
 
 test "a search that runs out of budget is undecided, and says how deep it looked" {
   expect verdict_of("#S#/G../#..", 1) == :undecided(3)
   expect verdict_of("#S#/G,./#..", 1) == :undecided(3)
+}
+
+test "pauses change neither the verdict nor what the budget buys" (sketch: Sketch, budget: u8) {
+  board = Board.parse(each(sketch.drawing(), "S...#./.#..../....#./#.#.../##G,.#/###..#"))
+  expect run(board, budget, each(1, 2, 7)) == run(board, budget, plenty)
 }
 
 fn expect_to_match_the_model(drawing: Str, budget: Size) {

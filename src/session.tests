@@ -5,7 +5,9 @@ fn solving(level: Name) -> Request { Request { level, question: :solve, budget: 
 
 fn text_of(notices: [Notice]) -> Text { notices.map(each => protocol.notice_line(each)).join("") }
 
-fn first_report(job: Job) -> Report { Work.new(Frozen.of(job)).step().report }
+fn first_report(job: Job) -> Report {
+  Work.new(Frozen.of(job)).step().report else panic("no report")
+}
 
 fn last_report(job: Job) -> Report { Report.of_failure(Frozen.of(job)) }
 

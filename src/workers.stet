@@ -2,10 +2,14 @@
 // collects their reports, so only that task touches the session or the socket.
 import cores
 import tasks
+import server/slots
 import ./jobs { Job, JobId, Report, Step, Work }
 
 // Beyond this, jobs wait for the editor to read, so a slow one can't fill the server's memory.
 const max_unread_reports = 64
+
+// Most hints take fewer steps than this, and so never wait behind long jobs.
+const steps_without_waiting = 8
 const job_limits = tasks.Limits { memory: 64 << 20 }
 
 pub shared port Desk = Trays {
@@ -86,13 +90,26 @@ fn run_job(job: Frozen<Job>) {
   }
 }
 
-// The steps run on helper threads, and a cancel stops one partway.
 fn work_through(job: Frozen<Job>) {
-  var work = Work.new(job)
-  while take cores.compute(() => work.step()) is some(Step { report, rest }) {
-    send(report)
+  var work = Work.new(job), steps_taken = 0
+  loop {
+    Step { report, rest } = take_step(work, is_new: steps_taken < steps_without_waiting) else return
+    if report is some(news) { send(news) }
     work = rest else return
+    steps_taken += 1
   }
+}
+
+// Runs a step on a helper thread, or returns none if the job is canceled. All connections' long
+// jobs take turns at the cores, which leaves the main thread free to answer commands.
+fn take_step(work: Work, is_new: Bool) -> Step? {
+  if is_new { return cores.compute(() => work.step()) }
+  try slots.run_when_free(
+    "steps",
+    () => cores.count(),
+    forever,
+    () => cores.compute(() => work.step()),
+  )
 }
 
 fn send(take report: Report) {
