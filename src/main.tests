@@ -260,6 +260,21 @@ test "a hint doesn't wait for a long search on the same connection" with scenari
   })
 }
 
+test "an editor who stops reading holds up nobody, and loses no report" with scenarios {
+  with_server(() => {
+    searches = List.filled_by(8, i => "rocks {"r".repeat(60)}{i} pit\n").join("")
+    first = write_bytes("a", "board pit {quarry}\n" + searches, 0s).bytes().utf8_lossy()
+    wait(10s)
+    expect last_line(send("b", "board pit SG\nsolve r pit\n")) == "done r 1 shortest 1 R"
+
+    rest = write_bytes_until("a", "", 60s, so_far => {
+      (first + so_far.bytes().utf8_lossy()).count(" rocks 0 300 0\n") == 8
+    })
+
+    expect (first + rest.bytes().utf8_lossy()).count(" spare shortest 1 R\n") == 8 * 300
+  })
+}
+
 test "an editor who leaves in the middle of a search disturbs nobody" with scenarios {
   with_server(() => {
     _ = write_bytes("a", "board pit {quarry}\nrocks r pit\nrocks s pit\n", 0s)
