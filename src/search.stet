@@ -4,7 +4,7 @@ import ./board { Board }
 import ./estimates { are_lower_bounds, estimate, is_at_most }
 import ./routes { has_direct_route }
 import ./rules
-import ./skating { Direction }
+import ./skating { Direction, Footprint }
 
 pub type Verdict =
   | shortest(List<Direction>)
@@ -63,7 +63,16 @@ pub fn Search.advance(self, max_slides: Size) -> Progress {
   }
 
   reserve = @budget - fuel
-  match take probe(@board, @least_moves, @bookmarks, @bounds, edit visited, edit fuel) {
+  var board = copy @board, footprints = List<Footprint>()
+  match take probe(
+    edit board,
+    @least_moves,
+    @bookmarks,
+    @bounds,
+    edit visited,
+    edit footprints,
+    edit fuel,
+  ) {
     :found(moves) => :ended(:shortest(moves))
     :needs(some(least_moves)) => {
       :deeper(Search { ..self, least_moves, budget: reserve + fuel, bookmarks: [] })
@@ -85,20 +94,22 @@ type Outcome =
 data Bookmark { tried: Int, least: Size? } where 0 <= tried < 4
 
 // Looks for a route of at most `moves_left` moves that never rests on a square twice, or on one
-// that's `visited`. Coming back would only put the skater on worse ice.
+// that's `visited`. Coming back would only put the skater on worse ice. It plays on one
+// board and takes each move back, since a copy for each move of a long route would take megabytes.
 // allow(deep-input): each level marks another square, and a board has at most 4,096.
 fn probe(
-  board: Board,
+  edit board: Board,
   moves_left: Int,
   bookmarks: [Bookmark],
   bounds: [Size?],
   edit visited: [Bool],
+  edit footprints: List<Footprint>,
   edit fuel: Size,
 ) -> Outcome {
   proved require are_lower_bounds(bounds, board), visited.size == board.tiles.size
   proved require are_honest(bookmarks, board, visited, moves_left)
   decreases moves_left
-  claim visited == old visited
+  claim board == old board and visited == old visited and footprints == old footprints
   claim if result is :found(moves) { rules.is_solution(board, moves) and moves.size <= moves_left }
   claim if result is :paused(marks) { fuel == 0 and are_honest(marks, board, visited, moves_left) }
   claim if result is :needs(least) {
@@ -121,9 +132,11 @@ fn probe(
 
   visited[board.skater] = true
   spec marked = visited
+  steps_so_far = footprints.size
   resume = bookmarks.last() else Bookmark { tried: 0, least: none }
   var least = resume.least, inner = bookmarks[..max(bookmarks.size - 1, 0)], ending: Outcome? = none
   for tried in resume.tried..4 {
+    invariant board == old board and footprints == old footprints
     invariant visited == marked and ending is none
     invariant has_ruled_out(tried, least, board, marked, moves_left)
     invariant inner.is_empty()
@@ -138,9 +151,12 @@ fn probe(
     if inner.is_empty() { fuel -= 1 }
     deeper = replace(edit inner, [])
     direction = Direction.all[tried]
-    next = skating.slide(board, direction) catch _ { continue }
     proof estimates.hold_after_move(bounds, board, direction)
-    match take probe(next, moves_left - 1, deeper, bounds, edit visited, edit fuel) {
+    skating.slide(edit board, direction, edit footprints) catch _ { continue }
+    outcome =
+      probe(edit board, moves_left - 1, deeper, bounds, edit visited, edit footprints, edit fuel)
+    skating.take_back(edit board, edit footprints, steps_so_far)
+    match take outcome {
       :found(rest) => ending = :found([direction] + rest)
       :paused(marks) => ending = :paused(marks + [Bookmark { tried, least }])
       :needs(some(rest)) => least = min(rest + 1, least else rest + 1)

@@ -12,23 +12,63 @@ pub table Direction | letter: Str {
 
 pub type Mishap = blocked | water
 
-// Returns the board after one move.
-pub fn slide(board: Board, direction: Direction) -> Board fails Mishap {
-  claim if succeeds { rules.moved(board, direction) == result }
-  claim if fails { rules.moved(board, direction) is none }
-  claim (fails :blocked) == rules.is_blocked(board, direction)
+// A square that the skater has left, and what it was like before.
+pub data Footprint { square: Int, tile: Tile }
 
-  if open_square_ahead(board, board.skater, direction) is none { fail Mishap.blocked }
-  var after = copy board
-  while open_square_ahead(after, after.skater, direction) is some(square) {
-    invariant rules.glided(after, direction) == rules.glided(board, direction)
-
-    if after.tiles[square] is :water { fail Mishap.water }
-    after.tiles[after.skater] = weakened(after.tiles[after.skater])
-    after.skater = square
+// Makes one move, and adds the footprints that `take_back` needs to undo it. An illegal move
+// changes nothing.
+pub fn slide(edit board: Board, direction: Direction, edit footprints: List<Footprint>)
+    fails Mishap {
+  claim if succeeds { rules.moved(old board, direction) == board }
+  claim if fails {
+    rules.moved(old board, direction) is none and footprints == old footprints
   }
 
-  after
+  claim (fails :blocked) == rules.is_blocked(old board, direction)
+  claim (old footprints).is_prefix_of(footprints)
+  claim retraced(board, footprints[(old footprints).size..]) == old board
+
+  if open_square_ahead(board, board.skater, direction) is none { fail Mishap.blocked }
+  earlier = footprints.size
+  while open_square_ahead(board, board.skater, direction) is some(square) {
+    invariant rules.glided(board, direction) == rules.glided(old board, direction)
+    invariant (old footprints).is_prefix_of(footprints)
+    invariant retraced(board, footprints[earlier..]) == old board
+
+    if board.tiles[square] is :water {
+      take_back(edit board, edit footprints, earlier)
+      fail Mishap.water
+    }
+
+    footprints.push(Footprint { square: board.skater, tile: board.tiles[board.skater] })
+    board.tiles[board.skater] = weakened(board.tiles[board.skater])
+    board.skater = square
+  }
+}
+
+// Undoes all but the first `kept` footprints.
+pub fn take_back(edit board: Board, edit footprints: List<Footprint>, kept: Size) {
+  require kept <= footprints.size
+  claim footprints == (old footprints)[..kept]
+  claim board == retraced(old board, (old footprints)[kept..])
+
+  for at in reverse kept..footprints.size {
+    invariant retraced(board, footprints[kept..at]) == retraced(old board, footprints[kept..])
+
+    board.tiles[footprints[at].square] = footprints[at].tile
+    board.skater = footprints[at].square
+  }
+
+  footprints.truncate(kept)
+}
+
+pub spec fn retraced(board: Board, footprints: [Footprint]) -> Board {
+  decreases footprints.size
+
+  Footprint { square, tile } = footprints.last() else return board
+  if not 0 <= square < board.tiles.size { return board }
+  before = Board { ..board, tiles: board.tiles.with_item_at(square, tile), skater: square }
+  retraced(before, footprints[..footprints.size - 1])
 }
 
 // Where a move from `start` would end, or none if it's illegal. It doesn't wear the ice.
@@ -88,11 +128,11 @@ pub fn play(board: Board, moves: [Direction]) -> Board fails IllegalMove {
   claim if succeeds { rules.replayed(board, moves) == result }
   claim if fails { rules.replayed(board, moves) is none }
 
-  var position = board
+  var position = board, footprints = List<Footprint>()
   for index, direction in moves {
     invariant rules.replayed(position, moves[index..]) == rules.replayed(board, moves)
 
-    position = slide(position, direction) catch mishap {
+    slide(edit position, direction, edit footprints) catch mishap {
       fail IllegalMove { number: index + 1, mishap }
     }
   }

@@ -29,15 +29,23 @@ test "moves read back as they're written" (moves: List<Direction>) {
 
 expect parse_moves("RdL") is none
 
-test "each move agrees with the model" (sketch: Sketch, moves: List<Direction>) {
+test "each move agrees with the model, and all can be taken back" (
+  sketch: Sketch,
+  moves: List<Direction>,
+) {
   var board = Board.parse(sketch.drawing()), game = model.start(sketch.drawing())
+  var footprints = List<Footprint>()
   for direction in moves {
     if game.after(direction.letter) is some(next) {
       game = next
-      board = slide(board, direction)
-      expect board.skater == game.y * sketch.width + game.x
+      slide(edit board, direction, edit footprints)
     } else {
-      expect slide(board, direction) fails _
+      expect slide(edit board, direction, edit footprints) fails _
     }
+
+    expect board.skater == game.y * sketch.width + game.x
   }
+
+  take_back(edit board, edit footprints, 0)
+  expect board == Board.parse(sketch.drawing())
 }

@@ -14,7 +14,7 @@ pub const options: listener.Options = listener.Options {
   read_timeout: 60s,
   files_per_connection: 0,
   memory_per_connection: 8 << 20,
-  limits: tasks.Limits { cpu: :per_slice(10s), memory: 16 << 20 },
+  limits: tasks.Limits { cpu: :per_slice(10s), memory: 64 << 20 },  // Its jobs count toward this.
 }
 
 pub fn handle_connection(edit connection: listener.Connection) {

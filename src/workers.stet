@@ -10,7 +10,7 @@ const max_unread_reports = 64
 
 // Most hints take fewer steps than this, and so never wait behind long jobs.
 const steps_without_waiting = 8
-const job_limits = tasks.Limits { memory: 64 << 20 }
+const job_limits = tasks.Limits { memory: 8 << 20 }
 
 pub shared port Desk = Trays {
   signals,
