@@ -1,0 +1,173 @@
+#!/usr/bin/env python3
+"""Runs the largest boards through the built server, and times it while its cores are full."""
+import os
+import random
+import socket
+import subprocess
+import time
+
+SIDE = 64
+MAX_BUDGET = 1_000_000_000
+PORT = int(os.environ["PORT"])
+
+
+class Editor:
+    def __init__(self):
+        self.socket = socket.create_connection(("127.0.0.1", PORT), timeout=60)
+        self.lines = self.socket.makefile()
+
+    def send(self, line):
+        self.socket.sendall(f"{line}\n".encode())
+
+    def read_until(self, start):
+        """Returns the lines that arrive, up to the first that begins with `start`."""
+        lines = []
+        while not lines or not lines[-1].startswith(start):
+            line = self.lines.readline()
+            assert line and not line.startswith("error"), line
+            lines.append(line.strip())
+        return lines
+
+    def ask(self, line, start):
+        self.send(line)
+        return self.read_until(start)[-1]
+
+    def close(self):
+        self.lines.close()
+        self.socket.close()
+
+
+def drawing(rows):
+    return "/".join("".join(row) for row in rows)
+
+
+def corridor():
+    """A board that's one winding corridor, and the moves that get through it."""
+    legs = []
+    for band in range(21):
+        along = "RL"[band % 2]
+        legs += [("D", 1), (along, 2), ("U", 1), (along, 2)] * 15 + [(along, 2), ("D", 3)]
+
+    rows = [["#"] * SIDE for _ in range(SIDE)]
+    x, y, moves = 0, 0, ""
+    for letter, length in legs:
+        for _ in range(length):
+            x += (letter == "R") - (letter == "L")
+            y += (letter == "D") - (letter == "U")
+            rows[y][x] = ","
+        if not moves.endswith(letter):
+            moves += letter
+    rows[0][0], rows[y][x] = "S", "G"
+    return drawing(rows), moves
+
+
+def trap():
+    """An open rink with countless routes, each of which ends by crossing a cracked square twice."""
+    rng = random.Random(1)
+    rows = [["#" if rng.random() < 0.15 else "." for _ in range(SIDE)] for _ in range(SIDE - 4)]
+    rows[30][30] = "S"
+    rows += ["." * (SIDE - 1) + "#"]
+    rows += [corner.rjust(SIDE, "#") for corner in ["#.#", "G,.", "#.."]]
+    return drawing(rows)
+
+
+def check_the_longest_solution():
+    board, moves = corridor()
+    editor = Editor()
+    editor.send(f"board b {board}")
+    assert editor.ask("solve s b", "done") == f"done s 1 shortest {len(moves)} {moves}"
+    assert editor.ask(f"hint h b {moves[:-2]}", "done") == f"done h 1 hint {moves[-2]} 2"
+
+    tally = editor.ask("rocks r b 100000", "done").split()
+    assert tally[3] == "rocks" and sum(map(int, tally[4:])) == board.count("#"), tally
+    editor.close()
+
+
+def check_a_full_connection():
+    board, moves = corridor()
+    editor = Editor()
+    for number in range(256):
+        editor.ask(f"board b{number} {board}", "ok")
+
+    editor.send("\n".join(f"watch solve s{number} b0" for number in range(32)))
+    for _ in range(32):
+        assert editor.read_until("done")[-1].endswith(f" 1 shortest {len(moves)} {moves}")
+
+    # A brush stroke sends a burst of edits, which leave the board as it was.
+    editor.send("\n".join(f"edit b0 1 0 {'~#'[number % 2]}" for number in range(200)))
+    editor.read_until("ok 201")
+    endings = []
+    while len(endings) < 32:
+        ending = editor.read_until("done")[-1]
+        if ending.split()[2:] != ["200", "outdated"]:
+            endings.append(ending)
+    assert all(ending.endswith(f" 201 shortest {len(moves)} {moves}") for ending in endings)
+    editor.close()
+
+
+def check_a_busy_server():
+    editors = [Editor() for _ in range(3)]
+    for editor in editors:
+        editor.send(f"board b {trap()}")
+        for number in range(31):
+            editor.ask(f"solve s{number} b {MAX_BUDGET}", "started")
+
+    # Each of those searches takes most of a minute, even with a core to itself.
+    started = time.monotonic()
+    for editor in editors + [Editor()]:
+        editor.send("board small #S#/G../#..")
+        assert editor.ask("hint h small D", "done") == "done h 1 hint R 3"
+    assert time.monotonic() - started < 10
+
+    # A search that's too long to skip the line still gets its share of the cores.
+    assert editors[0].ask("solve s b 500000", "done").startswith("done s 1 undecided ")
+    assert time.monotonic() - started < 40
+
+    for editor in editors[:2]:
+        editor.send(f"edit b {SIDE - 2} {SIDE - 2} ~")
+        endings = [editor.read_until("done")[-1].split()[2:] for _ in range(62)]
+        assert endings == [["1", "outdated"]] * 31 + [["2", "impossible"]] * 31, endings
+    editors[2].close()
+
+
+def check_that_the_searches_stopped(server):
+    def cpu_seconds():
+        with open(f"/proc/{server.pid}/stat") as stat:
+            return sum(map(int, stat.read().split()[13:15])) / os.sysconf("SC_CLK_TCK")
+
+    if not os.path.exists("/proc/self/stat"):
+        return
+    for _ in range(10):
+        before = cpu_seconds()
+        time.sleep(0.5)
+        if cpu_seconds() - before < 0.03:
+            return
+    raise AssertionError("searches that nobody wants are still running")
+
+
+def check_a_shutdown(server):
+    editor = Editor()
+    editor.send(f"board b {trap()}")
+    editor.ask(f"solve s b {MAX_BUDGET}", "depth")
+    server.terminate()
+    assert editor.read_until("bye")[-1] == "bye shutting_down"
+    editor.close()
+    assert server.wait(10) == 0
+
+
+def main():
+    command = [os.environ["PROGRAM"], "--listen", f"127.0.0.1:{PORT}"]
+    server = subprocess.Popen(command, stdout=subprocess.PIPE)
+    try:
+        assert server.stdout.readline().startswith(b"listening on ")
+        check_the_longest_solution()
+        check_a_full_connection()
+        check_a_busy_server()
+        check_that_the_searches_stopped(server)
+        check_a_shutdown(server)
+    finally:
+        server.kill()
+
+
+if __name__ == "__main__":
+    main()
