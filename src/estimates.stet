@@ -52,7 +52,6 @@ fn origins_of(board: Board) -> List<List<Int>> {
 
   var origins = List.filled(board.tiles.size, List<Int>())
   for square in 0..board.tiles.size {
-    invariant origins.size == board.tiles.size
     invariant every earlier in 0..square { is_listed(origins, board, earlier) }
 
     for direction in Direction.all {
@@ -122,7 +121,6 @@ pub proof fn never_overestimate(estimates: [Size?], board: Board, move_count: In
   decreases move_count
   claim if is_solvable_within(board, move_count) { is_at_most(estimates[board.skater], move_count) }
 
-  prove placed(board, board.skater) == board
   prove every direction: Direction {
     if move_count > 0
         and moved(board, direction) is some(next)
@@ -130,7 +128,6 @@ pub proof fn never_overestimate(estimates: [Size?], board: Board, move_count: In
       is_at_most(estimates[board.skater], move_count)
     }
   } by {
-    wear.gliding_wears_the_ice(board, direction)
     hold_after_move(estimates, board, direction)
     if moved(board, direction) is some(after) {
       never_overestimate(estimates, after, move_count - 1)

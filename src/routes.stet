@@ -66,8 +66,6 @@ proof fn shortest_route_is_direct(board: Board, visited: [Bool], move_count: Int
   decreases move_count
   claim has_direct_route(board, visited, move_count)
 
-  prove placed(board, board.skater) == board
-
   if is_solvable_within(board, move_count - 1) {
     prove every square in 0..visited.size {
       if visited[square] {

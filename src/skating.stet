@@ -32,7 +32,6 @@ pub fn slide(edit board: Board, direction: Direction, edit footprints: List<Foot
   earlier = footprints.size
   while open_square_ahead(board, board.skater, direction) is some(square) {
     invariant rules.glided(board, direction) == rules.glided(old board, direction)
-    invariant (old footprints).is_prefix_of(footprints)
     invariant retraced(board, footprints[earlier..]) == old board
 
     if board.tiles[square] is :water {
@@ -53,8 +52,6 @@ pub fn take_back(edit board: Board, edit footprints: List<Footprint>, kept: Size
   claim board == retraced(old board, (old footprints)[kept..])
 
   for at in reverse kept..footprints.size {
-    invariant retraced(board, footprints[kept..at]) == retraced(old board, footprints[kept..])
-
     board.tiles[footprints[at].square] = footprints[at].tile
     board.skater = footprints[at].square
   }
@@ -81,7 +78,6 @@ pub fn stop_from(board: Board, start: Int, direction: Direction) -> Int? {
   spec stop = rules.glided(placed(board, start), direction)?.skater
   var at = start
   while open_square_ahead(board, at, direction) is some(square) {
-    invariant 0 <= at < board.tiles.size
     invariant stop is none or rules.glided(placed(board, at), direction)?.skater == stop
 
     if board.tiles[square] is :water { return none }

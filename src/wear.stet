@@ -97,7 +97,6 @@ proof fn trail_is_paid_for(worn: Board, fresh: Board, moves: [Direction], square
     lane_is_paid_for(worn, fresh, moves[0], square)
     gliding_wears_the_ice(worn, moves[0])
     trail_is_paid_for(after, placed(fresh, after.skater), moves[1..], square)
-    count_of_concat(lane(fresh, moves[0]), trail(placed(fresh, after.skater), moves[1..]), square)
   }
 }
 
@@ -113,6 +112,5 @@ proof fn lane_is_paid_for(worn: Board, fresh: Board, direction: Direction, squar
 
   if square_ahead(worn, direction) is some(next) {
     lane_is_paid_for(stepped(worn, next), placed(fresh, next), direction, square)
-    count_of_concat([next], lane(placed(fresh, next), direction), square)
   }
 }
