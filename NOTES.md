@@ -20,3 +20,16 @@
    the new one.
 6. Every search that starts ends with exactly one `done` line, while I stay connected.
 7. A long search doesn't hold up my other requests, or anybody else's.
+
+## Other rules
+- A board's revision starts at 1. An edit that changes nothing keeps it, and restarts no search.
+- An edit can't cover the start or the goal. Moving one leaves sound ice where it was.
+- An edit doesn't repeat a search that has finished, unless that's a watch.
+- A tag is free again after its `done`, apart from `outdated`. A watch keeps its tag, and its place
+  among the 32, until it's canceled. Canceling a watch that's at rest sends no second `done`.
+- A hint's moves may rest on the goal and go on. The position is solved only if they end there.
+- In `rocks`, the whole board and each rock get the full budget.
+- If several solutions are shortest, the one sent is the first in the order U, D, L, R.
+- Long searches take turns at the cores, so they slow each other down but never change an answer.
+- An editor may stay silent for good once it has sent a command. It has 60 s for its first command,
+  to finish a line, and to read on when the server can't send.

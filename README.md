@@ -1,6 +1,121 @@
 # Thin Ice Level Checker
 
-A TCP server that checks the levels of a skating puzzle for its editor.
+A TCP server that checks the levels of a skating puzzle for its editor. It finds shortest solutions,
+gives hints and tests which rocks matter, side by side on one connection.
 
     stet build
     tmp/main --listen 127.0.0.1:7070
+
+It saves nothing and has no sign-in. Boards and searches belong to their connection, and closing it,
+or just its sending side, cancels them.
+
+## The game
+A move is `U`, `D`, `L` or `R`. The skater slides until a rock or the edge blocks them, and wins by
+coming to rest on the goal. Each square that they leave gets weaker: ice cracks, and cracked ice
+breaks into water. A move that goes nowhere, or would enter water, is illegal.
+
+A board is drawn as rows with `/` between them, up to 64 by 64. `.` is ice, `,` is cracked ice, `~`
+is water and `#` is a rock. There's one start, `S`, and one goal, `G`, and both are on ice.
+
+## A session
+Lines with `>` are the editor's.
+
+    > board pond #S#/G../#..
+    ok 1
+    > watch solve check pond
+    ok
+    started check 1
+    depth check 1 3
+    done check 1 shortest 4 DRUL
+    > hint h pond DR
+    ok
+    started h 1
+    depth h 1 1
+    done h 1 hint U 2
+    > edit pond 1 2 #
+    ok 2
+    started check 2
+    depth check 2 1
+    done check 2 shortest 2 DL
+    > board lake S.G#./....#
+    ok 1
+    > rocks r lake
+    ok
+    started r 1
+    depth r 1 0
+    base r 1 shortest 1 R
+    rock r 1 3 0 matters impossible
+    rock r 1 4 1 spare shortest 1 R
+    done r 1 rocks 1 1 0
+
+## The protocol
+Each command is a line of up to 16 KB, and gets one reply, in order: `ok …` or `error CODE MESSAGE`.
+A line that isn't a command, even an empty one, also closes the connection. If the server ends it
+for another reason, it sends `bye REASON` when it can.
+
+| Command | What it does |
+|-|-|
+| `board NAME DRAWING` | Adds or replaces a board. The reply is `ok REVISION`. |
+| `edit NAME COLUMN ROW SYMBOL` | Redraws a square, or moves `S` or `G` there. `0 0` is the top left. The reply is `ok REVISION`. |
+| `show NAME` | The reply is `ok REVISION DRAWING`. |
+| `drop NAME` | Forgets a board, and cancels its searches. |
+| `solve TAG NAME [BUDGET]` | Looks for a shortest solution. |
+| `hint TAG NAME MOVES [BUDGET]` | Looks for the best move after `MOVES`, which is `-` for none. |
+| `rocks TAG NAME [BUDGET]` | Solves the level, and then again without each rock in turn. |
+| `watch solve …`, `watch hint …`, `watch rocks …` | A background check, which runs again after every edit until it's canceled. |
+| `cancel TAG` | Ends a search or a watch. |
+
+The editor chooses names and tags, of 1 to 64 letters, digits, `.`, `-` or `_`. A connection may have
+256 boards and 32 searches. A budget is the number of slides that a search may try, from 1 to
+1,000,000,000. The default is 1,000,000, which takes about 30 ms.
+
+Searches send these lines at any time. Each has the tag and the board's revision after its first word.
+
+| Line | What it says |
+|-|-|
+| `started TAG REV` | The search has begun on this revision. |
+| `depth TAG REV N` | No solution has N moves or fewer. For a hint, they count from its position. |
+| `base TAG REV VERDICT` | The verdict on the whole board, which comes before its rocks. |
+| `rock TAG REV COLUMN ROW EFFECT VERDICT` | The rock `matters`, is `spare` or is `undecided`. The verdict is for the board without it. |
+| `done TAG REV ENDING` | The last line after each `started`. |
+
+A verdict is `shortest LENGTH MOVES`, `impossible`, or `undecided DEPTH` if the budget ran out.
+
+| Ending | From |
+|-|-|
+| A verdict | `solve`, or `hint` if it found no solution |
+| `hint MOVE MOVES_LEFT`, `solved`, `illegal MOVE_NUMBER blocked`, `illegal MOVE_NUMBER water` | `hint` |
+| `rocks MATTER SPARE UNDECIDED`, which are counts | `rocks` |
+| `outdated` | An edit. The search starts again at once, with the same tag. |
+| `canceled` | `cancel` or `drop` |
+| `failed` | A search that panicked or ran out of memory |
+
+## What's proved
+These hold for every board and budget, by the rules in src/rules.stet.
+- Every solution replays legally and ends on the goal. Legal moves never take the skater onto water,
+  onto cracked ice twice, or onto any square three times.
+- A solution called shortest has no shorter rival, and a hint is the first move of such a solution.
+- A level called impossible has no solution, so running out of budget never gives that verdict. No
+  solution is as short as a reported depth.
+- A rock that's said to matter changes whether the level can be solved, or in how few moves. One
+  that's called spare changes neither.
+- After an edit, each of that board's open searches has a new job on the new board, and the other
+  searches are untouched. A job's report is passed on only if it's about the current board.
+
+## What's only tested
+- That searches do reach an answer within their budget. Verdicts and rock effects are compared with
+  a slow, separate model of the game on small boards.
+- Reading commands and drawings, editing a square, and writing the lines that are sent.
+- That every rock is tested and counted, and that `illegal` names the right move.
+- That each `started` gets one `done`, that jobs really start and stop, and that a long search or a
+  slow editor holds up nobody else. test/load.py tries that on the built server, with the largest
+  boards. The `failed` ending has only been tried by hand.
+
+## The code
+| In src/ | |
+|-|-|
+| board, skating | Boards and moves |
+| estimates, search, hints, rocks | The solver, which is IDA* that can pause, and what's built on it |
+| rules, wear, routes | The rules as the proofs see them, and lemmas about them |
+| jobs, workers | A search as a series of short steps, and the tasks that run them |
+| session, protocol, talk, main | One connection's state, its lines, its loop, and the listener |
