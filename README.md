@@ -88,7 +88,7 @@ A verdict is `shortest LENGTH MOVES`, `impossible`, or `undecided DEPTH` if the 
 | `rocks MATTER SPARE UNDECIDED`, which are counts | `rocks` |
 | `outdated` | An edit. The search starts again at once, with the same tag. |
 | `canceled` | `cancel` or `drop` |
-| `failed` | A search that panicked or ran out of memory |
+| `failed` | A search that the server couldn't finish, as when it's out of memory |
 
 ## What's proved
 These hold for every board and budget, by the rules in src/rules.stet.

@@ -31,7 +31,7 @@ pub type Ending =
   | tally(Tally)
   | canceled
   | outdated  // The board changed.
-  | failed    // The job panicked or ran out of memory.
+  | failed    // The job panicked, ran out of memory or was refused by the runtime.
 
 // Whatever a job may report is true of its board, by the rules of the game.
 pub spec fn is_true_of(event: Event, job: Job) -> Bool {

@@ -93,15 +93,17 @@ fn run_job(job: Frozen<Job>) {
 fn work_through(job: Frozen<Job>) {
   var work = Work.new(job), steps_taken = 0
   loop {
-    Step { report, rest } = take_step(work, is_new: steps_taken < steps_without_waiting) else return
+    Step { report, rest } = take_step(work, is_new: steps_taken < steps_without_waiting)
+      else return send(Report.of_failure(job))
     if report is some(news) { send(news) }
     work = rest else return
     steps_taken += 1
   }
 }
 
-// Runs a step on a helper thread, or returns none if the job is canceled. All connections' long
-// jobs take turns at the cores, which leaves the main thread free to answer commands.
+// Runs a step on a helper thread, or returns none if the job is canceled or the runtime refuses it.
+// All connections' long jobs take turns at the cores, which leaves the main thread free to answer
+// commands.
 fn take_step(work: Work, is_new: Bool) -> Step? {
   if is_new { return cores.compute(() => work.step()) }
   try slots.run_when_free(
@@ -112,6 +114,7 @@ fn take_step(work: Work, is_new: Bool) -> Step? {
   )
 }
 
+// A canceled job sends nothing.
 fn send(take report: Report) {
   has_room = Desk.signals().reports_changed.wait_until(forever, () => Desk.has_room())
   if has_room and not tasks.is_canceled() { Desk.post(report) }

@@ -112,7 +112,7 @@ def check_a_busy_server():
         for number in range(31):
             editor.ask(f"solve s{number} b {MAX_BUDGET}", "started")
 
-    # Each of those searches takes most of a minute, even with a core to itself.
+    # Each of those searches takes about half a minute, even with a core to itself.
     started = time.monotonic()
     for editor in editors + [Editor()]:
         editor.send("board small #S#/G../#..")
