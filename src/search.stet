@@ -34,7 +34,7 @@ pub type Search {
   claim are_honest(@bookmarks, @board, List.filled(@board.tiles.size, false), @least_moves)
 
 pub fn Search.new(board: Board, budget: Size) -> Search {
-  claim result.board == board
+  claim result.board == board and result.budget == budget
 
   Search { board, bounds: Frozen.of(estimate(board)), least_moves: 0, budget }
 }
@@ -54,6 +54,15 @@ pub fn Search.advance(self, max_slides: Size) -> Progress {
   claim if result is :ended(:undecided(_)) { @budget <= max_slides }
   claim if result is :paused(next) { next.board == @board and next.budget == @budget - max_slides }
   claim if result is :deeper(next) { next.board == @board and next.least_moves > @least_moves }
+
+  // Each slide comes out of the budget, and a search gives up only when that's all spent.
+  claim match result {
+    :paused(next) | :deeper(next) => has_paid(@budget - next.budget, @bookmarks)
+    :ended(:undecided(_)) => has_paid(@budget, @bookmarks)
+    :ended(:shortest(_) | :impossible) => has_tried_at_most(@budget, @bookmarks)
+  }
+
+  claim if succeeds { has_tried_at_most(max_slides, @bookmarks) }
 
   var visited = List.filled(@board.tiles.size, false), fuel: Size = min(@budget, max_slides)
   prove every moves: List<Direction> {
@@ -81,6 +90,15 @@ pub fn Search.advance(self, max_slides: Size) -> Progress {
     :paused(_) if reserve == 0 => :ended(:undecided(@depth()))
     :paused(bookmarks) => :paused(Search { ..self, budget: reserve, bookmarks })
   }
+}
+
+// `slide` has been called `count` times, apart from any slides that led back to the bookmarks.
+spec fn has_paid(count: Int, bookmarks: [Bookmark]) -> Bool {
+  count <= skating.slide.calls.size and has_tried_at_most(count, bookmarks)
+}
+
+spec fn has_tried_at_most(count: Int, bookmarks: [Bookmark]) -> Bool {
+  skating.slide.calls.size <= count + max(bookmarks.size - 1, 0)
 }
 
 type Outcome =
@@ -111,6 +129,7 @@ fn probe(
   decreases moves_left
   claim board == old board and visited == old visited and footprints == old footprints
   claim if result is :found(moves) { rules.is_solution(board, moves) and moves.size <= moves_left }
+  claim has_paid(old fuel - fuel, bookmarks)
   claim if result is :paused(marks) { fuel == 0 and are_honest(marks, board, visited, moves_left) }
   claim if result is :needs(least) {
     not is_at_most(least, moves_left) and every count: Int {
@@ -138,6 +157,8 @@ fn probe(
   for tried in resume.tried..4 {
     invariant board == old board and footprints == old footprints
     invariant visited == marked and ending is none
+    invariant old fuel - fuel <= skating.slide.calls.size
+    invariant skating.slide.calls.size + inner.size <= old fuel - fuel + max(bookmarks.size - 1, 0)
     invariant has_ruled_out(tried, least, board, marked, moves_left)
     invariant inner.is_empty()
       or (tried == resume.tried and inner == bookmarks[..bookmarks.size - 1])

@@ -41,6 +41,21 @@ test "a search that runs out of budget is undecided, and says how deep it looked
   expect verdict_of("#S#/G,./#..", 1) == :undecided(3)
 }
 
+test "a budget buys exactly that many slides, counting the illegal ones" {
+  // It tries U and D, then U, D, L and R, then U, and then U, D and L.
+  expect verdict_of("#S#/G../#..", 9) == :undecided(3)
+  expect verdict_of("#S#/G../#..", 10) == :shortest([:down, :right, :up, :left])
+}
+
+test "all of a search's rounds share one budget" {
+  // Ruling out four moves takes 16 slides, and then finding five takes 11.
+  board = Board.parse("#,G./.S,./.#,.")
+  max_slides = each(1, 5, 16, plenty)
+  expect run(board, 15, max_slides) == (:undecided(3), [3])
+  expect run(board, each(16, 26), max_slides) == (:undecided(4), [3, 4])
+  expect run(board, 27, max_slides) == (:shortest([:up, :right, :down, :left, :up]), [3, 4])
+}
+
 test "pauses change neither the verdict nor what the budget buys" (sketch: Sketch, budget: u8) {
   board = Board.parse(each(sketch.drawing(), "S...#./.#..../....#./#.#.../##G,.#/###..#"))
   expect run(board, budget, each(1, 2, 7)) == run(board, budget, plenty)
