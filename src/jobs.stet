@@ -71,15 +71,17 @@ type Stage =
 // The verdict on the whole board, and the effects of the rocks so far.
 data Survey { base: Verdict, tally: Tally = Tally {} }
 
+// Each search is on the right board, and was granted the job's whole budget.
 spec fn fits(stage: Stage, job: Job) -> Bool {
   match stage {
     :fresh => true
-    :searching(current) => position_of(job) == current.board
+    :searching(current) => position_of(job) == current.board and current.granted == job.budget
     :between_rocks(survey, _) => search.is_true_of(survey.base, job.board)
     :testing_rock(survey, square, current) => {
       search.is_true_of(survey.base, job.board)
         and job.board.tiles.get(square) == :rock
         and current.board == rocks.cleared(job.board, square)
+        and current.granted == job.budget
     }
   }
 }

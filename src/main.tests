@@ -175,6 +175,15 @@ test "a rocks search tests each rock against the whole board's verdict" with sce
   })
 }
 
+test "the whole board and each rock get the full budget" with scenarios {
+  with_server(() => {
+    // With or without a rock in the second row, it tries U, D, L and then R.
+    expect send("a", "board pond S.G/~##\n") == "ok 1\n"
+    expect last_line(send("a", "rocks r pond 4\n")) == "done r 1 rocks 0 2 0"
+    expect last_line(send("a", "rocks r pond 3\n")) == "done r 1 rocks 0 0 2"
+  })
+}
+
 test "a watch checks the level again after each edit, until it's canceled" with scenarios {
   with_server(() => {
     expect send("a", "board pond S.G\n") == "ok 1\n"
@@ -185,6 +194,18 @@ test "a watch checks the level again after each edit, until it's canceled" with 
     expect send("a", "cancel w\n") == "ok\n"
     expect send("a", "board pond SG\n") == "ok 4\n"
     expect send("a", "watch show w pond\n").starts_with("error bad_arguments ")
+  })
+}
+
+test "a search that an edit restarts keeps its budget" with scenarios {
+  with_server(() => {
+    // Both boards take ten slides to solve.
+    expect send("a", "board pond {spiral}\n") == "ok 1\n"
+    expect last_line(send("a", "watch solve w pond 9\n")) == "done w 1 undecided 3"
+    expect last_line(send("a", "edit pond 2 2 ,\n")) == "done w 2 undecided 3"
+    expect send("a", "cancel w\n") == "ok\n"
+    expect last_line(send("a", "watch solve w pond 10\n")) == "done w 2 shortest 4 DRUL"
+    expect last_line(send("a", "edit pond 2 2 .\n")) == "done w 3 shortest 4 DRUL"
   })
 }
 

@@ -38,3 +38,25 @@ test "each rock's effect agrees with the model" (sketch: Sketch, small_budget: u
     expect hurried[index].effect is :undecided or hurried[index].effect == found.effect
   }
 }
+
+fn solve(board: Board, budget: Size) -> Verdict {
+  var current = search.Search.new(board, budget)
+  loop {
+    match take current.advance(budget) {
+      :paused(next) | :deeper(next) => current = next
+      :ended(verdict) => return verdict
+    }
+  }
+}
+
+type Budget = Int where 1 <= it <= 40
+
+test "a rock's verdict is what the budget buys on a board drawn without it" (
+  sketch: Sketch,
+  budget: Budget,
+) {
+  board = Board.parse(sketch.drawing())
+  for found in test_each_rock(sketch.drawing(), budget) {
+    expect found.verdict == solve(board.with_symbol(found.column, found.row, :tile(:ice)), budget)
+  }
+}

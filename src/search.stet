@@ -21,22 +21,25 @@ pub spec fn is_true_of(verdict: Verdict, board: Board) -> Bool {
   }
 }
 
-// `budget` is the number of slides that the search may still try.
+// `budget` is the number of slides that the search may still try, of those that it was `granted`.
 pub type Search {
   pub readonly board: Board,
   bounds: Frozen<List<Size?>>,
   least_moves: Size,
+  pub readonly granted: ProofOnly<Size>,
   budget: Size,
   bookmarks: List<Bookmark> = [],  // Where this round paused, if it has begun.
 }
+  claim @budget <= @granted
   claim are_lower_bounds(@bounds, @board)
   claim rules.has_no_solution_within(@board, @least_moves - 1)
   claim are_honest(@bookmarks, @board, List.filled(@board.tiles.size, false), @least_moves)
 
 pub fn Search.new(board: Board, budget: Size) -> Search {
-  claim result.board == board and result.budget == budget
+  claim result.board == board and result.granted == budget and result.budget == budget
 
-  Search { board, bounds: Frozen.of(estimate(board)), least_moves: 0, budget }
+  bounds = Frozen.of(estimate(board))
+  Search { board, bounds, least_moves: 0, granted: proof_only(budget), budget }
 }
 
 // No solution has this many moves or fewer.
@@ -54,6 +57,7 @@ pub fn Search.advance(self, max_slides: Size) -> Progress {
   claim if result is :ended(:undecided(_)) { @budget <= max_slides }
   claim if result is :paused(next) { next.board == @board and next.budget == @budget - max_slides }
   claim if result is :deeper(next) { next.board == @board and next.least_moves > @least_moves }
+  claim if result is :paused(next) | :deeper(next) { next.granted == @granted }
 
   // Each slide comes out of the budget, and a search gives up only when that's all spent.
   claim match result {
@@ -129,7 +133,7 @@ fn probe(
   decreases moves_left
   claim board == old board and visited == old visited and footprints == old footprints
   claim if result is :found(moves) { rules.is_solution(board, moves) and moves.size <= moves_left }
-  claim has_paid(old fuel - fuel, bookmarks)
+  claim fuel <= old fuel and has_paid(old fuel - fuel, bookmarks)
   claim if result is :paused(marks) { fuel == 0 and are_honest(marks, board, visited, moves_left) }
   claim if result is :needs(least) {
     not is_at_most(least, moves_left) and every count: Int {

@@ -40,7 +40,7 @@ pub type Session {
   searches: Map<Text, Search> = Map(),
   pub readonly jobs_started: Int = 0,
 }
-  // No search is ever on an outdated board.
+  // Each job asks just what was requested, and is never on an outdated board.
   claim every tag, search in @searches {
     search.job.id.tag == tag and is_up_to_date(search, @levels)
   }
@@ -50,6 +50,7 @@ spec fn is_up_to_date(search: Search, levels: Map<Text, Level>) -> Bool {
     and search.job.board == level.board
     and search.revision == level.revision
     and search.job.question == search.request.question
+    and search.job.budget == search.request.budget
 }
 
 pub table SessionError | message: Str {
@@ -151,6 +152,7 @@ pub fn Session.hear(edit self, report: Report) -> Notice? {
       and notice.tag == report.job.id.tag
       and (old @searches).get(notice.tag) is some(search)
       and search.request.question == report.job.question
+      and search.request.budget == report.job.budget
       and @levels.get(search.request.level)
         == Level { board: report.job.board, revision: notice.revision }
   }
