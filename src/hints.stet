@@ -1,4 +1,4 @@
-// A hint gives away the first move of a shortest solution, and how many moves are left.
+// A hint gives away the first move of the first shortest solution, and how many moves are left.
 import ./board { Board }
 import ./rules
 import ./skating { Direction }
@@ -12,6 +12,7 @@ pub spec fn is_true_of(hint: Hint, position: Board) -> Bool {
       rules.has_no_solution_within(position, moves_left - 1) and any moves: List<Direction> {
         rules.is_solution(position, moves)
           and moves.size == moves_left
+          and rules.wins_every_tie(position, moves)
           and moves.first() == direction
       }
     }

@@ -72,14 +72,20 @@ pub fn Game.after(self, moves: Str) -> Game? {
   game
 }
 
-// The length of a shortest solution, by trying every legal move. The ice runs out, so it ends.
-pub fn Game.fewest_moves(self) -> Int? {
-  var games: List<Game> = [self], length = 0
-  while not games.is_empty() {
-    if games.any(game => game.is_won()) { return length }
-    games = games.flat_map(game => ["U", "D", "L", "R"].filter_map(letter => game.after(letter)))
-    length += 1
+// The first shortest solution in the order U, D, L, R, by trying every legal move. The ice runs
+// out, so it ends.
+pub fn Game.best_solution(self) -> Text? {
+  var routes: List<(Text, Game)> = [("", self)]
+  while not routes.is_empty() {
+    if routes.first_where(route => route.1.is_won()) is some((moves, _)) { return moves }
+    routes = routes.flat_map(((moves, game)) => {
+      ["U", "D", "L", "R"].filter_map(
+        letter => game.after(letter).map(next => (moves + letter, next))
+      )
+    })
   }
 
   none
 }
+
+pub fn Game.fewest_moves(self) -> Int? { @best_solution().map(moves => moves.size) }

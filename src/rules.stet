@@ -86,6 +86,29 @@ pub spec fn has_no_solution(board: Board) -> Bool {
   every moves: List<Direction> { not is_solution(board, moves) }
 }
 
+// A direction's place in the order U, D, L, R.
+pub spec fn rank(direction: Direction) -> Int {
+  match direction {
+    :up => 0
+    :down => 1
+    :left => 2
+    :right => 3
+  }
+}
+
+// Where the two first differ, `a` has the earlier direction.
+pub spec fn comes_before(a: [Direction], b: [Direction]) -> Bool {
+  if a.size == 0 or b.size == 0 { return false }
+  if a[0] == b[0] { comes_before(a[1..], b[1..]) } else { rank(a[0]) < rank(b[0]) }
+}
+
+// No solution of the same length comes before these moves.
+pub spec fn wins_every_tie(board: Board, moves: [Direction]) -> Bool {
+  every rival: List<Direction> {
+    if is_solution(board, rival) and rival.size == moves.size { not comes_before(rival, moves) }
+  }
+}
+
 // Neither board has a solution, or their shortest solutions are equally long.
 pub spec fn are_equally_hard(a: Board, b: Board) -> Bool {
   every count: Int {

@@ -2,7 +2,7 @@
 // some length, so a search holds just one route in memory, and can say how deep it has looked.
 import ./board { Board }
 import ./estimates { are_lower_bounds, estimate, is_at_most }
-import ./routes { has_direct_route }
+import ./routes { has_direct_route, is_first_route }
 import ./rules
 import ./skating { Direction, Footprint }
 
@@ -14,7 +14,9 @@ pub type Verdict =
 pub spec fn is_true_of(verdict: Verdict, board: Board) -> Bool {
   match verdict {
     :shortest(moves) => {
-      rules.is_solution(board, moves) and rules.has_no_solution_within(board, moves.size - 1)
+      rules.is_solution(board, moves)
+        and rules.has_no_solution_within(board, moves.size - 1)
+        and rules.wins_every_tie(board, moves)
     }
     :impossible => rules.has_no_solution(board)
     :undecided(depth) => rules.has_no_solution_within(board, depth)
@@ -86,7 +88,10 @@ pub fn Search.advance(self, max_slides: Size) -> Progress {
     edit footprints,
     edit fuel,
   ) {
-    :found(moves) => :ended(:shortest(moves))
+    :found(moves) => {
+      proof routes.first_route_wins_every_tie(@board, visited, moves)
+      :ended(:shortest(moves))
+    }
     :needs(some(least_moves)) => {
       :deeper(Search { ..self, least_moves, budget: reserve + fuel, bookmarks: [] })
     }
@@ -133,6 +138,7 @@ fn probe(
   decreases moves_left
   claim board == old board and visited == old visited and footprints == old footprints
   claim if result is :found(moves) { rules.is_solution(board, moves) and moves.size <= moves_left }
+  claim if result is :found(moves) { is_first_route(board, visited, moves) }
   claim fuel <= old fuel and has_paid(old fuel - fuel, bookmarks)
   claim if result is :paused(marks) { fuel == 0 and are_honest(marks, board, visited, moves_left) }
   claim if result is :needs(least) {
@@ -206,7 +212,7 @@ spec fn has_ruled_out(
 ) -> Bool {
   not is_at_most(least, moves_left) and every direction: Direction {
     every count: Int {
-      if Int(direction) < tried
+      if rules.rank(direction) < tried
           and count > 0
           and rules.moved(board, direction) is some(next)
           and has_direct_route(next, marked, count - 1) {

@@ -26,6 +26,18 @@ test "it finds a shortest solution" {
   expect verdict_of("#S#/G../#..") == :shortest([:down, :right, :up, :left])
 }
 
+test "of several shortest solutions, it finds the first in the order U, D, L, R" {
+  (drawing, first, rival) = each(
+    ("#G#/#../..S/#..", "ULU", "DLU"),
+    (".S/G.", "DL", "LD"),
+    ("#.../..#./.GS.", "LURD", "RULD"),
+    ("#.../G.../.#S#", "ULDL", "URDL"),
+  )
+
+  expect model.start(drawing).after(rival) is some(last) and last.is_won()
+  expect verdict_of(drawing) is :shortest(moves) and skating.moves_text(moves) == first
+}
+
 test "a level is impossible if the skater can't stop on the goal, or the ice gives out first" {
   expect verdict_of("SG.") == :impossible
   expect verdict_of("S~G") == :impossible
@@ -66,7 +78,7 @@ fn expect_to_match_the_model(drawing: Str, budget: Size) {
   fewest = game.fewest_moves()
   match verdict_of(drawing, budget) {
     :shortest(moves) => {
-      expect moves.size == fewest
+      expect moves.size == fewest and skating.moves_text(moves) == game.best_solution()
       expect game.after(skating.moves_text(moves)) is some(last) and last.is_won()
     }
     :impossible => expect fewest is none
