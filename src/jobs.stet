@@ -41,7 +41,11 @@ pub spec fn is_true_of(event: Event, job: Job) -> Bool {
     :base(verdict) | :done(:verdict(verdict)) =>
       position is some(board) and search.is_true_of(verdict, board)
     :done(:hint(hint)) => position is some(board) and hints.is_true_of(hint, board)
-    :done(:illegal(_)) => position is none
+    :done(:illegal(move)) => {
+      position is none
+        and job.question is :hint(played)
+        and skating.is_first_illegal(move, job.board, played)
+    }
     :rock(found) => rocks.is_true_of(found, job.board)
     :started | :done(:tally(_) | :canceled | :outdated | :failed) => true
   }

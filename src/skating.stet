@@ -119,21 +119,45 @@ table weakened(tile: Tile) -> Tile {
 // The first move is number 1.
 pub data IllegalMove { number: Int, mishap: Mishap }
 
+// The moves before this one are legal, and this one is illegal for the reason that it gives.
+pub spec fn is_first_illegal(move: IllegalMove, board: Board, moves: [Direction]) -> Bool {
+  if not 1 <= move.number <= moves.size { return false }
+  direction = moves[move.number - 1]
+  rules.replayed(board, moves[..move.number - 1]) is some(before)
+    and rules.moved(before, direction) is none
+    and (move.mishap is :blocked) == rules.is_blocked(before, direction)
+}
+
 // Returns the board after all of the moves.
 pub fn play(board: Board, moves: [Direction]) -> Board fails IllegalMove {
   claim if succeeds { rules.replayed(board, moves) == result }
   claim if fails { rules.replayed(board, moves) is none }
+  claim if fails move { is_first_illegal(move, board, moves) }
 
   var position = board, footprints = List<Footprint>()
   for index, direction in moves {
     invariant rules.replayed(position, moves[index..]) == rules.replayed(board, moves)
+    invariant rules.replayed(board, moves[..index]) == position
 
+    proof one_more_move(board, moves, index)
     slide(edit position, direction, edit footprints) catch mishap {
       fail IllegalMove { number: index + 1, mishap }
     }
   }
 
   position
+}
+
+proof fn one_more_move(board: Board, moves: [Direction], count: Int) {
+  require 0 <= count < moves.size
+  decreases count
+  claim if rules.replayed(board, moves[..count]) is some(before) {
+    rules.replayed(board, moves[..count + 1]) == rules.moved(before, moves[count])
+  }
+
+  if count > 0 and rules.moved(board, moves[0]) is some(next) {
+    one_more_move(next, moves[1..], count - 1)
+  }
 }
 
 // Reads moves such as "RDL", or "-" for none.
