@@ -51,6 +51,19 @@ pub spec fn is_true_of(event: Event, job: Job) -> Bool {
   }
 }
 
+// The events that a job may report for each question. Only the session starts or cuts short a
+// search.
+spec fn suits(event: Event, question: Question) -> Bool {
+  match event {
+    :depth(_) | :done(:failed) => true
+    :done(:verdict(:shortest(_))) => question is :solve
+    :done(:verdict(_)) => question is :solve | :hint(_)
+    :done(:hint(_) | :illegal(_)) => question is :hint(_)
+    :base(_) | :rock(_) | :done(:tally(_)) => question is :rocks
+    :started | :done(:canceled | :outdated) => false
+  }
+}
+
 // Where the job's search starts from, or none if the moves that were played are illegal.
 spec fn position_of(job: Job) -> Board? {
   if job.question is :hint(played) { rules.replayed(job.board, played) } else { job.board }
@@ -59,12 +72,19 @@ spec fn position_of(job: Job) -> Board? {
 // Only this module can make one.
 pub type Report { pub readonly job: Frozen<Job>, pub readonly event: Event }
   claim is_true_of(@event, @job)
+  claim suits(@event, @job.question)
 
-pub fn Report.of_failure(job: Frozen<Job>) -> Report { Report { job, event: :done(:failed) } }
+pub fn Report.of_failure(job: Frozen<Job>) -> Report {
+  claim result.job == job and result.event is :done(:failed)
 
-// A job that's partly done.
-pub type Work { job: Frozen<Job>, stage: Stage }
+  Report { job, event: :done(:failed) }
+}
+
+// A job that's partly done, with the rock tests that it has reported so far.
+pub type Work { job: Frozen<Job>, stage: Stage, reported: ProofOnly<List<RockTest>> }
   claim fits(@stage, @job)
+  claim @stage is :fresh | :searching(_) or @job.question is :rocks
+  claim has_counted(@stage, @job.board, @reported)
 
 type Stage =
   | fresh
@@ -90,7 +110,26 @@ spec fn fits(stage: Stage, job: Job) -> Bool {
   }
 }
 
-pub fn Work.new(job: Frozen<Job>) -> Work { Work { job, stage: :fresh } }
+spec fn has_counted(stage: Stage, board: Board, reported: [RockTest]) -> Bool {
+  match stage {
+    :fresh | :searching(_) => reported.is_empty()
+    :between_rocks(survey, square) | :testing_rock(survey, square, _) => {
+      square <= board.tiles.size
+        and rocks.covers(reported, board, square)
+        and rocks.is_tally_of(survey.tally, reported)
+    }
+  }
+}
+
+pub fn Work.new(job: Frozen<Job>) -> Work {
+  claim result.job == job and result.reported.is_empty()
+
+  Work { job, stage: :fresh, reported: proof_only([]) }
+}
+
+spec fn tests_in(event: Event?) -> [RockTest] {
+  if event is some(:rock(found)) { [found] } else { [] }
+}
 
 pub data Step { report: Report?, rest: Work? }
 
@@ -98,6 +137,14 @@ pub fn Work.step(self) -> Step {
   claim if result.report is some(report) { report.job == @job }
   claim if result.rest is some(rest) { rest.job == @job }
   claim (result.rest is none) == (result.report?.event is some(:done(_)))
+  claim result.report?.event is not some(:done(:failed))
+
+  // By its end, a `rocks` job has reported each rock once, and it counts just what it reported.
+  claim if result.rest is some(rest) { rest.reported == @reported + tests_in(result.report?.event) }
+  claim if result.report?.event is some(:done(:tally(tally))) {
+    rocks.covers(@reported, @job.board, @job.board.tiles.size)
+      and rocks.is_tally_of(tally, @reported)
+  }
 
   (news, next) = match @stage {
     :fresh => begin(@job)
@@ -106,9 +153,10 @@ pub fn Work.step(self) -> Step {
     :testing_rock(survey, square, current) => test_rock(@job, survey, square, current)
   }
 
+  reported: ProofOnly<List<RockTest>> = proof_only(@reported + tests_in(news))
   Step {
     report: news.map(event => Report { job: @job, event }),
-    rest: next.map(stage => Work { job: @job, stage }),
+    rest: next.map(stage => Work { job: @job, stage, reported }),
   }
 }
 
@@ -133,8 +181,13 @@ fn search_on(job: Job, current: Search) -> (Event?, Stage?) {
 
 // Each rock's search has the whole budget, so that one hard rock doesn't leave the rest undecided.
 fn pick_rock(job: Job, survey: Survey, from: Size) -> (Event?, Stage?) {
-  offset = job.board.tiles[from..].find(:rock) else return (:done(:tally(survey.tally)), none)
+  offset = job.board.tiles[from..].find(:rock) else {
+    proof rocks.skipping_misses_no_rock(job.board, from, job.board.tiles.size)
+    return (:done(:tally(survey.tally)), none)
+  }
+
   square = from + offset
+  proof rocks.skipping_misses_no_rock(job.board, from, square)
   (
     none,
     :testing_rock(survey, square, Search.new(rocks.without_rock(job.board, square), job.budget)),

@@ -19,6 +19,30 @@ pub fn Tally.plus(self, effect: Effect) -> Tally {
   }
 }
 
+pub spec fn is_tally_of(tally: Tally, tests: [RockTest]) -> Bool {
+  tally.matter == tests.count(found => found.effect is :matters)
+    and tally.spare == tests.count(found => found.effect is :spare)
+    and tally.undecided == tests.count(found => found.effect is :undecided)
+}
+
+// There's one test for each rock before the square `end`, in order, and there are no others.
+pub spec fn covers(tests: [RockTest], board: Board, end: Int) -> Bool {
+  tests.map(found => found.row * board.width + found.column) == rock_squares(board, end)
+}
+
+pub spec fn rock_squares(board: Board, end: Int) -> [Int] {
+  range_list(0, end).filter(square => board.tiles.get(square) == :rock)
+}
+
+pub proof fn skipping_misses_no_rock(board: Board, from: Int, to: Int) {
+  require 0 <= from <= to <= board.tiles.size
+  require every square in from..to { board.tiles[square] is not :rock }
+  decreases to - from
+  claim rock_squares(board, to) == rock_squares(board, from)
+
+  if from < to { skipping_misses_no_rock(board, from, to - 1) }
+}
+
 pub spec fn is_true_of(found: RockTest, board: Board) -> Bool {
   square = found.row * board.width + found.column
   if not (0 <= found.column < board.width and 0 <= square < board.tiles.size) { return false }
@@ -53,6 +77,8 @@ pub fn judge(board: Board, base: Verdict, square: Int, take verdict: Verdict) ->
   proved require board.tiles.get(square) == :rock
   proved require search.is_true_of(base, board), search.is_true_of(verdict, cleared(board, square))
   claim is_true_of(result, board)
+  claim result.row * board.width + result.column == square and result.verdict == verdict
+  claim if result.effect is :undecided { base is :undecided(_) or verdict is :undecided(_) }
 
   proof comparing_is_right(base, board, verdict, cleared(board, square))
   RockTest {
