@@ -44,6 +44,12 @@ pub type Session {
   claim every tag, search in @searches {
     search.job.id.tag == tag and is_up_to_date(search, @levels)
   }
+  // Only a watch stays open once it's answered.
+  claim every _, search in @searches { search.is_running or search.request.is_watch }
+  // A new job's number has never been used, so an earlier job's report can't pass for one of its
+  // own.
+  claim every _, search in @searches { search.job.id.number < @jobs_started }
+  claim every method { @jobs_started >= old @jobs_started }
 
 spec fn is_up_to_date(search: Search, levels: Map<Text, Level>) -> Bool {
   levels.get(search.request.level) is some(level)
@@ -51,6 +57,22 @@ spec fn is_up_to_date(search: Search, levels: Map<Text, Level>) -> Bool {
     and search.revision == level.revision
     and search.job.question == search.request.question
     and search.job.budget == search.request.budget
+}
+
+// The search is running a job that started after the first `jobs_before`.
+spec fn is_fresh(search: Search, request: Request, jobs_before: Int) -> Bool {
+  search.request == request and search.is_running and search.job.id.number >= jobs_before
+}
+
+spec fn changes_only(tag: Str, before: Session, after: Session) -> Bool {
+  identical(after.levels, before.levels) and every other: Text {
+    other == tag or after.searches.get(other) == before.searches.get(other)
+  }
+}
+
+spec fn farewell(search: Search, ending: Ending) -> [Notice] {
+  done = Notice { tag: search.job.id.tag, revision: search.revision, event: :done(ending) }
+  if search.is_running { [done] } else { [] }
 }
 
 pub table SessionError | message: Str {
@@ -73,7 +95,7 @@ pub fn Session.put_board(edit self, name: Str, board: Board) -> List<Notice> {
   claim if (old @levels).has(name) { succeeds }
   claim every tag, before in old @searches {
     if before.request.level == name and before.job.board != board {
-      @searches.get(tag) is some(after) and is_restart(after, before, old @jobs_started)
+      @searches.get(tag) is some(after) and is_fresh(after, before.request, old @jobs_started)
     } else {
       @searches.get(tag) == before
     }
@@ -87,13 +109,14 @@ pub fn Session.put_board(edit self, name: Str, board: Board) -> List<Notice> {
   var notices = List<Notice>()
   for tag, edit search in @searches {
     invariant @jobs_started >= old @jobs_started
+    invariant every _, after in @searches { after.job.id.number < @jobs_started }
     invariant every key, after in @searches {
       (old @searches).get(key) is some(before)
         and if _rest.has(key) or before.request.level != name {
           after == before
         } else {
           after.job.id.tag == key
-            and is_restart(after, before, old @jobs_started)
+            and is_fresh(after, before.request, old @jobs_started)
             and is_up_to_date(after, @levels)
         }
     }
@@ -106,10 +129,6 @@ pub fn Session.put_board(edit self, name: Str, board: Board) -> List<Notice> {
   }
 
   notices
-}
-
-spec fn is_restart(after: Search, before: Search, jobs_before: Int) -> Bool {
-  after.request == before.request and after.is_running and after.job.id.number >= jobs_before
 }
 
 // Forgets a board, and cancels its searches.
@@ -126,6 +145,17 @@ pub fn Session.drop_board(edit self, name: Str) -> List<Notice> {
 }
 
 pub fn Session.start(edit self, tag: Str, request: Request) -> List<Notice> {
+  claim succeeds
+    == (not (old @searches).has(tag) and old @searches.size < 32 and @levels.has(request.level))
+  claim if fails { identical(self, old self) }
+  claim if succeeds {
+    @searches.get(tag) is some(search)
+      and is_fresh(search, request, old @jobs_started)
+      and result == [Notice { tag, revision: search.revision, event: :started }]
+  }
+
+  claim changes_only(tag, old self, self)
+
   if @searches.has(tag) { fail SessionError.tag_in_use }
   if @searches.size >= max_searches { fail SessionError.too_many_searches }
   level = copy @level(request.level)
@@ -135,6 +165,14 @@ pub fn Session.start(edit self, tag: Str, request: Request) -> List<Notice> {
 }
 
 pub fn Session.cancel(edit self, tag: Str) -> List<Notice> {
+  claim if (old @searches).get(tag) is some(search) {
+    succeeds and result == farewell(search, :canceled)
+  } else {
+    fails :unknown_search
+  }
+
+  claim not @searches.has(tag) and changes_only(tag, old self, self)
+
   search = @searches.swap_remove(tag) else fail SessionError.unknown_search
   search.last_words(:canceled)
 }
@@ -157,6 +195,17 @@ pub fn Session.hear(edit self, report: Report) -> Notice? {
         == Level { board: report.job.board, revision: notice.revision }
   }
 
+  // A `done` frees the tag, or puts a watch to rest, and no other report changes anything.
+  claim if result?.event is some(:done(_))
+      and (old @searches).get(report.job.id.tag) is some(search) {
+    @searches.get(report.job.id.tag)
+      == if search.request.is_watch { Search { ..search, is_running: false } } else { none }
+  } else {
+    @searches.get(report.job.id.tag) == (old @searches).get(report.job.id.tag)
+  }
+
+  claim changes_only(report.job.id.tag, old self, self)
+
   Report { job, event } = report
   edit search = @searches.get(job.id.tag) else return none
   if search.job != job.value or not search.is_running { return none }
@@ -170,10 +219,26 @@ pub fn Session.hear(edit self, report: Report) -> Notice? {
 }
 
 pub fn Session.running_jobs(self) -> List<JobId> {
+  claim every _, search in @searches {
+    if search.is_running { result.has(search.job.id) }
+  }
+
+  claim every id in result {
+    @searches.get(id.tag) is some(search) and search.is_running and search.job.id == id
+  }
+
   @searches.filter_map((_, search) => if search.is_running { search.job.id } else { none })
 }
 
 // The open searches' jobs that have started since `jobs_started` was `count`.
 pub fn Session.jobs_since(self, count: Int) -> List<Job> {
+  claim every _, search in @searches {
+    if search.job.id.number >= count { result.has(search.job) }
+  }
+
+  claim every job in result {
+    job.id.number >= count and @searches.get(job.id.tag)?.job == job
+  }
+
   @searches.filter_map((_, search) => if search.job.id.number >= count { search.job } else { none })
 }
