@@ -70,9 +70,21 @@ spec fn changes_only(tag: Str, before: Session, after: Session) -> Bool {
   }
 }
 
+spec fn keeps_other_levels(name: Str, before: Map<Text, Level>, after: Map<Text, Level>) -> Bool {
+  every other: Text { other == name or after.get(other) == before.get(other) }
+}
+
+spec fn notices_for(tag: Str, notices: [Notice]) -> [Notice] {
+  notices.filter(notice => notice.tag == tag)
+}
+
 spec fn farewell(search: Search, ending: Ending) -> [Notice] {
   done = Notice { tag: search.job.id.tag, revision: search.revision, event: :done(ending) }
   if search.is_running { [done] } else { [] }
+}
+
+spec fn restart_notices(search: Search, revision: Int) -> [Notice] {
+  farewell(search, :outdated) + [Notice { tag: search.job.id.tag, revision, event: :started }]
 }
 
 pub table SessionError | message: Str {
@@ -92,12 +104,36 @@ pub fn Session.level(self, name: Str) -> read Level {
 // Adds a board or replaces one. If that changes it, each of its searches starts again.
 pub fn Session.put_board(edit self, name: Str, board: Board) -> List<Notice> {
   claim if succeeds { @levels.get(name)?.board == board }
-  claim if (old @levels).has(name) { succeeds }
+  claim succeeds == ((old @levels).has(name) or old @levels.size < 256)
+  claim if fails { identical(self, old self) }
+  claim if succeeds {
+    @levels.get(name)?.revision == match (old @levels).get(name) {
+      none => 1
+      some(was) => if was.board == board { was.revision } else { was.revision + 1 }
+    }
+  }
+
+  claim keeps_other_levels(name, old @levels, @levels)
+  claim every tag, _ in @searches { (old @searches).has(tag) }
   claim every tag, before in old @searches {
     if before.request.level == name and before.job.board != board {
       @searches.get(tag) is some(after) and is_fresh(after, before.request, old @jobs_started)
     } else {
       @searches.get(tag) == before
+    }
+  }
+
+  // The editor is told that each of those is outdated and has started again, and nothing else.
+  claim every tag: Text {
+    if succeeds {
+      notices_for(tag, result)
+        == if (old @searches).get(tag) is some(before)
+            and before.request.level == name
+            and before.job.board != board {
+              restart_notices(before, @levels[name].revision)
+            } else {
+              []
+            }
     }
   }
 
@@ -121,6 +157,17 @@ pub fn Session.put_board(edit self, name: Str, board: Board) -> List<Notice> {
         }
     }
 
+    invariant every key: Text {
+      notices_for(key, notices)
+        == if (old @searches).get(key) is some(before)
+            and before.request.level == name
+            and not _rest.has(key) {
+              restart_notices(before, level.revision)
+            } else {
+              []
+            }
+    }
+
     if search.request.level != name { continue }
     notices += search.last_words(:outdated)
     search = Search.new(JobId { tag, number: @jobs_started }, search.request, level)
@@ -133,9 +180,33 @@ pub fn Session.put_board(edit self, name: Str, board: Board) -> List<Notice> {
 
 // Forgets a board, and cancels its searches.
 pub fn Session.drop_board(edit self, name: Str) -> List<Notice> {
+  claim succeeds == (old @levels).has(name)
+  claim not @levels.has(name) and keeps_other_levels(name, old @levels, @levels)
+  claim every tag: Text {
+    if (old @searches).get(tag) is some(before) and before.request.level == name {
+      not @searches.has(tag)
+        and succeeds
+        and notices_for(tag, result) == farewell(before, :canceled)
+    } else {
+      @searches.get(tag) == (old @searches).get(tag)
+        and (fails or notices_for(tag, result).is_empty())
+    }
+  }
+
   if not @levels.has(name) { fail SessionError.unknown_board }
   var notices = List<Notice>()
   for _, search in @searches {
+    invariant every tag: Text {
+      notices_for(tag, notices)
+        == if @searches.get(tag) is some(before)
+            and before.request.level == name
+            and not _rest.has(tag) {
+              farewell(before, :canceled)
+            } else {
+              []
+            }
+    }
+
     if search.request.level == name { notices += search.last_words(:canceled) }
   }
 
