@@ -87,6 +87,39 @@ spec fn restart_notices(search: Search, revision: Int) -> [Notice] {
   farewell(search, :outdated) + [Notice { tag: search.job.id.tag, revision, event: :started }]
 }
 
+// An editor who knew what was running `before`, and reads these notices, knows what's running
+// `after`. So no search ends unannounced, ends twice, or speaks outside its `started` and `done`.
+spec fn keeps_editor_informed(before: Session, notices: [Notice], after: Session) -> Bool {
+  every tag: Text {
+    leads_from(
+      running_revision(before, tag),
+      notices_for(tag, notices),
+      running_revision(after, tag),
+    )
+  }
+}
+
+spec fn running_revision(session: Session, tag: Str) -> Int? {
+  if session.searches.get(tag) is some(search) and search.is_running {
+    search.revision
+  } else {
+    none
+  }
+}
+
+// `from` and `to` are the revision that one tag's search is running on, if it is.
+spec fn leads_from(from: Int?, notices: [Notice], to: Int?) -> Bool {
+  decreases notices.size
+
+  notice = notices.first() else return from == to
+  match notice.event {
+    :started => from is none and leads_from(notice.revision, notices[1..], to)
+    :done(_) => from == notice.revision and leads_from(none, notices[1..], to)
+    :depth(_) | :base(_) | :rock(_) =>
+      from == notice.revision and leads_from(from, notices[1..], to)
+  }
+}
+
 pub table SessionError | message: Str {
   unknown_board        | "no board has that name"
   unknown_search       | "no search has that tag"
@@ -103,6 +136,7 @@ pub fn Session.level(self, name: Str) -> read Level {
 
 // Adds a board or replaces one. If that changes it, each of its searches starts again.
 pub fn Session.put_board(edit self, name: Str, board: Board) -> List<Notice> {
+  claim keeps_editor_informed(old self, if succeeds { result } else { [] }, self)
   claim if succeeds { @levels.get(name)?.board == board }
   claim succeeds == ((old @levels).has(name) or old @levels.size < 256)
   claim if fails { identical(self, old self) }
@@ -180,6 +214,7 @@ pub fn Session.put_board(edit self, name: Str, board: Board) -> List<Notice> {
 
 // Forgets a board, and cancels its searches.
 pub fn Session.drop_board(edit self, name: Str) -> List<Notice> {
+  claim keeps_editor_informed(old self, if succeeds { result } else { [] }, self)
   claim succeeds == (old @levels).has(name)
   claim not @levels.has(name) and keeps_other_levels(name, old @levels, @levels)
   claim every tag: Text {
@@ -216,6 +251,7 @@ pub fn Session.drop_board(edit self, name: Str) -> List<Notice> {
 }
 
 pub fn Session.start(edit self, tag: Str, request: Request) -> List<Notice> {
+  claim keeps_editor_informed(old self, if succeeds { result } else { [] }, self)
   claim succeeds
     == (not (old @searches).has(tag) and old @searches.size < 32 and @levels.has(request.level))
   claim if fails { identical(self, old self) }
@@ -236,6 +272,7 @@ pub fn Session.start(edit self, tag: Str, request: Request) -> List<Notice> {
 }
 
 pub fn Session.cancel(edit self, tag: Str) -> List<Notice> {
+  claim keeps_editor_informed(old self, if succeeds { result } else { [] }, self)
   claim if (old @searches).get(tag) is some(search) {
     succeeds and result == farewell(search, :canceled)
   } else {
@@ -251,6 +288,8 @@ pub fn Session.cancel(edit self, tag: Str) -> List<Notice> {
 // Takes in a job's report. It may have been on its way when the job was canceled, and is then
 // dropped.
 pub fn Session.hear(edit self, report: Report) -> Notice? {
+  claim keeps_editor_informed(old self, if result is some(notice) { [notice] } else { [] }, self)
+
   // The editor only hears of a search's current board, and hears all that its job reports.
   claim (result is not none)
     == ((old @searches).get(report.job.id.tag) is some(search)
