@@ -81,7 +81,7 @@ pub fn Report.of_failure(job: Frozen<Job>) -> Report {
 }
 
 // A job that's partly done, with the rock tests that it has reported so far.
-pub type Work { job: Frozen<Job>, stage: Stage, reported: ProofOnly<List<RockTest>> }
+pub type Work { pub readonly job: Frozen<Job>, stage: Stage, reported: ProofOnly<List<RockTest>> }
   claim fits(@stage, @job)
   claim @stage is :fresh | :searching(_) or @job.question is :rocks
   claim has_counted(@stage, @job.board, @reported)

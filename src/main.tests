@@ -1,4 +1,5 @@
 // These tests run the real main on a simulated network and clock.
+import sim
 import tasks
 import server/scenarios { checkpoint, close, send_sigterm, wait, write_bytes, write_bytes_until }
 
@@ -301,5 +302,54 @@ test "an editor who leaves in the middle of a search disturbs nobody" with scena
     _ = write_bytes("a", "board pit {quarry}\nrocks r pit\nrocks s pit\n", 0s)
     close("a")
     expect last_line(send("b", "board pit SG\nsolve r pit\n")) == "done r 1 shortest 1 R"
+  })
+}
+
+// The same server, but its jobs have too little memory for a large board.
+fn cramped_main() -> u8 {
+  _ = listener.serve(
+    "127.0.0.1",
+    8090,
+    talk.options,
+    _ => {},
+    connection => talk.handle_connection(edit connection, tasks.Limits { memory: 64 << 10 }),
+    talk.send_goodbye,
+  )
+  0
+}
+
+const rink = "S{".".repeat(62)}G" + "/{".".repeat(64)}".repeat(63)
+
+test "a search that runs out of memory ends with one failed, and the others go on" with scenarios {
+  sim.allow_panics(1)
+  scenarios.run(cramped_main, () => {
+    since = checkpoint()
+    expect send("a", "board rink {rink}\nboard pond {spiral}\n") == "ok 1\nok 1\n"
+    lines = simulate(only: [], () => send("a", "solve s rink\nsolve t pond\n")).lines()
+    expect lines.filter(line => line.contains(" s 1")) == ["started s 1", "done s 1 failed"]
+    expect lines.has("done t 1 shortest 4 DRUL")
+    expect since.was_logged("a search was stopped")
+
+    // Its tag is free again.
+    expect last_line(send("a", "solve s pond\n")) == "done s 1 shortest 4 DRUL"
+  })
+}
+
+test "a watch that failed runs again after the next edit" with scenarios {
+  sim.allow_panics(1)
+  scenarios.run(cramped_main, () => {
+    expect send("a", "board pond {rink}\nwatch solve w pond\n")
+      == "ok 1\nok\nstarted w 1\ndone w 1 failed\n"
+    expect send("a", "board pond SG\n") == "ok 2\nstarted w 2\ndepth w 2 0\ndone w 2 shortest 1 R\n"
+  })
+}
+
+test "however a cancel races with a failure, the search ends once" with scenarios {
+  sim.allow_panics(1)
+  scenarios.run(cramped_main, () => {
+    expect send("a", "board rink {rink}\n") == "ok 1\n"
+    lines = simulate(only: [], () => send("a", "watch solve w rink\ncancel w\n")).lines()
+    expect lines == ["ok", "started w 1", "ok", "done w 1 canceled"]
+      or lines == ["ok", "started w 1", "done w 1 failed", "ok"]
   })
 }

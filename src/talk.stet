@@ -17,9 +17,12 @@ pub const options: listener.Options = listener.Options {
   limits: tasks.Limits { cpu: :per_slice(10s), memory: 64 << 20 },  // Its jobs count toward this.
 }
 
-pub fn handle_connection(edit connection: listener.Connection) {
+pub fn handle_connection(
+  edit connection: listener.Connection,
+  job_limits: tasks.Limits = workers.job_limits,
+) {
   with Desk = Trays.new() {
-    tasks.cancel_when(() => converse(edit connection), workers.run_jobs)
+    tasks.cancel_when(() => converse(edit connection), () => workers.run_jobs(job_limits))
   }
 }
 

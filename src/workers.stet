@@ -10,7 +10,7 @@ const max_unread_reports = 64
 
 // Most hints take fewer steps than this, and so never wait behind long jobs.
 const steps_without_waiting = 8
-const job_limits = tasks.Limits { memory: 8 << 20 }
+pub const job_limits: tasks.Limits = tasks.Limits { memory: 8 << 20 }
 
 pub shared port Desk = Trays {
   signals,
@@ -68,13 +68,13 @@ fn Trays.take_reports(edit self) -> List<Report> {
 }
 
 // Runs until it's canceled. The session limits the number of jobs, so none waits for another.
-pub fn run_jobs() {
+pub fn run_jobs(limits: tasks.Limits) {
   jobs_changed = Desk.signals().jobs_changed
   tasks.workers(
     max_tasks: tasks.unlimited,
     () => jobs_changed.wait_for_item(() => Desk.next_job()),
     job => tasks.cancel_when(
-      () => run_job(Frozen.of(job)),
+      () => run_job(Frozen.of(job), limits),
       () => {
         _ = jobs_changed.wait_until(forever, () => not Desk.is_wanted(job.id))
       },
@@ -82,15 +82,23 @@ pub fn run_jobs() {
   )
 }
 
-fn run_job(job: Frozen<Job>) {
-  tasks.isolated(limits: job_limits, () => work_through(job)) catch tasks.StopReport(why) {
-    if tasks.is_canceled() { return }
-    Log.line("a search was stopped: {why}")
+fn run_job(job: Frozen<Job>, limits: tasks.Limits) {
+  // However a job ends, even by a panic or a limit, it hands over a `done`.
+  claim has_sent_done(job)
+
+  tasks.isolated(limits: limits, () => work_through(job)) catch tasks.StopReport(why) {
+    if not tasks.is_canceled() { Log.line("a search was stopped: {why}") }
     send(Report.of_failure(job))
   }
 }
 
+spec fn has_sent_done(job: Frozen<Job>) -> Bool {
+  any send(report) returned _ { report.job == job and report.event is :done(_) }
+}
+
 fn work_through(job: Frozen<Job>) {
+  claim has_sent_done(job)
+
   var work = Work.new(job), steps_taken = 0
   loop {
     Step { report, rest } = take_step(work, is_new: steps_taken < steps_without_waiting)
