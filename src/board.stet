@@ -83,6 +83,19 @@ fn Board.symbol_at(self, square: Int) -> Symbol {
 
 // Returns the board with one square redrawn. Drawing the start or the goal moves it there.
 pub fn Board.with_symbol(self, column: Int, row: Int, symbol: Symbol) -> Board {
+  spec at = row * @width + column
+  claim succeeds
+    == (0 <= column < @width
+      and 0 <= row < @tiles.size / @width
+      and (at != @skater or symbol is :start)
+      and (at != @goal or symbol is :goal))
+  claim if succeeds {
+    result.width == @width
+      and result.tiles == @tiles.with_item_at(at, if symbol is :tile(tile) { tile } else { :ice })
+      and result.skater == (if symbol is :start { at } else { @skater })
+      and result.goal == (if symbol is :goal { at } else { @goal })
+  }
+
   if not (0 <= column < @width and 0 <= row < @tiles.size / @width) { fail BoardError.off_board }
   square = row * @width + column
   if square == @skater and symbol is not :start { fail BoardError.not_one_start }

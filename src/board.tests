@@ -1,8 +1,14 @@
+import ./model { Sketch }
+
 test "a drawing lists the rows from the top" {
   board = Board.parse(".S#/~,G")
   expect board
     == Board { width: 3, tiles: [:ice, :ice, :rock, :water, :cracked, :ice], skater: 1, goal: 5 }
   expect board.drawing() == ".S#/~,G"
+}
+
+test "a board is drawn as it was read" (sketch: Sketch) {
+  expect Board.parse(sketch.drawing()).drawing() == sketch.drawing()
 }
 
 test "a bad drawing says what's wrong with it" {
