@@ -2,6 +2,7 @@
 import sim
 import tasks
 import server/scenarios { checkpoint, close, send_sigterm, wait, write_bytes, write_bytes_until }
+import ./model { Place, Sketch }
 
 fn with_server(scenario: fn()) {
   scenarios.run(main, settings: ["--listen", "127.0.0.1:8090"], scenario)
@@ -215,6 +216,56 @@ test "after an edit, a hint's moves are played again on the new board" with scen
     expect last_line(send("a", "board pond {spiral}\nwatch hint h pond DR\n"))
       == "done h 1 hint U 2"
     expect send("a", "edit pond 2 2 ~\n") == "ok 2\nstarted h 2\ndone h 2 illegal 2 water\n"
+  })
+}
+
+type Brush = Int where 0 <= it < 6
+data Stroke { column: Place, row: Place, brush: Brush }
+type Strokes = List<Stroke> where it.size <= 4
+type Played = List<u8> where it.size <= 3
+
+// Checks what the watches s, h and r say about one revision.
+fn expect_the_models_answers(reply: Str, drawing: Str, played: Str, revision: Int) {
+  lines: List<Text> =
+    reply.lines().filter(line => not line.starts_with("depth ")).map(line => "{line}")
+  expect lines[0] == "ok {revision}"
+  for (tag, answers) in [
+    ("s", ["done s {revision} {model.verdict(drawing)}"]),
+    ("h", ["done h {revision} {model.hint(drawing, played)}"]),
+    ("r", model.rock_lines(drawing, "r {revision}")),
+  ] {
+    expect lines.filter(line => line.contains(" {tag} ")) == ["started {tag} {revision}"] + answers
+  }
+}
+
+test "as a level is edited, its watches say just what the model does" (
+  sketch: Sketch,
+  moves: Played,
+  strokes: Strokes,
+) with scenarios {
+  with_server(() => {
+    var drawing = sketch.drawing(), revision = 1
+    played = moves.map(move => ["U", "D", "L", "R"][move % 4]).join("")
+    watches = "watch solve s b\nwatch hint h b {if played.is_empty() { "-" } else { played }}\nwatch rocks r b\n"
+    expect_the_models_answers(send("a", "board b {drawing}\n{watches}"), drawing, played, revision)
+
+    for stroke in strokes {
+      (x, y) = (stroke.column % sketch.width, stroke.row % sketch.height)
+      symbol = [".", ",", "~", "#", "S", "G"][stroke.brush]
+      redrawn = model.redrawn(drawing, x, y, symbol)
+      reply = send("a", "edit b {x} {y} {symbol}\n")
+      if not (redrawn.has('S') and redrawn.has('G')) {
+        expect reply.starts_with("error not_one_") and reply.lines().size == 1
+      } else if redrawn == drawing {
+        expect reply == "ok {revision}\n"
+      } else {
+        drawing = redrawn
+        revision += 1
+        expect_the_models_answers(reply, drawing, played, revision)
+      }
+
+      expect send("a", "show b\n") == "ok {revision} {drawing}\n"
+    }
   })
 }
 

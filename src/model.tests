@@ -49,17 +49,20 @@ fn Game.is_broken(self, x: Int, y: Int) -> Bool {
 
 pub fn Game.is_won(self) -> Bool { @symbol(@x, @y) == 'G' }
 
+fn heading(letter: u8) -> (Int, Int) {
+  match letter {
+    'U' => (0, -1)
+    'D' => (0, 1)
+    'L' => (-1, 0)
+    else => (1, 0)
+  }
+}
+
 // The game after moves such as "RDL", or none if one of them is illegal.
 pub fn Game.after(self, moves: Str) -> Game? {
   var game = self
   for letter in moves.bytes {
-    (dx, dy) = match letter {
-      'U' => (0, -1)
-      'D' => (0, 1)
-      'L' => (-1, 0)
-      else => (1, 0)
-    }
-
+    (dx, dy) = heading(letter)
     if game.symbol(game.x + dx, game.y + dy) == '#' { return none }
     while game.symbol(game.x + dx, game.y + dy) != '#' {
       game.crossings.increment((game.x, game.y))
@@ -89,3 +92,48 @@ pub fn Game.best_solution(self) -> Text? {
 }
 
 pub fn Game.fewest_moves(self) -> Int? { @best_solution().map(moves => moves.size) }
+
+// What the server should say of a drawing, in README.md's words.
+pub fn verdict(drawing: Str) -> Text {
+  moves = start(drawing).best_solution() else return "impossible"
+  "shortest {moves.size} {moves}"
+}
+
+pub fn hint(drawing: Str, played: Str) -> Text {
+  var game = start(drawing)
+  for at in 0..played.size {
+    (dx, dy) = heading(played[at])
+    mishap = if game.symbol(game.x + dx, game.y + dy) == '#' { "blocked" } else { "water" }
+    game = game.after(played[at..at + 1]) else return "illegal {at + 1} {mishap}"
+  }
+
+  moves = game.best_solution() else return "impossible"
+  if moves.is_empty() { "solved" } else { "hint {moves[..1]} {moves.size}" }
+}
+
+// The lines of a `rocks` search, apart from its start and its depths. `about` is a tag and a
+// revision.
+pub fn rock_lines(drawing: Str, about: Str) -> List<Text> {
+  game = start(drawing)
+  var lines: List<Text> = ["base {about} {verdict(drawing)}"], matter = 0, spare = 0
+  for y, row in game.rows {
+    for x, symbol in row.bytes {
+      if symbol != '#' { continue }
+      without = redrawn(drawing, x, y, ".")
+      is_spare = start(without).fewest_moves() == game.fewest_moves()
+      if is_spare { spare += 1 } else { matter += 1 }
+      lines.push(
+        "rock {about} {x} {y} {if is_spare { "spare" } else { "matters" }} {verdict(without)}"
+      )
+    }
+  }
+
+  lines + ["done {about} rocks {matter} {spare} 0"]
+}
+
+// The drawing after an edit, which may leave it without a start or a goal.
+pub fn redrawn(drawing: Str, x: Int, y: Int, symbol: Str) -> Text {
+  at = y * (drawing.cut('/').0.size + 1) + x
+  rest = if symbol is "S" | "G" { drawing.replace(symbol, ".") } else { "{drawing}" }
+  "{rest[..at]}{symbol}{rest[at + 1..]}"
+}
