@@ -127,6 +127,10 @@ pub fn Work.new(job: Frozen<Job>) -> Work {
   Work { job, stage: :fresh, reported: proof_only([]) }
 }
 
+spec fn search_in(stage: Stage?) -> Search? {
+  if stage is some(:searching(current) | :testing_rock(_, _, current)) { current } else { none }
+}
+
 spec fn tests_in(event: Event?) -> [RockTest] {
   if event is some(:rock(found)) { [found] } else { [] }
 }
@@ -144,6 +148,16 @@ pub fn Work.step(self) -> Step {
   claim if result.report?.event is some(:done(:tally(tally))) {
     rocks.covers(@reported, @job.board, @job.board.tiles.size)
       and rocks.is_tally_of(tally, @reported)
+  }
+
+  // A step is short. It takes a search up where it paused, and neither drops nor restarts it.
+  claim Search.advance.calls.size <= 1
+  claim search_in(@stage) is none or Search.advance called
+  claim every Search.advance(from, max_slides) returned progress {
+    1 <= max_slides <= 100_000
+      and (@stage is :fresh or search_in(@stage) == from)
+      and search_in(result.rest?.stage)
+        == if progress is :paused(on) | :deeper(on) { on } else { none }
   }
 
   (news, next) = match @stage {
