@@ -145,6 +145,16 @@ def check_that_the_searches_stopped(server):
     raise AssertionError("searches that nobody wants are still running")
 
 
+def check_that_a_search_stops_while_its_editor_stays(server):
+    editor = Editor()
+    for command in ["cancel s", "drop b", f"edit b {SIDE - 2} {SIDE - 2} ~"]:
+        editor.send(f"board b {trap()}")
+        editor.ask(f"solve s b {MAX_BUDGET}", "depth")
+        editor.ask(command, "done")
+        check_that_the_searches_stopped(server)
+    editor.close()
+
+
 def check_a_shutdown(server):
     editor = Editor()
     editor.send(f"board b {trap()}")
@@ -164,6 +174,7 @@ def main():
         check_a_full_connection()
         check_a_busy_server()
         check_that_the_searches_stopped(server)
+        check_that_a_search_stops_while_its_editor_stays(server)
         check_a_shutdown(server)
     finally:
         server.kill()

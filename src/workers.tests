@@ -1,0 +1,80 @@
+import ./board { Board }
+import ./jobs { Question }
+
+with Desk = Trays.new()
+
+// Testing its rocks takes 600 steps, and gives 303 reports.
+const quarry = "S........G" + "/##########".repeat(30)
+
+fn job_on(drawing: Str, question: Question, number: Int) -> Job {
+  Job { id: JobId { tag: "j{number}", number }, board: Board.parse(drawing), question, budget: 100 }
+}
+
+fn with_workers(test_body: fn()) { tasks.cancel_when(test_body, () => run_jobs(job_limits)) }
+
+fn start(fresh: List<Job>) { Desk.assign(fresh, fresh.map(job => job.id)) }
+
+// Takes reports until no more come.
+fn collect() -> List<Report> {
+  var reports = List<Report>()
+  loop {
+    _ = tasks.sleep(1s)
+    if not Desk.has_reports() { return reports }
+    reports += Desk.take_reports()
+  }
+}
+
+fn finished(reports: [Report]) -> List<Int> {
+  reports.filter(report => report.event is :done(_)).map(report => report.job.id.number).sorted()
+}
+
+test "jobs wait while 64 reports are unread, however long that is, and lose none" {
+  with_workers(() => {
+    start([job_on(quarry, :rocks, 0), job_on(quarry, :rocks, 1)])
+    _ = tasks.sleep(24h)
+    first = Desk.take_reports()
+    expect first.size == 64
+
+    rest = collect()
+    expect first.size + rest.size == 2 * 303 and finished(rest) == [0, 1]
+  })
+}
+
+test "a job that's no longer wanted stops, and the others go on" {
+  with_workers(() => {
+    kept = job_on(quarry, :rocks, 1)
+    start([job_on(quarry, :rocks, 0), kept])
+    _ = tasks.sleep(1s)
+    Desk.assign([], [kept.id])
+    _ = tasks.sleep(1s)
+    _ = Desk.take_reports()
+
+    rest = collect()
+    expect rest.all(report => report.job.id == kept.id) and finished(rest) == [1]
+  })
+}
+
+test "a job that's canceled while it waits never starts" {
+  start([job_on("SG", :solve, 0)])
+  Desk.assign([], [])
+  expect Desk.next_job() is none
+}
+
+test "while other work holds the cores, a long job waits its turn and a short one doesn't" {
+  with_workers(() => {
+    tasks.cancel_when(
+      () => {
+        _ = tasks.sleep(1s)
+        start([job_on(quarry, :rocks, 0), job_on("#S#/G../#..", :hint([:down]), 1)])
+        expect finished(collect()) == [1]
+      },
+      () => {
+        _ = tasks.map_index(cores.count(), _ => {
+          slots.run_when_free("steps", () => cores.count(), forever, () => tasks.sleep(forever))
+        })
+      },
+    )
+
+    expect finished(collect()) == [0]
+  })
+}
