@@ -66,6 +66,48 @@ test "an editor may be silent for hours, but not partway through a line" with sc
   })
 }
 
+test "a line may have 16 KB" with scenarios {
+  with_server(() => {
+    expect send("a", "board pond SG".pad_end(16 << 10) + "\n") == "ok 1\n"
+    expect send("a", "board pond SG".pad_end((16 << 10) + 1) + "\n") == "bye line_too_long\n"
+  })
+}
+
+test "an editor has 60 s for its first command, and to finish a line" with scenarios {
+  with_server(() => {
+    start = each("", "board pond SG\nshow")
+    _ = send("a", start)
+    wait(55s)
+    expect receive("a") == ""
+    wait(5s)
+    expect receive("a") == "bye idle\n"
+  })
+}
+
+test "each line has its own 60 s, however long the editor was silent before it" with scenarios {
+  with_server(() => {
+    expect send("a", "board pond SG\n") == "ok 1\n"
+    wait(1h)
+    expect send("a", "show") == ""
+    for _ in 0..3 {
+      wait(50s)
+      expect send("a", " pond\nshow") == "ok 1 SG\n"
+    }
+  })
+}
+
+test "sending a line a byte at a time buys no more than 60 s" with scenarios {
+  with_server(() => {
+    expect send("a", "board pond SG\n") == "ok 1\n"
+    for letter in ["s", "h", "o"] {
+      expect send("a", letter) == ""
+      wait(20s)
+    }
+
+    expect receive("a") == "bye idle\n"
+  })
+}
+
 test "a shutdown doesn't wait for an idle editor" with scenarios {
   with_server(() => {
     expect send("a", "board pond SG\n") == "ok 1\n"
@@ -326,6 +368,16 @@ test "a canceled search says no more, even if its tag is used again at once" wit
   })
 }
 
+test "dropping a board ends its running search, and its watch at rest" with scenarios {
+  with_server(() => {
+    expect last_line(send("a", "board pit {quarry}\nwatch solve w pit\n"))
+      == "done w 1 shortest 1 R"
+    lines = send_until("a", "rocks r pit\ndrop pit\nboard pit SG\n", "ok 1")
+    expect without_progress(lines) == ["ok", "started r 1", "ok", "done r 1 canceled", "ok 1"]
+    expect receive("a") == ""
+  })
+}
+
 test "a hint doesn't wait for a long search on the same connection" with scenarios {
   with_server(() => {
     lines = send_until("a", "board pit {quarry}\nrocks r pit\nhint h pit -\n", "done r 1")
@@ -345,6 +397,15 @@ test "an editor who stops reading holds up nobody, and loses no report" with sce
     })
 
     expect (first + rest.bytes().utf8_lossy()).count(" spare shortest 1 R\n") == 8 * 300
+  })
+}
+
+test "an editor who reads nothing for over 60 s is cut off" with scenarios {
+  with_server(() => {
+    searches = List.filled_by(8, i => "rocks {"r".repeat(60)}{i} pit\n").join("")
+    _ = write_bytes("a", "board pit {quarry}\n" + searches, 0s)
+    wait(65s)
+    expect write_bytes_until("a", "", 10s, so_far => so_far.is_closed()).is_closed()
   })
 }
 

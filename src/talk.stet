@@ -12,6 +12,7 @@ const max_line_size = 16 << 10
 pub const options: listener.Options = listener.Options {
   shutdown_timeout: 4s,
   read_timeout: 60s,
+  request_read_timeout: 60s,  // Otherwise each byte of a line would buy another 60 s.
   files_per_connection: 0,
   memory_per_connection: 8 << 20,
   limits: tasks.Limits { cpu: :per_slice(10s), memory: 64 << 20 },  // Its jobs count toward this.
