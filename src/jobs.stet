@@ -152,12 +152,23 @@ pub fn Work.step(self) -> Step {
 
   // A step is short. It takes a search up where it paused, and neither drops nor restarts it.
   claim Search.advance.calls.size <= 1
-  claim search_in(@stage) is none or Search.advance called
+  claim Search.advance called
+    or (search_in(@stage) is none
+      and result.report?.event is none | some(:done(:illegal(_) | :tally(_))))
   claim every Search.advance(from, max_slides) returned progress {
     1 <= max_slides <= 100_000
       and (@stage is :fresh or search_in(@stage) == from)
       and search_in(result.rest?.stage)
         == if progress is :paused(on) | :deeper(on) { on } else { none }
+  }
+
+  // It passes on the search's own verdict, so `undecided` means that the job's budget was spent.
+  claim every Search.advance(from, _) returned progress {
+    from.granted == @job.budget and match result.report?.event {
+      some(:base(verdict) | :done(:verdict(verdict))) => progress == :ended(verdict)
+      some(:rock(found)) => progress == :ended(found.verdict)
+      else => true
+    }
   }
 
   (news, next) = match @stage {

@@ -39,5 +39,6 @@ fn first_verdicts(question: Question, budget: Size, count: Int) -> List<Verdict>
 test "a search that's longer than a step goes on until its whole budget is spent" {
   set_time_limit(120s)
   expect first_verdicts(:solve, 644_595, 1) == [:undecided(24)]
+  expect first_verdicts(:solve, 644_596, 1) == [:undecided(25)]
   expect first_verdicts(:rocks, 644_596, 2) == [:undecided(25), :undecided(25)]
 }
