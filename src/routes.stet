@@ -86,7 +86,6 @@ proof fn no_solution_is_unsolvable(board: Board, move_count: Int) {
   decreases move_count
   claim not is_solvable_within(board, move_count)
 
-  prove if move_count >= 0 { not is_solution(board, []) }
   prove every direction: Direction {
     if move_count > 0 and moved(board, direction) is some(next) {
       not is_solvable_within(next, move_count - 1)
@@ -97,7 +96,6 @@ proof fn no_solution_is_unsolvable(board: Board, move_count: Int) {
         if rest.size < move_count { not is_solution(after, rest) }
       } by {
         prove not is_solution(board, [direction] + rest)
-        prove ([direction] + rest)[1..] == rest
       }
 
       no_solution_is_unsolvable(after, move_count - 1)

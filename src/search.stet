@@ -167,8 +167,12 @@ fn probe(
   for tried in resume.tried..4 {
     invariant board == old board and footprints == old footprints
     invariant visited == marked and ending is none
+
+    // Fuel is only spent on slides, and the only free slides are those that lead to a bookmark.
     invariant old fuel - fuel <= skating.slide.calls.size
     invariant skating.slide.calls.size + inner.size <= old fuel - fuel + max(bookmarks.size - 1, 0)
+
+    // Directions are tried in order, so the first route that's found wins any tie.
     invariant has_ruled_out(tried, least, board, marked, moves_left)
     invariant inner.is_empty()
       or (tried == resume.tried and inner == bookmarks[..bookmarks.size - 1])
