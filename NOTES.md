@@ -28,6 +28,9 @@
 - A tag is free again after its `done`, apart from `outdated`. A watch keeps its tag, and its place
   among the 32, until it's canceled. Canceling a watch that's at rest sends no second `done`.
 - A hint's moves may rest on the goal and go on. The position is solved only if they end there.
+- A slide that turns out to be illegal counts toward the budget. Playing a hint's moves, and
+  estimating each square's distance from the goal before the search, don't.
+- A search that an edit restarts gets the whole budget that it was asked with.
 - In `rocks`, the whole board and each rock get the full budget.
 - If several solutions are shortest, the one sent is the first in the order U, D, L, R.
 - Long searches take turns at the cores, so they slow each other down but never change an answer.

@@ -92,24 +92,61 @@ A verdict is `shortest LENGTH MOVES`, `impossible`, or `undecided DEPTH` if the 
 
 ## What's proved
 These hold for every board and budget, by the rules in src/rules.stet.
+
+**Answers**
 - Every solution replays legally and ends on the goal. Legal moves never take the skater onto water,
   onto cracked ice twice, or onto any square three times.
-- A solution called shortest has no shorter rival, and a hint is the first move of such a solution.
+- A solution called shortest has no shorter rival, and is the first of its length in the order U, D,
+  L, R. A hint is the first move of that solution.
 - A level called impossible has no solution, so running out of budget never gives that verdict. No
   solution is as short as a reported depth.
+- `illegal` names the first illegal move, and says rightly whether it was blocked or met water.
 - A rock that's said to matter changes whether the level can be solved, or in how few moves. One
   that's called spare changes neither.
-- After an edit, each of that board's open searches has a new job on the new board, and the other
-  searches are untouched. A job's report is passed on only if it's about the current board.
+- Before a job gives its counts of rocks, it has reported each rock once, in order, and the counts are
+  of those reports.
+
+**Budgets**
+- Every search gets the budget that was requested. That includes one that an edit restarts, and the
+  search without each rock.
+- Each slide that a search tries comes out of its budget, apart from those that lead back to where
+  it paused. Its verdict is `undecided` only once it has tried as many slides as its budget.
+- A step of a job tries at most 100,000 new slides, and the next step goes on from there.
+
+**A connection's boards and searches**
+- Editing a square changes only that square, and the start or the goal if that's what is drawn. A
+  board refuses it only if the square is off the board, or it would cover the start or the goal.
+- A revision starts at 1, and goes up by one just when its board changes.
+- After an edit, each of that board's open searches has a new job on the new board. A job's report is
+  passed on just if that job is still the search's own and hasn't ended, so it's about the current
+  board.
+- A new board is refused only at the limit of 256. A search is refused only at the limit of 32, or if
+  its tag is in use or its board is unknown. Such a refusal changes nothing.
+- `cancel` and `drop` close their searches, and say `canceled` of those that were running. Starting,
+  canceling, editing and dropping leave all other boards and searches untouched.
+- For each tag, `started` and `done` alternate. Its other lines come between the two, with the same
+  revision, and a search stops running only with a `done`.
+- Whenever a job's work ends, even by a panic or a memory limit, it hands over a `done`.
+
+The proofs begin with a command that has been read, and end with the reports that are to be written
+as lines. They cover the calls that return, so they don't say that a search ever ends or that nothing
+panics.
+
+## What's checked as it runs
+Indexes, sums and conversions that the compiler couldn't prove safe, and that each square in the
+estimates' queue has an estimate. If such a check fails in a job, that search ends with `failed`.
 
 ## What's only tested
-- That searches do reach an answer within their budget. Verdicts and rock effects are compared with
-  a slow, separate model of the game on small boards.
-- Reading commands and drawings, editing a square, and writing the lines that are sent.
-- That every rock is tested and counted, and that `illegal` names the right move.
-- That each `started` gets one `done`, that jobs really start and stop, and that a long search or a
-  slow editor holds up nobody else. test/load.py tries that on the built server, with the largest
-  boards. The `failed` ending has only been tried by hand.
+- That searches do reach an answer within their budget, that reported depths are as deep as they
+  could be, and that a rock isn't left `undecided` when its verdicts settle it.
+- Reading commands and drawings, passing each command to the session, and writing the lines that are
+  sent. The server's lines are compared with a slow, separate model of the game, as small boards are
+  edited.
+- That jobs really start and stop, and that their reports reach the editor. That includes `failed`
+  for a job that runs out of memory. No test makes a job panic, or the runtime refuse one of its steps.
+- That a long search or a slow editor holds up nobody else, and that only 64 reports wait for an
+  editor to read. test/load.py loads the built server, with the largest boards.
+- The limits on a line's length and on time.
 
 ## The code
 | In src/ | |
