@@ -288,7 +288,8 @@ test "as a level is edited, its watches say just what the model does" (
   with_server(() => {
     var drawing = sketch.drawing(), revision = 1
     played = moves.map(move => ["U", "D", "L", "R"][move % 4]).join("")
-    watches = "watch solve s b\nwatch hint h b {if played.is_empty() { "-" } else { played }}\nwatch rocks r b\n"
+    moves_word = if played.is_empty() { "-" } else { played }
+    watches = "watch solve s b\nwatch hint h b {moves_word}\nwatch rocks r b\n"
     expect_the_models_answers(send("a", "board b {drawing}\n{watches}"), drawing, played, revision)
 
     for stroke in strokes {
