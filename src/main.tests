@@ -3,6 +3,7 @@ import sim
 import tasks
 import server/scenarios { checkpoint, close, send_sigterm, wait, write_bytes, write_bytes_until }
 import ./model { Place, Sketch }
+import ./samples { trap }
 
 fn with_server(scenario: fn()) {
   scenarios.run(main, settings: ["--listen", "127.0.0.1:8090"], scenario)
@@ -383,6 +384,19 @@ test "a hint doesn't wait for a long search on the same connection" with scenari
   with_server(() => {
     lines = send_until("a", "board pit {quarry}\nrocks r pit\nhint h pit -\n", "done r 1")
     expect without_progress(lines).last_items(2) == ["done h 1 hint R 1", "done r 1 rocks 0 300 0"]
+  })
+}
+
+// Testing its 19 rocks takes about a millisecond, and each search of the trap takes thirty.
+const puddle = ".....##...../.........#../.#........../.##........./............/.....#..#.../"
+  + "...#.#.S..../.#.#....#.../............/.....#..#..#/......##G.../.........#.."
+
+test "a quick test of rocks doesn't wait for long searches" with scenarios {
+  with_server(() => {
+    searches = List.filled_by(8, i => "solve s{i} trap\n").join("")
+    expect send("a", "board trap {trap}\nboard puddle {puddle}\n") == "ok 1\nok 1\n"
+    lines = send_until("a", searches + "rocks r puddle\n", "done r 1")
+    expect lines.first_where(line => line.starts_with("done ")) == "done r 1 rocks 5 14 0"
   })
 }
 
