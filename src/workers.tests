@@ -1,5 +1,6 @@
 import ./board { Board }
 import ./jobs { Question }
+import ./model { Sketch }
 
 with Desk = Trays.new()
 
@@ -60,21 +61,38 @@ test "a job that's canceled while it waits never starts" {
   expect Desk.next_job() is none
 }
 
+// Stands in for long searches, which have every core until the test's body ends.
+fn while_the_cores_are_held(test_body: fn()) {
+  tasks.cancel_when(
+    () => {
+      _ = tasks.sleep(1s)
+      test_body()
+    },
+    () => {
+      _ = tasks.map_index(cores.count(), _ => {
+        slots.run_when_free("steps", () => cores.count(), forever, () => tasks.sleep(forever))
+      })
+    },
+  )
+}
+
 test "while other work holds the cores, a long job waits its turn and a short one doesn't" {
   with_workers(() => {
-    tasks.cancel_when(
-      () => {
-        _ = tasks.sleep(1s)
-        start([job_on(quarry, :rocks, 0), job_on("#S#/G../#..", :hint([:down]), 1)])
-        expect finished(collect()) == [1]
-      },
-      () => {
-        _ = tasks.map_index(cores.count(), _ => {
-          slots.run_when_free("steps", () => cores.count(), forever, () => tasks.sleep(forever))
-        })
-      },
-    )
+    while_the_cores_are_held(() => {
+      start([job_on(quarry, :rocks, 0), job_on("#S#/G../#..", :hint([:down]), 1)])
+      expect finished(collect()) == [1]
+    })
 
     expect finished(collect()) == [0]
   })
+}
+
+test "no job on a small board waits for long ones, however many rocks or rounds it has" (
+  sketch: Sketch,
+  question: Question,
+) {
+  with_workers(() => while_the_cores_are_held(() => {
+    start([job_on(sketch.drawing(), question, 0)])
+    expect finished(collect()) == [0]
+  }))
 }
