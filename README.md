@@ -143,9 +143,10 @@ estimates' queue has an estimate. If such a check fails in a job, that search en
   sent. The server's lines are compared with a slow, separate model of the game, as small boards are
   edited.
 - That jobs really start and stop, and that their reports reach the editor. That includes `failed`
-  for a job that runs out of memory. No test makes a job panic, or the runtime refuse one of its steps.
-- That a long search or a slow editor holds up nobody else, and that only 64 reports wait for an
-  editor to read. test/load.py loads the built server, with the largest boards.
+  for a job that runs out of memory. No test makes a job panic, or the runtime refuse one of its turns.
+- That a long search or a slow editor holds up nobody else, and that a job's turn at a core is
+  short. That jobs pause while 64 reports wait for an editor to read. test/load.py loads the built
+  server, with the largest boards.
 - The limits on a line's length and on time.
 
 ## The code
@@ -154,5 +155,5 @@ estimates' queue has an estimate. If such a check fails in a job, that search en
 | board, skating | Boards and moves |
 | estimates, search, hints, rocks | The solver, which is IDA* that can pause, and what's built on it |
 | rules, wear, routes | The rules as the proofs see them, and lemmas about them |
-| jobs, workers | A search as a series of short steps, and the tasks that run them |
+| jobs, workers | A search as a series of short turns, and the tasks that run them |
 | session, protocol, talk, main | One connection's state, its lines, its loop, and the listener |

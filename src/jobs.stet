@@ -1,5 +1,5 @@
 // A job answers one question about one revision of a board. It goes in short steps, which never
-// wait, so that jobs can take turns.
+// wait, and takes as many of them as fit in its turn at a core.
 import ./board { Board }
 import ./hints { Hint }
 import ./rocks { RockTest, Tally }
@@ -7,9 +7,9 @@ import ./rules
 import ./search { Search, Verdict }
 import ./skating { Direction, IllegalMove }
 
-// A few milliseconds. A helper thread finishes one step before it takes another, so with long
-// steps, a few hard levels would hold up every other search.
-const slides_per_step = 100_000
+// A few milliseconds. A helper thread finishes one turn before it takes another, so with long
+// turns, a few hard levels would hold up every other search.
+const slides_per_turn = 100_000
 
 pub type Question = solve | hint(played: List<Direction>) | rocks
 
@@ -135,7 +135,41 @@ spec fn tests_in(event: Event?) -> [RockTest] {
   if event is some(:rock(found)) { [found] } else { [] }
 }
 
-pub data Step { report: Report?, rest: Work? }
+pub data Turn { reports: List<Report>, next: Next }
+pub type Next = more(Work) | done(Report)
+
+// Takes steps until the job ends or has done a turn's work. Many steps do next to nothing, so a job
+// that waited in line for each one would be held up far longer than its work deserves.
+pub fn Work.take_turn(self) -> Turn {
+  // It passes on every rock that its steps report, in order, and its last report is the only
+  // `done`.
+  spec reported = @reported + result.reports.flat_map(report => tests_in(report.event))
+  claim every report in result.reports { report.job == @job and report.event is not :done(_) }
+  claim if result.next is :more(rest) { rest.job == @job and rest.reported == reported }
+  claim if result.next is :done(last) { last.job == @job and last.event is :done(_) }
+  claim if result.next is :done(last) and last.event is :done(:tally(tally)) {
+    rocks.covers(reported, @job.board, @job.board.tiles.size) and rocks.is_tally_of(tally, reported)
+  }
+
+  var work = self, reports = List<Report>(), effort = 0
+  while effort < slides_per_turn {
+    invariant work.job == @job
+    invariant every report in reports { report.job == @job and report.event is not :done(_) }
+    invariant work.reported == @reported + reports.flat_map(report => tests_in(report.event))
+
+    step = work.step()
+    work = step.rest
+      else return Turn { reports, next: :done(step.report else panic("a job's last step reports")) }
+
+    if step.report is some(report) { reports.push(report) }
+    effort += step.effort
+  }
+
+  Turn { reports, next: :more(work) }
+}
+
+// `effort` is about how many slides take as long as the step did.
+pub data Step { report: Report?, rest: Work?, effort: Int }
 
 pub fn Work.step(self) -> Step {
   claim if result.report is some(report) { report.job == @job }
@@ -155,7 +189,7 @@ pub fn Work.step(self) -> Step {
   claim Search.advance called
     or (search_in(@stage) is none
       and result.report?.event is none | some(:done(:illegal(_) | :tally(_))))
-  claim every Search.advance(from, max_slides) returned progress {
+  claim every Search.advance(from, max_slides, _) returned progress {
     1 <= max_slides <= 100_000
       and (@stage is :fresh or search_in(@stage) == from)
       and search_in(result.rest?.stage)
@@ -163,7 +197,7 @@ pub fn Work.step(self) -> Step {
   }
 
   // It passes on the search's own verdict, so `undecided` means that the job's budget was spent.
-  claim every Search.advance(from, _) returned progress {
+  claim every Search.advance(from, _, _) returned progress {
     from.granted == @job.budget and match result.report?.event {
       some(:base(verdict) | :done(:verdict(verdict))) => progress == :ended(verdict)
       some(:rock(found)) => progress == :ended(found.verdict)
@@ -171,31 +205,35 @@ pub fn Work.step(self) -> Step {
     }
   }
 
+  // Each step copies the board, and a new search's estimates take four slides from each square.
+  effort_per_square = if @stage is :fresh | :between_rocks(_, _) { 5 } else { 1 }
+  var effort = effort_per_square * @job.board.tiles.size
   (news, next) = match @stage {
-    :fresh => begin(@job)
-    :searching(current) => search_on(@job, current)
+    :fresh => begin(@job, edit effort)
+    :searching(current) => search_on(@job, current, edit effort)
     :between_rocks(survey, from) => pick_rock(@job, survey, from)
-    :testing_rock(survey, square, current) => test_rock(@job, survey, square, current)
+    :testing_rock(survey, square, current) => test_rock(@job, survey, square, current, edit effort)
   }
 
   reported: ProofOnly<List<RockTest>> = proof_only(@reported + tests_in(news))
   Step {
     report: news.map(event => Report { job: @job, event }),
     rest: next.map(stage => Work { job: @job, stage, reported }),
+    effort,
   }
 }
 
-fn begin(job: Job) -> (Event?, Stage?) {
+fn begin(job: Job, edit effort: Int) -> (Event?, Stage?) {
   var position = job.board
   if job.question is :hint(played) {
     position = skating.play(job.board, played) catch move { return (:done(:illegal(move)), none) }
   }
 
-  search_on(job, Search.new(position, job.budget))
+  search_on(job, Search.new(position, job.budget), edit effort)
 }
 
-fn search_on(job: Job, current: Search) -> (Event?, Stage?) {
-  match (current.advance(slides_per_step), job.question) {
+fn search_on(job: Job, current: Search, edit effort: Int) -> (Event?, Stage?) {
+  match (current.advance(slides_per_turn, edit effort), job.question) {
     (:paused(next), _) => (none, :searching(next))
     (:deeper(next), _) => (:depth(next.depth()), :searching(next))
     (:ended(base), :rocks) => (:base(base), :between_rocks(Survey { base }, 0))
@@ -219,10 +257,16 @@ fn pick_rock(job: Job, survey: Survey, from: Size) -> (Event?, Stage?) {
   )
 }
 
-fn test_rock(job: Job, survey: Survey, square: Size, current: Search) -> (Event?, Stage?) {
+fn test_rock(
+  job: Job,
+  survey: Survey,
+  square: Size,
+  current: Search,
+  edit effort: Int,
+) -> (Event?, Stage?) {
   proved require fits(:testing_rock(survey, square, current), job)
 
-  match current.advance(slides_per_step) {
+  match current.advance(slides_per_turn, edit effort) {
     :paused(next) | :deeper(next) => (none, :testing_rock(survey, square, next))
     :ended(verdict) => {
       found = rocks.judge(job.board, survey.base, square, verdict)

@@ -1,3 +1,5 @@
+import ./samples { trap }
+
 // It has no solution, and the rock at 0 0 is walled in. A separate program counted 644,596 slides
 // to rule out 25 moves, of which the last round takes 107,540, so that round has to pause.
 const maze_rows = [
@@ -41,4 +43,36 @@ test "a search that's longer than a step goes on until its whole budget is spent
   expect first_verdicts(:solve, 644_595, 1) == [:undecided(24)]
   expect first_verdicts(:solve, 644_596, 1) == [:undecided(25)]
   expect first_verdicts(:rocks, 644_596, 2) == [:undecided(25), :undecided(25)]
+}
+
+fn count_turns(drawing: Str, question: Question, budget: Size) -> Int {
+  id = JobId { tag: "j", number: 0 }
+  var work = Work.new(Frozen.of(Job { id, board: Board.parse(drawing), question, budget }))
+  var count = 1
+  loop {
+    :more(rest) = work.take_turn().next else return count
+    work = rest
+    count += 1
+  }
+}
+
+test "a turn is worth 100,000 to 200,000 slides, however they're split into rounds and rocks" {
+  expect count_turns(trap, :solve, 80_000) == 1
+  expect 5 <= count_turns(trap, each(Question.solve, :hint([])), 1_000_000) <= 11
+
+  // Its 98 rocks take nearly a million slides, and estimating for them is worth 200,000.
+  expect 6 <= count_turns(trap, :rocks, 10_000) <= 15
+}
+
+test "a turn also ends when the work is in the estimates, and no slide is tried" {
+  // The start is walled in. Each of the 4,094 rocks takes estimates for 4,096 squares.
+  walled_in = "S{"#".repeat(62)}G" + "/{"#".repeat(64)}".repeat(63)
+  job = Job {
+    id: JobId { tag: "j", number: 0 },
+    board: Board.parse(walled_in),
+    question: :rocks,
+    budget: 1,
+  }
+
+  expect 2 <= Work.new(Frozen.of(job)).take_turn().reports.size <= 6
 }

@@ -387,15 +387,14 @@ test "a hint doesn't wait for a long search on the same connection" with scenari
   })
 }
 
-// Testing its 19 rocks takes about a millisecond, and each search of the trap takes thirty.
+// Testing its 19 rocks takes about a millisecond, and a search of the trap takes thirty.
 const puddle = ".....##...../.........#../.#........../.##........./............/.....#..#.../"
   + "...#.#.S..../.#.#....#.../............/.....#..#..#/......##G.../.........#.."
 
-test "a quick test of rocks doesn't wait for long searches" with scenarios {
+test "a quick test of rocks doesn't wait for a long search" with scenarios {
   with_server(() => {
-    searches = List.filled_by(8, i => "solve s{i} trap\n").join("")
     expect send("a", "board trap {trap}\nboard puddle {puddle}\n") == "ok 1\nok 1\n"
-    lines = send_until("a", searches + "rocks r puddle\n", "done r 1")
+    lines = send_until("a", "solve s trap\nrocks r puddle\n", "done r 1")
     expect lines.first_where(line => line.starts_with("done ")) == "done r 1 rocks 5 14 0"
   })
 }

@@ -40,9 +40,9 @@ test "each rock's effect agrees with the model" (sketch: Sketch, small_budget: u
 }
 
 fn solve(board: Board, budget: Size) -> Verdict {
-  var current = search.Search.new(board, budget)
+  var current = search.Search.new(board, budget), effort = 0
   loop {
-    match take current.advance(budget) {
+    match take current.advance(budget, edit effort) {
       :paused(next) | :deeper(next) => current = next
       :ended(verdict) => return verdict
     }

@@ -54,7 +54,8 @@ pub fn Search.depth(self) -> Int {
 pub type Progress = paused(Search) | deeper(Search) | ended(Verdict)
 
 // Searches to the end of the round, or pauses after `max_slides` so that others can have a turn.
-pub fn Search.advance(self, max_slides: Size) -> Progress {
+// It adds the slides that it tries to `effort`.
+pub fn Search.advance(self, max_slides: Size, edit effort: Int) -> Progress {
   claim if result is :ended(verdict) { is_true_of(verdict, @board) }
   claim if result is :ended(:undecided(_)) { @budget <= max_slides }
   claim if result is :paused(next) { next.board == @board and next.budget == @budget - max_slides }
@@ -69,6 +70,7 @@ pub fn Search.advance(self, max_slides: Size) -> Progress {
   }
 
   claim if succeeds { has_tried_at_most(max_slides, @bookmarks) }
+  claim if succeeds { has_paid(effort - old effort, @bookmarks) }
 
   var visited = List.filled(@board.tiles.size, false), fuel: Size = min(@budget, max_slides)
   prove every moves: List<Direction> {
@@ -79,15 +81,10 @@ pub fn Search.advance(self, max_slides: Size) -> Progress {
 
   reserve = @budget - fuel
   var board = copy @board, footprints = List<Footprint>()
-  match take probe(
-    edit board,
-    @least_moves,
-    @bookmarks,
-    @bounds,
-    edit visited,
-    edit footprints,
-    edit fuel,
-  ) {
+  outcome =
+    probe(edit board, @least_moves, @bookmarks, @bounds, edit visited, edit footprints, edit fuel)
+  effort += @budget - reserve - fuel
+  match take outcome {
     :found(moves) => {
       proof routes.first_route_wins_every_tie(@board, visited, moves)
       :ended(:shortest(moves))

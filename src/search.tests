@@ -4,9 +4,9 @@ const plenty = 1_000_000
 
 // Returns the verdict, and the depths that were reached on the way.
 fn run(board: Board, budget: Size, max_slides: Size) -> (Verdict, List<Int>) {
-  var search = Search.new(board, budget), depths = List<Int>()
+  var search = Search.new(board, budget), depths = List<Int>(), effort = 0
   loop {
-    match take search.advance(max_slides) {
+    match take search.advance(max_slides, edit effort) {
       :paused(next) => search = next
       :deeper(next) => {
         depths.push(next.depth())

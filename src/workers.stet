@@ -3,13 +3,11 @@
 import cores
 import tasks
 import server/slots
-import ./jobs { Job, JobId, Report, Step, Work }
+import ./jobs { Job, JobId, Report, Turn, Work }
 
 // Beyond this, jobs wait for the editor to read, so a slow one can't fill the server's memory.
 const max_unread_reports = 64
 
-// Most hints take fewer steps than this, and so never wait behind long jobs.
-const steps_without_waiting = 8
 pub const job_limits: tasks.Limits = tasks.Limits { memory: 8 << 20 }
 
 pub shared port Desk = Trays {
@@ -99,26 +97,31 @@ spec fn has_sent_done(job: Frozen<Job>) -> Bool {
 fn work_through(job: Frozen<Job>) {
   claim has_sent_done(job)
 
-  var work = Work.new(job), steps_taken = 0
+  var work = Work.new(job), is_first = true
   loop {
-    Step { report, rest } = take_step(work, is_new: steps_taken < steps_without_waiting)
-      else return send(Report.of_failure(job))
-    if report is some(news) { send(news) }
-    work = rest else return
-    steps_taken += 1
+    invariant work.job == job
+
+    Turn { reports, next } = take_turn(work, is_first) else return send(Report.of_failure(job))
+    for report in reports { send(report) }
+    match take next {
+      :more(rest) => work = rest
+      :done(last) => return send(last)
+    }
+
+    is_first = false
   }
 }
 
-// Runs a step on a helper thread, or returns none if the job is canceled or the runtime refuses it.
+// Runs a turn on a helper thread, or returns none if the job is canceled or the runtime refuses it.
 // All connections' long jobs take turns at the cores, which leaves the main thread free to answer
-// commands.
-fn take_step(work: Work, is_new: Bool) -> Step? {
-  if is_new { return cores.compute(() => work.step()) }
+// commands. Most jobs end in their first turn, which doesn't wait in that line.
+fn take_turn(work: Work, is_first: Bool) -> Turn? {
+  if is_first { return cores.compute(() => work.take_turn()) }
   try slots.run_when_free(
-    "steps",
+    "turns",
     () => cores.count(),
     forever,
-    () => cores.compute(() => work.step()),
+    () => cores.compute(() => work.take_turn()),
   )
 }
 

@@ -4,7 +4,7 @@ import ./model { Sketch }
 
 with Desk = Trays.new()
 
-// Testing its rocks takes 600 steps, and gives 303 reports.
+// Testing its rocks takes several turns, and gives 303 reports.
 const quarry = "S........G" + "/##########".repeat(30)
 
 fn job_on(drawing: Str, question: Question, number: Int) -> Job {
@@ -70,7 +70,7 @@ fn while_the_cores_are_held(test_body: fn()) {
     },
     () => {
       _ = tasks.map_index(cores.count(), _ => {
-        slots.run_when_free("steps", () => cores.count(), forever, () => tasks.sleep(forever))
+        slots.run_when_free("turns", () => cores.count(), forever, () => tasks.sleep(forever))
       })
     },
   )
