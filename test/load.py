@@ -130,6 +130,26 @@ def check_a_busy_server():
     editors[2].close()
 
 
+def check_that_a_crowd_holds_up_nobody(editor_count, budget, question, ending):
+    """While some editors each start 32 searches, another's question is answered before most end."""
+    newcomer, crowd = Editor(), [Editor() for _ in range(editor_count)]
+    for editor in [newcomer] + crowd:
+        editor.ask(f"board b {trap()}", "ok")
+    for editor in crowd:
+        editor.send("\n".join(f"solve s{number} b {budget}" for number in range(32)))
+    for editor in crowd:
+        editor.read_until("started s31")
+
+    assert newcomer.ask(question, "done").startswith(f"done q 1 {ending}")
+    for editor in crowd:
+        editor.send("drop b\nboard b SG")
+    lines = [line for editor in crowd for line in editor.read_until("ok 1")]
+    unfinished = sum(line.endswith(" canceled") for line in lines)
+    assert unfinished > 16 * editor_count, f"`{question}` outlasted all but {unfinished} searches"
+    for editor in [newcomer] + crowd:
+        editor.close()
+
+
 def check_that_the_searches_stopped(server):
     def cpu_seconds():
         with open(f"/proc/{server.pid}/stat") as stat:
@@ -167,12 +187,14 @@ def check_a_shutdown(server):
 
 def main():
     command = [os.environ["PROGRAM"], "--listen", f"127.0.0.1:{PORT}"]
-    server = subprocess.Popen(command, stdout=subprocess.PIPE)
+    # With few cores, the searches outnumber them on any machine.
+    server = subprocess.Popen(command, stdout=subprocess.PIPE, env={**os.environ, "STET_CORES": "2"})
     try:
         assert server.stdout.readline().startswith(b"listening on ")
         check_the_longest_solution()
         check_a_full_connection()
         check_a_busy_server()
+        check_that_a_crowd_holds_up_nobody(1, 5_000_000, "rocks q b 1000", "rocks")
         check_that_the_searches_stopped(server)
         check_that_a_search_stops_while_its_editor_stays(server)
         check_a_shutdown(server)
