@@ -150,6 +150,16 @@ def check_that_a_crowd_holds_up_nobody(editor_count, budget, question, ending):
         editor.close()
 
 
+def check_that_editors_share_the_cores():
+    check_that_a_crowd_holds_up_nobody(1, 5_000_000, "rocks q b 1000", "rocks")
+
+    # Each question is at most a sixteenth of what one editor in the crowd asks for. The largest
+    # crowd's searches all end in their first turn.
+    for editor_count, budget in [(50, 80_000), (8, 500_000), (1, 5_000_000)]:
+        for question in ["hint q b - 1000", f"solve q b {2 * budget}"]:
+            check_that_a_crowd_holds_up_nobody(editor_count, budget, question, "undecided")
+
+
 def check_that_the_searches_stopped(server):
     def cpu_seconds():
         with open(f"/proc/{server.pid}/stat") as stat:
@@ -194,7 +204,7 @@ def main():
         check_the_longest_solution()
         check_a_full_connection()
         check_a_busy_server()
-        check_that_a_crowd_holds_up_nobody(1, 5_000_000, "rocks q b 1000", "rocks")
+        check_that_editors_share_the_cores()
         check_that_the_searches_stopped(server)
         check_that_a_search_stops_while_its_editor_stays(server)
         check_a_shutdown(server)
