@@ -34,6 +34,8 @@
 - In `rocks`, the whole board and each rock get the full budget.
 - If several solutions are shortest, the one sent is the first in the order U, D, L, R.
 - Long searches take turns at the cores, so they slow each other down but never change an answer.
+  Busy connections share the cores evenly, however many searches each has. A search that needs only
+  a few milliseconds doesn't wait behind long ones, even on its own connection.
 - An editor may stay silent for good once it has sent a command. It has 60 s for its first command,
   to finish a line, and to read on when the server can't send. The 60 s for a line start again
   whenever the server sends something, but not with each byte that arrives.

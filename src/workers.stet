@@ -1,6 +1,7 @@
 // Runs one connection's jobs side by side. The connection's own task says which jobs it wants and
 // collects their reports, so only that task touches the session or the socket.
 import cores
+import runtime
 import tasks
 import server/slots
 import ./jobs { Job, JobId, Report, Turn, Work }
@@ -68,6 +69,10 @@ fn Trays.take_reports(edit self) -> List<Report> {
 // Runs until it's canceled. The session limits the number of jobs, so none waits for another.
 pub fn run_jobs(limits: tasks.Limits) {
   jobs_changed = Desk.signals().jobs_changed
+
+  // Slots are shared out by tenant, so each editor gets one share, however many jobs it has. No two
+  // desks have the same key, and 0 would mean no tenant.
+  runtime.set_tenant(jobs_changed.to_int() + 1)
   tasks.workers(
     max_tasks: tasks.unlimited,
     () => jobs_changed.wait_for_item(() => Desk.next_job()),
@@ -113,12 +118,11 @@ fn work_through(job: Frozen<Job>) {
 }
 
 // Runs a turn on a helper thread, or returns none if the job is canceled or the runtime refuses it.
-// All connections' long jobs take turns at the cores, which leaves the main thread free to answer
-// commands. Most jobs end in their first turn, which doesn't wait in that line.
+// Editors take turns at the cores, which leaves the main thread free to answer commands. Most jobs
+// end in their first turn, so those have a line of their own, apart from the long jobs.
 fn take_turn(work: Work, is_first: Bool) -> Turn? {
-  if is_first { return cores.compute(() => work.take_turn()) }
   try slots.run_when_free(
-    "turns",
+    if is_first { "first turns" } else { "later turns" },
     () => cores.count(),
     forever,
     () => cores.compute(() => work.take_turn()),

@@ -70,7 +70,7 @@ fn while_the_cores_are_held(test_body: fn()) {
     },
     () => {
       _ = tasks.map_index(cores.count(), _ => {
-        slots.run_when_free("turns", () => cores.count(), forever, () => tasks.sleep(forever))
+        slots.run_when_free("later turns", () => cores.count(), forever, () => tasks.sleep(forever))
       })
     },
   )
