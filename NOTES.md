@@ -9,6 +9,15 @@
   start and each resting place count once for each visit.
 - **When does a rock matter?** Here it matters if turning it alone into ice changes whether the level
   can be solved, or the length of its shortest solution.
+- **May strangers reach the server?** Here they're assumed not to. There's no sign-in, and a silent
+  connection keeps its place for good, so one client can take every place and the rest get `bye full`.
+  A limit on silence would free them, but would cost a designer their boards over a break.
+- **Should an editor that has finished sending still get its answers?** Here it doesn't: closing the
+  sending side ends its searches with no `done`. Waiting for them would suit a script that pipes in
+  its commands, but would keep searching for an editor that has gone.
+- **Should a stray line end the connection?** Here an empty line, an unknown command or a line over
+  16 KB does, with all its boards and watches. That keeps out clients of other protocols. An error
+  alone would be kinder to someone typing by hand.
 
 ## Rules that must always hold
 1. Every solution replays legally, with no slide across ice that has already broken.
@@ -37,5 +46,5 @@
   Busy connections share the cores evenly, however many searches each has. A search that needs only
   a few milliseconds doesn't wait behind long ones, even on its own connection.
 - An editor may stay silent for good once it has sent a command. It has 60 s for its first command,
-  to finish a line, and to read on when the server can't send. The 60 s for a line start again
-  whenever the server sends something, but not with each byte that arrives.
+  to finish a line, and to read on when the server can't send. The 60 s for a line are in all,
+  even if bytes keep arriving or its searches keep reporting.
