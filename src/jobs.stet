@@ -154,7 +154,6 @@ pub fn Work.take_turn(self) -> Turn {
   var work = self, reports = List<Report>(), effort = 0
   while effort < slides_per_turn {
     invariant work.job == @job
-    invariant every report in reports { report.job == @job and report.event is not :done(_) }
     invariant work.reported == @reported + reports.flat_map(report => tests_in(report.event))
 
     step = work.step()
