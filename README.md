@@ -144,9 +144,9 @@ estimates' queue has an estimate. If such a check fails in a job, that search en
   edited.
 - That jobs really start and stop, and that their reports reach the editor. That includes `failed`
   for a job that runs out of memory. No test makes a job panic, or the runtime refuse one of its turns.
-- That a long search or a slow editor holds up nobody else, and that a job's turn at a core is
-  short. That jobs pause while 64 reports wait for an editor to read. test/load.py loads the built
-  server, with the largest boards.
+- That a long search or a slow editor holds up nobody else: a job's turn at a core is short, editors
+  share the cores however many searches each has, and jobs pause while 64 reports wait for their
+  editor to read. test/load.py loads the built server, with the largest boards.
 - The limits on a line's length and on time.
 
 ## The code
