@@ -50,7 +50,8 @@ Lines with `>` are the editor's.
 
 ## The protocol
 Each command is a line of up to 16 KB, and gets one reply, in order: `ok …` or `error CODE MESSAGE`.
-A line that isn't a command, even an empty one, also closes the connection. If the server ends it
+An empty line or an unknown command gets `error not_a_command`, and changes nothing. As a connection's
+first line, it also closes the connection, which keeps out other protocols. If the server ends it
 for another reason, it sends `bye REASON` when it can.
 
 | Command | What it does |

@@ -47,13 +47,41 @@ test "a mistake in a command changes nothing, and the connection goes on" with s
   })
 }
 
-test "a line that isn't a command, or is too long, closes the connection" with scenarios {
-  with_server(() => {
-    unknown = write_bytes("a", "hello\nboard pond SG\n", 1s)
-    expect unknown.bytes() == "error not_a_command that isn't a command\n" and unknown.is_closed()
+const not_a_command = "error not_a_command that isn't a command\n"
 
-    long = write_bytes("b", "board pond {".".repeat(16 << 10)}\n", 1s)
-    expect long.bytes() == "bye line_too_long\n" and long.is_closed()
+test "a first line that isn't a command closes the connection" with scenarios {
+  with_server(() => {
+    unknown = write_bytes("a", "{each("hello", "")}\nboard pond SG\n", 1s)
+    expect unknown.bytes() == not_a_command and unknown.is_closed()
+  })
+}
+
+test "a line that's too long closes the connection, whether or not it's the first" with scenarios {
+  with_server(() => {
+    (before, reply) = each(("", ""), ("board pond SG\n", "ok 1\n"))
+    long = write_bytes("a", "{before}board pond {".".repeat(16 << 10)}\n", 1s)
+    expect long.bytes() == "{reply}bye line_too_long\n" and long.is_closed()
+  })
+}
+
+test "a later stray line costs only an error" with scenarios {
+  with_server(() => {
+    expect last_line(send("a", "board pond {spiral}\nwatch solve w pond\n"))
+      == "done w 1 shortest 4 DRUL"
+    for stray in ["", "slove s pond", "\r", " \t", "SHOW pond", "étang", "GET / HTTP/1.1"] {
+      expect send("a", "{stray}\n") == not_a_command
+    }
+
+    expect send("a", "edit pond 1 2 #\n")
+      == "ok 2\nstarted w 2\ndepth w 2 1\ndone w 2 shortest 2 DL\n"
+  })
+}
+
+test "a stray line is forgiven even if the first command was refused" with scenarios {
+  with_server(() => {
+    expect send("a", "show pond\nhello\nboard pond {spiral}\n")
+      == "error unknown_board no board has that name\n{not_a_command}ok 1\n"
+    expect send("b", "show\nhello\nboard pond {spiral}\n").ends_with("\n{not_a_command}ok 1\n")
   })
 }
 
@@ -377,6 +405,15 @@ test "dropping a board ends its running search, and its watch at rest" with scen
     lines = send_until("a", "rocks r pit\ndrop pit\nboard pit SG\n", "ok 1")
     expect without_progress(lines) == ["ok", "started r 1", "ok", "done r 1 canceled", "ok 1"]
     expect receive("a") == ""
+  })
+}
+
+test "stray lines don't disturb a running search" with scenarios {
+  with_server(() => {
+    lines = send_until("a", "board pit {quarry}\nrocks r pit\n\nslove s pit\n", "done r 1")
+    refusal = not_a_command.trim()
+    expect without_progress(lines)
+      == ["ok 1", "ok", "started r 1", refusal, refusal, "done r 1 rocks 0 300 0"]
   })
 }
 

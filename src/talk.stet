@@ -28,7 +28,7 @@ pub fn handle_connection(
 }
 
 fn converse(edit connection: listener.Connection) {
-  var session = Session.new()
+  var session = Session.new(), is_first_line = true
   reports_changed = Desk.signals().reports_changed
   loop {
     notices = Desk.take_reports().filter_map(report => session.hear(report))
@@ -42,7 +42,10 @@ fn converse(edit connection: listener.Connection) {
     reply = answer(edit session, line.utf8_lossy())
     Desk.assign(session.jobs_since(jobs_before), session.running_jobs())
     connection.send(reply.text)
-    if reply.is_last { return }
+
+    // A client that doesn't begin with a command may be speaking another protocol.
+    if is_first_line and reply.is_stray { return }
+    is_first_line = false
 
     // The boards go with the connection, so a designer's coffee break mustn't end it.
     connection.idle_timeout = forever
@@ -53,13 +56,15 @@ fn lines_for(notices: [Notice]) -> Text {
   notices.map(notice => protocol.notice_line(notice)).join("")
 }
 
-data Reply { text: Text, is_last: Bool = false }
+// `is_stray` means that the line was empty, or an unknown command.
+data Reply { text: Text, is_stray: Bool = false }
 
-// A line that isn't a command is the last, since the client may be speaking another protocol.
 fn answer(edit session: Session, line: Str) -> Reply {
+  claim if result.is_stray { identical(session, old session) }
+
   Reply { text: run_command(edit session, protocol.parse_command(line)) } catch error {
     match error {
-      SyntaxError(e) => Reply { text: error_line(e.name, e.message), is_last: e is :not_a_command }
+      SyntaxError(e) => Reply { text: error_line(e.name, e.message), is_stray: e is :not_a_command }
       BoardError(e) => Reply { text: error_line(e.name, e.message) }
       SessionError(e) => Reply { text: error_line(e.name, e.message) }
     }
