@@ -6,8 +6,7 @@ gives hints and tests which rocks matter, side by side on one connection.
     stet build
     tmp/main --listen 127.0.0.1:7070
 
-It saves nothing and has no sign-in. Boards and searches belong to their connection, and closing it,
-or just its sending side, cancels them.
+It saves nothing and has no sign-in. Boards and searches belong to their connection, and end with it.
 
 ## The game
 A move is `U`, `D`, `L` or `R`. The skater slides until a rock or the edge blocks them, and wins by
@@ -90,6 +89,16 @@ A verdict is `shortest LENGTH MOVES`, `impossible`, or `undecided DEPTH` if the 
 | `outdated` | An edit. The search starts again at once, with the same tag. |
 | `canceled` | `cancel` or `drop` |
 | `failed` | A search that the server couldn't finish, as when it's out of memory |
+
+## From a script
+Send the commands, close the sending side and read to the end.
+
+    printf 'board pond #S#/G../#..\nsolve s pond\n' | nc -N 127.0.0.1 7070
+
+Every whole line gets its reply, and a last line with no line end is ignored. Each search or watch
+that's running goes on to its `done`, however long that takes. Then the server closes the connection,
+with no further line. A shutdown still ends it with `bye shutting_down`, and a script that doesn't
+read is cut off after 60 s.
 
 ## What's proved
 These hold for every board and budget, by the rules in src/rules.stet.

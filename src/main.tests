@@ -1,7 +1,10 @@
 // These tests run the real main on a simulated network and clock.
+import cores
+import net
 import sim
 import tasks
 import server/scenarios { checkpoint, close, send_sigterm, wait, write_bytes, write_bytes_until }
+import ./crowds
 import ./model { Place, Sketch }
 import ./samples { trap }
 
@@ -468,6 +471,147 @@ test "an editor who leaves in the middle of a search disturbs nobody" with scena
   })
 }
 
+// Sends text on a new connection, and closes its sending side.
+fn send_and_finish(text: Str) -> net.Conn {
+  connection = net.connect("127.0.0.1", 8090)
+  connection.add(text)
+  Net.shutdown(connection)
+  connection
+}
+
+// Fails unless the server closes the connection cleanly.
+fn read_to_end(connection: net.Conn) -> Text {
+  var bytes = List<u8>()
+  while connection.next() is some(more) { bytes += more }
+  bytes.utf8_lossy()
+}
+
+// Returns what arrives within a second.
+fn read_so_far(connection: net.Conn) -> Text {
+  wait(1s)
+  (connection.next() else []).utf8_lossy()
+}
+
+fn pipe_in(text: Str) -> Text { read_to_end(send_and_finish(text)) }
+
+test "an editor that has finished sending gets its verdict, and then the close" with scenarios {
+  with_server(() => {
+    cut_short = each("", "solve t pond")
+    reply = simulate(only: [], () => pipe_in("board pond {spiral}\nsolve s pond\n{cut_short}"))
+    expect reply == "ok 1\nok\nstarted s 1\ndepth s 1 3\ndone s 1 shortest 4 DRUL\n"
+  })
+}
+
+test "with nothing running, it gets its replies and the server closes at once" with scenarios {
+  with_server(() => {
+    (text, reply) = each(
+      ("", ""),
+      ("show", ""),
+      ("board pond SG\n\nshow pond\nshow pond", "ok 1\n{not_a_command}ok 1 SG\n"),
+    )
+
+    since = checkpoint()
+    expect pipe_in(text) == reply
+    expect checkpoint().at - since.at < 100
+  })
+}
+
+test "a running watch finishes its run on the last revision" with scenarios {
+  with_server(() => {
+    commands = "board pond {spiral}\nwatch solve w pond\nedit pond 1 2 #\n"
+    reply = simulate(only: [], () => pipe_in(commands))
+    endings = reply.lines().filter(line => line.starts_with("done w 1 "))
+    expect endings == ["done w 1 outdated"] or endings == ["done w 1 shortest 4 DRUL"]
+    expect reply.ends_with("\nstarted w 2\ndepth w 2 1\ndone w 2 shortest 2 DL\n")
+  })
+}
+
+test "a watch at rest sends nothing, and a last line with no end is ignored" with scenarios {
+  with_server(() => {
+    connection = net.connect("127.0.0.1", 8090)
+    connection.add("board pond {spiral}\nwatch solve w pond\n")
+    expect last_line(read_so_far(connection)) == "done w 1 shortest 4 DRUL"
+
+    connection.add("solve s pond 10")
+    Net.shutdown(connection)
+    expect read_to_end(connection) == ""
+  })
+}
+
+test "closing the sending side changes no line of a long test of rocks" with scenarios {
+  with_server(() => {
+    commands = "board b {trap}\nrocks r b 100000\n"
+    expect pipe_in(commands) == send_until("a", commands, "done r 1").join("\n") + "\n"
+  })
+}
+
+test "editors that finish sending at once each get what the model says" (sketch: Sketch)
+    with scenarios {
+  with_server(() => {
+    drawings = [sketch.drawing(), spiral]
+    replies = tasks.map(drawings, drawing => {
+      pipe_in("board b {drawing}\nsolve s b\nwatch hint h b -\nslove\nrocks r b\n")
+    })
+
+    for i, reply in replies { expect_the_models_answers(reply, drawings[i], "", 1) }
+  })
+}
+
+test "an editor that has finished sending has 60 s to read on" with scenarios {
+  with_server(() => {
+    searches = List.filled_by(8, i => "rocks {"r".repeat(60)}{i} pit\n").join("")
+    slow = send_and_finish("board pit {quarry}\n" + searches)
+    stuck = send_and_finish("board pit {quarry}\n" + searches)
+    wait(55s)
+    reply = read_to_end(slow)
+    expect reply.count(" spare shortest 1 R\n") == 8 * 300 and reply.count(" rocks 0 300 0\n") == 8
+
+    wait(10s)
+    expect read_to_end(stuck) fails e and e.cause is :gone
+  })
+}
+
+// The same server, but other work has all of its cores for the first five minutes.
+fn crowded_main() -> u8 {
+  _ = listener.serve(
+    "127.0.0.1",
+    8090,
+    talk.options,
+    _ => {},
+    connection => talk.handle_connection(edit connection),
+    talk.send_goodbye,
+    background: () => crowds.hold_cores(cores.count(), 5m),
+  )
+  0
+}
+
+// Starts a search that has to wait for those cores, finishes sending, and reads what comes first.
+fn leave_a_search_waiting(cut_short: Str) -> net.Conn {
+  connection = send_and_finish("board pit {quarry}\nrocks r pit\n{cut_short}")
+  so_far = read_so_far(connection)
+  expect so_far.contains("\nrock r 1 ") and not so_far.contains("done")
+  connection
+}
+
+test "a search may go on for minutes after its editor has finished sending" with scenarios {
+  scenarios.run(crowded_main, () => {
+    connection = leave_a_search_waiting(each("", "show"))
+    wait(5m)
+    expect last_line(read_to_end(connection)) == "done r 1 rocks 0 300 0"
+  })
+}
+
+test "a shutdown doesn't wait for an editor that has finished sending" with scenarios {
+  scenarios.run(crowded_main, () => {
+    connection = leave_a_search_waiting(each("", "show"))
+    since = checkpoint()
+    send_sigterm()
+    expect since.exit_codes() == [0]
+    expect checkpoint().at - since.at < 1000
+    expect read_to_end(connection) == "bye shutting_down\n"
+  })
+}
+
 // The same server, but its jobs have too little memory for a large board.
 fn cramped_main() -> u8 {
   _ = listener.serve(
@@ -514,5 +658,13 @@ test "however a cancel races with a failure, the search ends once" with scenario
     lines = simulate(only: [], () => send("a", "watch solve w rink\ncancel w\n")).lines()
     expect lines == ["ok", "started w 1", "ok", "done w 1 canceled"]
       or lines == ["ok", "started w 1", "done w 1 failed", "ok"]
+  })
+}
+
+test "a search that fails after its editor has finished sending still ends" with scenarios {
+  sim.allow_panics(1)
+  scenarios.run(cramped_main, () => {
+    expect pipe_in("board rink {rink}\nsolve s rink\n")
+      == "ok 1\nok\nstarted s 1\ndone s 1 failed\n"
   })
 }

@@ -9,6 +9,9 @@ import ./workers { Desk, Trays }
 
 const max_line_size = 16 << 10
 
+// Once an editor has finished sending, a shutdown doesn't end the connection's wait by itself.
+const check_interval = 250ms
+
 pub const options: listener.Options = listener.Options {
   shutdown_timeout: 4s,
   read_timeout: 60s,
@@ -31,12 +34,16 @@ fn converse(edit connection: listener.Connection) {
   var session = Session.new(), is_first_line = true
   reports_changed = Desk.signals().reports_changed
   loop {
-    notices = Desk.take_reports().filter_map(report => session.hear(report))
-    connection.send(lines_for(notices))
+    pass_on_reports(edit connection, edit session)
+    input = connection.read_line_or(
+      max_line_size,
+      reports_changed,
+      () => Desk.has_reports(),
+    ) catch :closed {
+      return finish_searches(edit connection, edit session)
+    }
 
-    connection.mark_idle()
-    line = connection.read_line_or(max_line_size, reports_changed, () => Desk.has_reports())
-      else continue
+    line = input else continue
 
     jobs_before = session.jobs_started
     reply = answer(edit session, line.utf8_lossy())
@@ -50,6 +57,25 @@ fn converse(edit connection: listener.Connection) {
     // The boards go with the connection, so a designer's coffee break mustn't end it.
     connection.idle_timeout = forever
   }
+}
+
+// An editor that has finished sending may still be reading, so its searches go on to their ends.
+fn finish_searches(edit connection: listener.Connection, edit session: Session) {
+  claim if succeeds { session.running_jobs().is_empty() }
+
+  reports_changed = Desk.signals().reports_changed
+  while not session.running_jobs().is_empty() {
+    connection.flush()
+    _ = connection.wait_for(reports_changed, check_interval, () => Desk.has_reports())
+    if listener.is_draining() { fail listener.EndReason.draining }
+    pass_on_reports(edit connection, edit session)
+  }
+}
+
+fn pass_on_reports(edit connection: listener.Connection, edit session: Session) {
+  notices = Desk.take_reports().filter_map(report => session.hear(report))
+  connection.send(lines_for(notices))
+  connection.mark_idle()
 }
 
 fn lines_for(notices: [Notice]) -> Text {

@@ -1,4 +1,5 @@
 import ./board { Board }
+import ./crowds
 import ./jobs { Question }
 import ./model { Sketch }
 
@@ -68,11 +69,7 @@ fn while_the_cores_are_held(test_body: fn()) {
       _ = tasks.sleep(1s)
       test_body()
     },
-    () => {
-      _ = tasks.map_index(cores.count(), _ => {
-        slots.run_when_free("later turns", () => cores.count(), forever, () => tasks.sleep(forever))
-      })
-    },
+    () => crowds.hold_cores(cores.count(), forever),
   )
 }
 

@@ -32,6 +32,9 @@ class Editor:
         self.send(line)
         return self.read_until(start)[-1]
 
+    def finish_sending(self):
+        self.socket.shutdown(socket.SHUT_WR)
+
     def close(self):
         self.lines.close()
         self.socket.close()
@@ -103,6 +106,33 @@ def check_a_full_connection():
             endings.append(ending)
     assert all(ending.endswith(f" 201 shortest {len(moves)} {moves}") for ending in endings)
     editor.close()
+
+
+def pipe_in(commands):
+    editor = Editor()
+    editor.send(commands)
+    editor.finish_sending()
+    lines = editor.lines.read().splitlines()
+    editor.close()
+    return lines
+
+
+def check_that_a_script_gets_its_answers():
+    expected = ["ok 1", "ok", "started s 1", "depth s 1 3", "done s 1 shortest 4 DRUL"]
+    for _ in range(200):
+        assert pipe_in("board pond #S#/G../#..\nsolve s pond") == expected
+
+    commands = f"board b {trap()}\nrocks r b 100000"
+    editor = Editor()
+    editor.send(commands)
+    assert pipe_in(commands) == editor.read_until("done")
+    editor.close()
+
+    board, moves = corridor()
+    boards = [f"board b{number} {board}" for number in range(256)]
+    lines = pipe_in("\n".join(boards + [f"watch solve s{number} b0" for number in range(32)]))
+    endings = [f"done s{number} 1 shortest {len(moves)} {moves}" for number in range(32)]
+    assert sorted(line for line in lines if line.startswith("done ")) == sorted(endings)
 
 
 def check_a_busy_server():
@@ -186,12 +216,16 @@ def check_that_a_search_stops_while_its_editor_stays(server):
 
 
 def check_a_shutdown(server):
-    editor = Editor()
-    editor.send(f"board b {trap()}")
-    editor.ask(f"solve s b {MAX_BUDGET}", "depth")
+    editors = [Editor(), Editor()]
+    for editor in editors:
+        editor.send(f"board b {trap()}\nsolve s b {MAX_BUDGET}")
+    editors[1].finish_sending()
+    for editor in editors:
+        editor.read_until("depth s 1 20")
     server.terminate()
-    assert editor.read_until("bye")[-1] == "bye shutting_down"
-    editor.close()
+    for editor in editors:
+        assert editor.read_until("bye")[-1] == "bye shutting_down"
+        editor.close()
     assert server.wait(10) == 0
 
 
@@ -203,6 +237,7 @@ def main():
         assert server.stdout.readline().startswith(b"listening on ")
         check_the_longest_solution()
         check_a_full_connection()
+        check_that_a_script_gets_its_answers()
         check_a_busy_server()
         check_that_editors_share_the_cores()
         check_that_the_searches_stopped(server)
