@@ -100,6 +100,11 @@ that's running goes on to its `done`, however long that takes. Then the server c
 with no further line. A shutdown still ends it with `bye shutting_down`, and a script that doesn't
 read is cut off after 60 s.
 
+The server can't tell an editor that has gone from one that has only finished sending, until a line
+can't be delivered. It then cancels all of that editor's searches. Until then they keep running, and
+with the largest budget a search may be silent for about a minute, or longer on a busy server. To stop
+them at once, send `cancel` or `drop` before you close.
+
 ## What's proved
 These hold for every board and budget, by the rules in src/rules.stet.
 

@@ -9,7 +9,7 @@ import ./workers { Desk, Trays }
 
 const max_line_size = 16 << 10
 
-// Once an editor has finished sending, a shutdown doesn't end the connection's wait by itself.
+// Once an editor has finished sending, neither a shutdown nor a reset ends its connection's wait.
 const check_interval = 250ms
 
 pub const options: listener.Options = listener.Options {
@@ -68,6 +68,9 @@ fn finish_searches(edit connection: listener.Connection, edit session: Session) 
     connection.flush()
     _ = connection.wait_for(reports_changed, check_interval, () => Desk.has_reports())
     if listener.is_draining() { fail listener.EndReason.draining }
+
+    // A write to an editor that has gone may succeed, and the next one may be a minute away.
+    if Net.peek(connection.socket) is :broken { fail listener.EndReason.aborted }
     pass_on_reports(edit connection, edit session)
   }
 }

@@ -215,6 +215,29 @@ def check_that_a_search_stops_while_its_editor_stays(server):
     editor.close()
 
 
+def check_that_a_search_stops_when_its_editor_goes(server):
+    editor = Editor()
+    editor.send(f"board b {trap()}")
+    editor.ask("rocks r b", "rock")
+    editor.close()
+    check_that_the_searches_stopped(server)
+
+
+def check_that_one_undelivered_line_is_enough(server):
+    # The skater is walled in. Without the first rock it's the trap, so the search goes silent.
+    rows = [list(row) for row in trap().replace("S", ".").split("/")]
+    rows[0][:2], rows[1] = "S#", "#".ljust(SIDE, ".")
+    editor = Editor()
+    editor.send(f"board b {drawing(rows)}\nrocks r b {MAX_BUDGET}")
+    editor.finish_sending()
+    time.sleep(2)
+    assert editor.socket.recv(1024, socket.MSG_PEEK).endswith(b"\nbase r 1 impossible\n")
+
+    # Closing with lines unread resets the connection, as a line that comes after the close does.
+    editor.close()
+    check_that_the_searches_stopped(server)
+
+
 def check_a_shutdown(server):
     editors = [Editor(), Editor()]
     for editor in editors:
@@ -242,6 +265,8 @@ def main():
         check_that_editors_share_the_cores()
         check_that_the_searches_stopped(server)
         check_that_a_search_stops_while_its_editor_stays(server)
+        check_that_a_search_stops_when_its_editor_goes(server)
+        check_that_one_undelivered_line_is_enough(server)
         check_a_shutdown(server)
     finally:
         server.kill()
