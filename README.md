@@ -162,6 +162,8 @@ estimates' queue has an estimate. If such a check fails in a job, that search en
 - That a long search or a slow editor holds up nobody else: a job's turn at a core is short, editors
   share the cores however many searches each has, and jobs pause while 64 reports wait for their
   editor to read. test/load.py loads the built server, with the largest boards.
+- That long searches run side by side on all of the cores. test/load.py looks at the built server's
+  threads for this, which it can only do on Linux with two cores or more.
 - The limits on a line's length and on time.
 
 ## The code

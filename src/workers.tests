@@ -62,14 +62,14 @@ test "a job that's canceled while it waits never starts" {
   expect Desk.next_job() is none
 }
 
-// Stands in for long searches, which have every core until the test's body ends.
-fn while_the_cores_are_held(test_body: fn()) {
+// Stands in for long searches, which have all but `spare` of the cores until the test's body ends.
+fn while_the_cores_are_held(spare: Int = 0, test_body: fn()) {
   tasks.cancel_when(
     () => {
       _ = tasks.sleep(1s)
       test_body()
     },
-    () => crowds.hold_cores(cores.count(), forever),
+    () => crowds.hold_cores(cores.count() - spare, forever),
   )
 }
 
@@ -82,6 +82,14 @@ test "while other work holds the cores, a long job waits its turn and a short on
 
     expect finished(collect()) == [0]
   })
+}
+
+test "a long job doesn't wait while any core is free" {
+  expect cores.count() >= 2
+  with_workers(() => while_the_cores_are_held(spare: 1, () => {
+    start([job_on(quarry, :rocks, 0)])
+    expect finished(collect()) == [0]
+  }))
 }
 
 test "no job on a small board waits for long ones, however many rocks or rounds it has" (

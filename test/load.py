@@ -8,6 +8,7 @@ import time
 
 SIDE = 64
 MAX_BUDGET = 1_000_000_000
+CORES = 2  # With few cores, the searches outnumber them on any machine.
 PORT = int(os.environ["PORT"])
 
 
@@ -190,6 +191,33 @@ def check_that_editors_share_the_cores():
             check_that_a_crowd_holds_up_nobody(editor_count, budget, question, "undecided")
 
 
+def busy_helper_threads(server):
+    """Counts those that are running or ready to run, so other load on the machine hides none."""
+    count = 0
+    for thread in set(os.listdir(f"/proc/{server.pid}/task")) - {str(server.pid)}:
+        with open(f"/proc/{server.pid}/task/{thread}/stat") as stat:
+            count += stat.read().split()[2] == "R"
+    return count
+
+
+def check_that_one_editor_can_use_every_core(server):
+    if not os.path.exists("/proc/self/task") or len(os.sched_getaffinity(0)) < CORES:
+        return
+    editor = Editor()
+    editor.send(f"board b {trap()}")
+    for number in range(CORES):
+        editor.ask(f"solve s{number} b {MAX_BUDGET}", f"depth s{number} 1 20")
+
+    samples = []
+    for _ in range(200):
+        time.sleep(0.005)
+        samples.append(busy_helper_threads(server))
+    side_by_side = sum(count >= CORES for count in samples)
+    assert side_by_side >= 50, f"every core had a turn in only {side_by_side} of 200 samples"
+    editor.ask("drop b", "ok")
+    editor.close()
+
+
 def check_that_the_searches_stopped(server):
     def cpu_seconds():
         with open(f"/proc/{server.pid}/stat") as stat:
@@ -254,13 +282,14 @@ def check_a_shutdown(server):
 
 def main():
     command = [os.environ["PROGRAM"], "--listen", f"127.0.0.1:{PORT}"]
-    # With few cores, the searches outnumber them on any machine.
-    server = subprocess.Popen(command, stdout=subprocess.PIPE, env={**os.environ, "STET_CORES": "2"})
+    environment = {**os.environ, "STET_CORES": str(CORES)}
+    server = subprocess.Popen(command, stdout=subprocess.PIPE, env=environment)
     try:
         assert server.stdout.readline().startswith(b"listening on ")
         check_the_longest_solution()
         check_a_full_connection()
         check_that_a_script_gets_its_answers()
+        check_that_one_editor_can_use_every_core(server)
         check_a_busy_server()
         check_that_editors_share_the_cores()
         check_that_the_searches_stopped(server)
