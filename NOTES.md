@@ -46,5 +46,5 @@
 - Once a line can't be delivered, all of that editor's searches are canceled.
 - An empty line or an unknown command gets `error not_a_command` and changes nothing. It closes the
   connection only if it's the first line. A command that's refused counts as a first line too.
-- A line over 16 KB ends the connection with `bye line_too_long`, even if it's the last and has no
-  line end.
+- A line over 16 KB ends the connection with `bye line_too_long`. The server doesn't wait for its line
+  end to say so.

@@ -50,8 +50,8 @@ Lines with `>` are the editor's.
 ## The protocol
 Each command is a line of up to 16 KB, and gets one reply, in order: `ok …` or `error CODE MESSAGE`.
 An empty line or an unknown command gets `error not_a_command`, and changes nothing. As a connection's
-first line, it also closes the connection, which keeps out other protocols. If the server ends it
-for another reason, it sends `bye REASON` when it can.
+first line, it also closes the connection, which keeps out other protocols. If the server cuts a
+connection short for another reason, such as a line over 16 KB, it sends `bye REASON` when it can.
 
 | Command | What it does |
 |-|-|
@@ -142,6 +142,10 @@ These hold for every board and budget, by the rules in src/rules.stet.
 - For each tag, `started` and `done` alternate. Its other lines come between the two, with the same
   revision, and a search stops running only with a `done`.
 - Whenever a job's work ends, even by a panic or a memory limit, it hands over a `done`.
+- A line that can't be read as a command changes no board or search. That the connection then stays
+  open is only tested.
+- Once the server is waiting for the searches of an editor that has finished sending, it waits until
+  none is running, unless a shutdown or a failure ends the connection.
 
 The proofs begin with a command that has been read, and end with the reports that are to be written
 as lines. They cover the calls that return, so they don't say that a search ever ends or that nothing
@@ -159,6 +163,8 @@ estimates' queue has an estimate. If such a check fails in a job, that search en
   edited.
 - That jobs really start and stop, and that their reports reach the editor. That includes `failed`
   for a job that runs out of memory. No test makes a job panic, or the runtime refuse one of its turns.
+- That an editor that has finished sending gets the same lines as one that hasn't, and then the close.
+  That its searches stop once a line can't be delivered is only tested by test/load.py.
 - That a long search or a slow editor holds up nobody else: a job's turn at a core is short, editors
   share the cores however many searches each has, and jobs pause while 64 reports wait for their
   editor to read. test/load.py loads the built server, with the largest boards.

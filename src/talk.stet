@@ -89,7 +89,7 @@ fn lines_for(notices: [Notice]) -> Text {
 data Reply { text: Text, is_stray: Bool = false }
 
 fn answer(edit session: Session, line: Str) -> Reply {
-  claim if result.is_stray { identical(session, old session) }
+  claim if result.is_stray or protocol.parse_command failed _ { identical(session, old session) }
 
   Reply { text: run_command(edit session, protocol.parse_command(line)) } catch error {
     match error {
