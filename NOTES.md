@@ -10,9 +10,14 @@
    the new one.
 6. Every search that starts ends with exactly one `done` line, so long as I keep reading, even if I've
    finished sending. Only a `bye`, which ends the connection, cuts that short.
-7. A long search doesn't hold up my other requests, or anybody else's.
+7. A long search, list or prune doesn't hold up my other requests, or anybody else's.
 8. Closing my sending side changes none of my answers.
 9. After my first command, a mistyped or empty line never costs me a board or a search.
+10. Every listed solution is a shortest one, and a list is called `all` only if none is missing.
+11. After every `cleared`, the board as pruned so far has exactly the shortest solutions of my own
+    board, so I can use a prune that I've cut short.
+12. A rock is called `needed` only if removing it would change the shortest solutions.
+13. Pruning only suggests. It leaves my board, its revision and my other searches alone.
 
 ## Other rules
 - Water drowns the skater: a slide that would enter it is illegal. Only rocks and the edge block.
@@ -31,7 +36,13 @@
   estimating each square's distance from the goal before the search, don't.
 - A search that an edit restarts gets the whole budget that it was asked with.
 - In `rocks`, the whole board and each rock get the full budget.
-- If several solutions are shortest, the one sent is the first in the order U, D, L, R.
+- If several solutions are shortest, `solve` sends the first in the order U, D, L, R.
+- A list sends each solution as it's found. Going on from a solution costs only the slides that
+  haven't been tried yet, so a list whose last slide spends the budget is still `all`.
+- A trial first replays the listed solutions, which costs none of its budget. It then searches as
+  `solutions` would on the board without that rock, and stops at the first solution that isn't listed.
+- A later pass tries every rock that remains, whether it was `needed` or `undecided`. Nothing limits
+  the number of passes, so a prune may spend its budget many times for each rock.
 - Long searches run side by side on all of the server's cores, even those of one connection. Beyond
   that they take turns, so they slow each other down but never change an answer. Busy connections
   share the cores evenly, however many searches each has. A search that needs only a few milliseconds
