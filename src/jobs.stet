@@ -4,7 +4,7 @@ import ./board { Board }
 import ./hints { Hint }
 import ./rocks { RockTest, Tally }
 import ./rules
-import ./search { Search, Verdict }
+import ./search { Progress, Search, Verdict }
 import ./skating { Direction, IllegalMove }
 
 // A few milliseconds. A helper thread finishes one turn before it takes another, so with long
@@ -198,8 +198,8 @@ pub fn Work.step(self) -> Step {
   // It passes on the search's own verdict, so `undecided` means that the job's budget was spent.
   claim every Search.advance(from, _, _) returned progress {
     from.granted == @job.budget and match result.report?.event {
-      some(:base(verdict) | :done(:verdict(verdict))) => progress == :ended(verdict)
-      some(:rock(found)) => progress == :ended(found.verdict)
+      some(:base(verdict) | :done(:verdict(verdict))) => has_ended_with(progress, verdict)
+      some(:rock(found)) => has_ended_with(progress, found.verdict)
       else => true
     }
   }
@@ -222,6 +222,10 @@ pub fn Work.step(self) -> Step {
   }
 }
 
+spec fn has_ended_with(progress: Progress, verdict: Verdict) -> Bool {
+  progress is :ended(finding) and finding.verdict() == verdict
+}
+
 fn begin(job: Job, edit effort: Int) -> (Event?, Stage?) {
   var position = job.board
   if job.question is :hint(played) {
@@ -235,9 +239,12 @@ fn search_on(job: Job, current: Search, edit effort: Int) -> (Event?, Stage?) {
   match (current.advance(slides_per_turn, edit effort), job.question) {
     (:paused(next), _) => (none, :searching(next))
     (:deeper(next), _) => (:depth(next.depth()), :searching(next))
-    (:ended(base), :rocks) => (:base(base), :between_rocks(Survey { base }, 0))
-    (:ended(:shortest(moves)), :hint(_)) => (:done(:hint(hints.from_solution(moves))), none)
-    (:ended(verdict), :hint(_) | :solve) => (:done(:verdict(verdict)), none)
+    (:ended(finding), :rocks) => {
+      base = finding.verdict()
+      (:base(base), :between_rocks(Survey { base }, 0))
+    }
+    (:ended(:solution(moves, _)), :hint(_)) => (:done(:hint(hints.from_solution(moves))), none)
+    (:ended(finding), :hint(_) | :solve) => (:done(:verdict(finding.verdict())), none)
   }
 }
 
@@ -267,8 +274,8 @@ fn test_rock(
 
   match current.advance(slides_per_turn, edit effort) {
     :paused(next) | :deeper(next) => (none, :testing_rock(survey, square, next))
-    :ended(verdict) => {
-      found = rocks.judge(job.board, survey.base, square, verdict)
+    :ended(finding) => {
+      found = rocks.judge(job.board, survey.base, square, finding.verdict())
       tally = survey.tally.plus(found.effect)
       (:rock(found), :between_rocks(Survey { ..survey, tally }, square + 1))
     }

@@ -75,12 +75,13 @@ pub fn Game.after(self, moves: Str) -> Game? {
   game
 }
 
-// The first shortest solution in the order U, D, L, R, by trying every legal move. The ice runs
-// out, so it ends.
-pub fn Game.best_solution(self) -> Text? {
+// The shortest solutions in the order U, D, L, R, by trying every legal move. The ice runs out, so
+// it ends.
+pub fn Game.shortest_solutions(self) -> List<Text> {
   var routes: List<(Text, Game)> = [("", self)]
   while not routes.is_empty() {
-    if routes.first_where(route => route.1.is_won()) is some((moves, _)) { return moves }
+    solutions = routes.filter(route => route.1.is_won()).map(route => route.0)
+    if not solutions.is_empty() { return solutions }
     routes = routes.flat_map(((moves, game)) => {
       ["U", "D", "L", "R"].filter_map(
         letter => game.after(letter).map(next => (moves + letter, next))
@@ -88,8 +89,10 @@ pub fn Game.best_solution(self) -> Text? {
     })
   }
 
-  none
+  []
 }
+
+pub fn Game.best_solution(self) -> Text? { @shortest_solutions().first() }
 
 pub fn Game.fewest_moves(self) -> Int? { @best_solution().map(moves => moves.size) }
 

@@ -44,7 +44,7 @@ fn solve(board: Board, budget: Size) -> Verdict {
   loop {
     match take current.advance(budget, edit effort) {
       :paused(next) | :deeper(next) => current = next
-      :ended(verdict) => return verdict
+      :ended(finding) => return finding.verdict()
     }
   }
 }

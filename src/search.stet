@@ -1,4 +1,4 @@
-// Finds a shortest solution by iterative deepening (IDA*). Each round tries every route of up to
+// Finds the shortest solutions by iterative deepening (IDA*). Each round tries every route of up to
 // some length, so a search holds just one route in memory, and can say how deep it has looked.
 import ./board { Board }
 import ./estimates { are_lower_bounds, estimate, is_at_most }
@@ -30,7 +30,8 @@ pub type Search {
   least_moves: Size,
   pub readonly granted: ProofOnly<Size>,
   budget: Size,
-  bookmarks: List<Bookmark> = [],  // Where this round paused, if it has begun.
+  bookmarks: List<Bookmark> = [],                  // Where this round paused, if it has begun.
+  pub readonly found: List<List<Direction>> = [],  // In the order U, D, L, R.
 }
   claim @budget <= @granted
   claim are_lower_bounds(@bounds, @board)
@@ -39,6 +40,7 @@ pub type Search {
 
 pub fn Search.new(board: Board, budget: Size) -> Search {
   claim result.board == board and result.granted == budget and result.budget == budget
+  claim result.found.is_empty()
 
   bounds = Frozen.of(estimate(board))
   Search { board, bounds, least_moves: 0, granted: proof_only(budget), budget }
@@ -51,12 +53,26 @@ pub fn Search.depth(self) -> Int {
   @least_moves - 1
 }
 
-pub type Progress = paused(Search) | deeper(Search) | ended(Verdict)
+pub type Progress = paused(Search) | deeper(Search) | ended(Finding)
 
-// Searches to the end of the round, or pauses after `max_slides` so that others can have a turn.
-// It adds the slides that it tries to `effort`.
+pub type Finding =
+  | solution(List<Direction>, rest: Search)  // `rest` looks for the next, on the same budget.
+  | no_more                                  // Every shortest solution has been found.
+  | undecided(depth: Int)                    // The budget ran out.
+
+// What a search's first finding says of its board.
+pub fn Finding.verdict(self) -> Verdict {
+  match self {
+    :solution(moves, _) => :shortest(moves)
+    :no_more => :impossible
+    :undecided(depth) => :undecided(depth)
+  }
+}
+
+// Searches to the next solution or the end of the round, or pauses after `max_slides` so that
+// others can have a turn. It adds the slides that it tries to `effort`.
 pub fn Search.advance(self, max_slides: Size, edit effort: Int) -> Progress {
-  claim if result is :ended(verdict) { is_true_of(verdict, @board) }
+  claim if result is :ended(finding) and @found.is_empty() { is_true_of(finding.verdict(), @board) }
   claim if result is :ended(:undecided(_)) { @budget <= max_slides }
   claim if result is :paused(next) { next.board == @board and next.budget == @budget - max_slides }
   claim if result is :deeper(next) { next.board == @board and next.least_moves > @least_moves }
@@ -64,9 +80,10 @@ pub fn Search.advance(self, max_slides: Size, edit effort: Int) -> Progress {
 
   // Each slide comes out of the budget, and a search gives up only when that's all spent.
   claim match result {
-    :paused(next) | :deeper(next) => has_paid(@budget - next.budget, @bookmarks)
+    :paused(next) | :deeper(next) | :ended(:solution(_, next)) =>
+      has_paid(@budget - next.budget, @bookmarks)
     :ended(:undecided(_)) => has_paid(@budget, @bookmarks)
-    :ended(:shortest(_) | :impossible) => has_tried_at_most(@budget, @bookmarks)
+    :ended(:no_more) => has_tried_at_most(@budget, @bookmarks)
   }
 
   claim if succeeds { has_tried_at_most(max_slides, @bookmarks) }
@@ -85,14 +102,15 @@ pub fn Search.advance(self, max_slides: Size, edit effort: Int) -> Progress {
     probe(edit board, @least_moves, @bookmarks, @bounds, edit visited, edit footprints, edit fuel)
   effort += @budget - reserve - fuel
   match take outcome {
-    :found(moves) => {
+    :found(moves, bookmarks) => {
       proof routes.first_route_wins_every_tie(@board, visited, moves)
-      :ended(:shortest(moves))
+      rest = Search { ..self, budget: reserve + fuel, bookmarks, found: @found + [moves] }
+      :ended(:solution(moves, rest))
     }
-    :needs(some(least_moves)) => {
+    :needs(some(least_moves)) if @found.is_empty() => {
       :deeper(Search { ..self, least_moves, budget: reserve + fuel, bookmarks: [] })
     }
-    :needs(none) => :ended(:impossible)
+    :needs(_) => :ended(:no_more)
     :paused(_) if reserve == 0 => :ended(:undecided(@depth()))
     :paused(bookmarks) => :paused(Search { ..self, budget: reserve, bookmarks })
   }
@@ -108,13 +126,14 @@ spec fn has_tried_at_most(count: Int, bookmarks: [Bookmark]) -> Bool {
 }
 
 type Outcome =
-  | found(List<Direction>)
-  // Any route from here takes at least this many moves. With none, there's no route.
+  | found(List<Direction>, List<Bookmark>)
+  // Any other route from here takes at least this many moves. With none, there's no other route.
   | needs(Size?)
   | paused(List<Bookmark>)
 
 // How far a probe had got at one square of its route: the number of directions that it had
-// finished with, and what those need. A list of them has the deepest first.
+// finished with, and what those need. A list of them has the deepest first. One on the goal means
+// that the route to it has been found already.
 data Bookmark { tried: Int, least: Size? } where 0 <= tried < 4
 
 // Looks for a route of at most `moves_left` moves that never rests on a square twice, or on one
@@ -134,8 +153,11 @@ fn probe(
   proved require are_honest(bookmarks, board, visited, moves_left)
   decreases moves_left
   claim board == old board and visited == old visited and footprints == old footprints
-  claim if result is :found(moves) { rules.is_solution(board, moves) and moves.size <= moves_left }
-  claim if result is :found(moves) { is_first_route(board, visited, moves) }
+  claim if result is :found(moves, _) {
+    rules.is_solution(board, moves) and moves.size <= moves_left
+  }
+
+  claim if result is :found(moves, _) { is_first_route(board, visited, moves) }
   claim fuel <= old fuel and has_paid(old fuel - fuel, bookmarks)
   claim if result is :paused(marks) { fuel == 0 and are_honest(marks, board, visited, moves_left) }
   claim if result is :needs(least) {
@@ -154,7 +176,10 @@ fn probe(
   if visited[board.skater] { return :needs(none) }
   bound = bounds[board.skater] else return :needs(none)
   if bound > moves_left { return :needs(bound) }
-  if board.skater == board.goal { return :found([]) }
+  if board.skater == board.goal {
+    if not bookmarks.is_empty() { return :needs(none) }
+    return :found([], [Bookmark { tried: 0, least: none }])
+  }
 
   visited[board.skater] = true
   spec marked = visited
@@ -189,7 +214,8 @@ fn probe(
       probe(edit board, moves_left - 1, deeper, bounds, edit visited, edit footprints, edit fuel)
     skating.take_back(edit board, edit footprints, steps_so_far)
     match take outcome {
-      :found(rest) => ending = :found([direction] + rest)
+      :found(rest, marks) =>
+        ending = :found([direction] + rest, marks + [Bookmark { tried, least }])
       :paused(marks) => ending = :paused(marks + [Bookmark { tried, least }])
       :needs(some(rest)) => least = min(rest + 1, least else rest + 1)
       :needs(none) => {}

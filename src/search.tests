@@ -12,7 +12,7 @@ fn run(board: Board, budget: Size, max_slides: Size) -> (Verdict, List<Int>) {
         depths.push(next.depth())
         search = next
       }
-      :ended(verdict) => return (verdict, depths)
+      :ended(finding) => return (finding.verdict(), depths)
     }
   }
 }
@@ -94,6 +94,48 @@ test "verdicts agree with the model, whatever the budget" (sketch: Sketch, budge
   expect_to_match_the_model(sketch.drawing(), budget)
 }
 
+// Returns every solution that the budget buys, and whether the search knew that there's no other.
+fn list(drawing: Str, budget: Size, max_slides: Size = plenty) -> (List<Text>, Bool) {
+  var search = Search.new(Board.parse(drawing), budget), solutions = List<Text>(), effort = 0
+  loop {
+    match take search.advance(max_slides, edit effort) {
+      :paused(next) | :deeper(next) => search = next
+      :ended(:solution(moves, rest)) => {
+        solutions.push(skating.moves_text(moves))
+        search = rest
+      }
+      :ended(:no_more) => return (solutions, true)
+      :ended(:undecided(_)) => return (solutions, false)
+    }
+  }
+}
+
+test "going on from a solution costs only the slides that haven't been tried" {
+  // It tries U and D, then U, D, L and R. Then come L and R, and then U and D, and L and R.
+  max_slides = each(1, 6, plenty)
+  expect list("S./.G", 5, max_slides) == ([], false)
+  expect list("S./.G", each(6, 9), max_slides) == (["DR"], false)
+  expect list("S./.G", each(10, 11), max_slides) == (["DR", "RD"], false)
+  expect list("S./.G", 12, max_slides) == (["DR", "RD"], true)
+}
+
+test "a search that spends its last slide on the last route knows that there's no other" {
+  expect list("S.G", 4) == (["R"], true)
+}
+
+test "a search finds the model's shortest solutions in order, however it pauses" (
+  sketch: Sketch,
+  budget: u8,
+) {
+  drawing = sketch.drawing()
+  expected = model.start(drawing).shortest_solutions()
+  expect list(drawing, plenty) == (expected, true)
+
+  (solutions, is_whole) = list(drawing, budget)
+  expect solutions == if is_whole { expected[..] } else { expected.first_items(solutions.size) }
+  expect list(drawing, budget, each(1, 2, 7)) == (solutions, is_whole)
+}
+
 test "verdicts agree with the model on every 3 by 3 board of ice, cracks and rocks" {
   for (start, goal) in [(1, 3), (0, 4), (4, 8)] {
     for number in 0..2187 {
@@ -109,6 +151,7 @@ test "verdicts agree with the model on every 3 by 3 board of ice, cracks and roc
       }
 
       expect_to_match_the_model(drawing, plenty)
+      expect list(drawing, plenty) == (model.start(drawing).shortest_solutions(), true)
     }
   }
 }
