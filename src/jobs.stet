@@ -4,14 +4,15 @@ import ./board { Board }
 import ./hints { Hint }
 import ./rocks { RockTest, Tally }
 import ./rules
-import ./search { Progress, Search, Verdict }
+import ./search { Finding, Progress, Search, Verdict }
 import ./skating { Direction, IllegalMove }
+import ./solutions { Extent, Summary }
 
 // A few milliseconds. A helper thread finishes one turn before it takes another, so with long
 // turns, a few hard levels would hold up every other search.
 const slides_per_turn = 100_000
 
-pub type Question = solve | hint(played: List<Direction>) | rocks
+pub type Question = solve | hint(played: List<Direction>) | rocks | solutions
 
 // No two jobs on a connection have the same number.
 pub data JobId { tag: Text, number: Int }
@@ -22,6 +23,7 @@ pub type Event =
   | depth(Int)
   | base(Verdict)  // The verdict that the rock tests are compared with.
   | rock(RockTest)
+  | solution(List<Direction>)
   | done(Ending)
 
 pub type Ending =
@@ -29,6 +31,7 @@ pub type Ending =
   | hint(Hint)
   | illegal(IllegalMove)  // The moves that were played break the rules.
   | tally(Tally)
+  | listed(Summary)
   | canceled
   | outdated  // The board changed.
   | failed    // The job panicked, ran out of memory or was refused by the runtime.
@@ -47,7 +50,8 @@ pub spec fn is_true_of(event: Event, job: Job) -> Bool {
         and skating.is_first_illegal(move, job.board, played)
     }
     :rock(found) => rocks.is_true_of(found, job.board)
-    :started | :done(:tally(_) | :canceled | :outdated | :failed) => true
+    :solution(moves) => rules.is_shortest(job.board, moves)
+    :started | :done(:tally(_) | :listed(_) | :canceled | :outdated | :failed) => true
   }
 }
 
@@ -57,9 +61,10 @@ spec fn suits(event: Event, question: Question) -> Bool {
   match event {
     :depth(_) | :done(:failed) => true
     :done(:verdict(:shortest(_))) => question is :solve
-    :done(:verdict(_)) => question is :solve | :hint(_)
+    :done(:verdict(_)) => question is :solve | :hint(_) | :solutions
     :done(:hint(_) | :illegal(_)) => question is :hint(_)
     :base(_) | :rock(_) | :done(:tally(_)) => question is :rocks
+    :solution(_) | :done(:listed(_)) => question is :solutions
     :started | :done(:canceled | :outdated) => false
   }
 }
@@ -245,7 +250,22 @@ fn search_on(job: Job, current: Search, edit effort: Int) -> (Event?, Stage?) {
     }
     (:ended(:solution(moves, _)), :hint(_)) => (:done(:hint(hints.from_solution(moves))), none)
     (:ended(finding), :hint(_) | :solve) => (:done(:verdict(finding.verdict())), none)
+    (:ended(finding), :solutions) => list_on(current.found, finding)
   }
+}
+
+fn list_on(listed: [List<Direction>], finding: Finding) -> (Event?, Stage?) {
+  extent: Extent = match finding {
+    :solution(moves, rest) => {
+      if listed.size < solutions.max_listed { return (:solution(moves), :searching(rest)) }
+      :more
+    }
+    _ if listed.is_empty() => return (:done(:verdict(finding.verdict())), none)
+    :no_more => :all
+    :undecided(_) => :undecided
+  }
+
+  (:done(:listed(solutions.summarize(listed, extent))), none)
 }
 
 // Each rock's search has the whole budget, so that one hard rock doesn't leave the rest undecided.

@@ -6,7 +6,7 @@ import tasks
 import server/scenarios { checkpoint, close, send_sigterm, wait, write_bytes, write_bytes_until }
 import ./crowds
 import ./model { Place, Sketch }
-import ./samples { trap }
+import ./samples { ladder, trap }
 
 fn with_server(scenario: fn()) {
   scenarios.run(main, settings: ["--listen", "127.0.0.1:8090"], scenario)
@@ -260,6 +260,50 @@ test "the whole board and each rock get the full budget" with scenarios {
   })
 }
 
+test "a list gives each shortest solution, after the depths that solve gives" with scenarios {
+  with_server(() => {
+    commands = "board a S./.G\nsolutions s a\n"
+    expected = "ok 1\nok\nstarted s 1\ndepth s 1 1\nsolution s 1 DR\nsolution s 1 RD\n"
+      + "done s 1 solutions 2 2 all\n"
+    expect send("a", commands) == expected
+    expect pipe_in(commands) == expected
+  })
+}
+
+// The lines about the search s, without its start, its depths, its tag or its revision.
+fn findings(reply: Str, revision: Int = 1) -> List<Text> {
+  about = " s {revision} "
+  lines = reply.lines().filter(line => line.contains(about) and not line.starts_with("depth "))
+  lines.map(line => line.replace(about, " "))
+}
+
+// What a search finds on a new connection.
+fn ask(command: Str, drawing: Str, budget: Str = "") -> List<Text> {
+  findings(pipe_in("board a {drawing}\n{command} s a {budget}\n"))
+}
+
+test "one budget covers a list, which ends as solve does if it's empty" with scenarios {
+  with_server(() => {
+    expect ask("solutions", "S./.G", "5") == ["done undecided 1"]
+    expect ask("solutions", "S./.G", "6") == ["solution DR", "done solutions 2 1 undecided"]
+    expect ask("solutions", "S.G.") == ["done impossible"]
+  })
+}
+
+// The lines for each way up five rungs, after the moves in `first`.
+fn ladder_solutions(first: Str) -> List<Text> {
+  List.filled_by(32, number => {
+    "solution {first}{number.to_radix(2, 5).replace("0", "URDR").replace("1", "DRUR")}"
+  })
+}
+
+test "a list has up to 32 solutions, and says whether there's a 33rd" with scenarios {
+  with_server(() => {
+    expect ask("solutions", ladder(5)) == ladder_solutions("") + ["done solutions 20 32 all"]
+    expect ask("solutions", ladder(6)) == ladder_solutions("URDR") + ["done solutions 24 32 more"]
+  })
+}
+
 test "a watch checks the level again after each edit, until it's canceled" with scenarios {
   with_server(() => {
     expect send("a", "board pond S.G\n") == "ok 1\n"
@@ -298,7 +342,7 @@ data Stroke { column: Place, row: Place, brush: Brush }
 type Strokes = List<Stroke> where it.size <= 4
 type Played = List<u8> where it.size <= 3
 
-// Checks what the watches s, h and r say about one revision.
+// Checks what the watches s, h, r and l say about one revision.
 fn expect_the_models_answers(reply: Str, drawing: Str, played: Str, revision: Int) {
   lines: List<Text> =
     reply.lines().filter(line => not line.starts_with("depth ")).map(line => "{line}")
@@ -307,6 +351,7 @@ fn expect_the_models_answers(reply: Str, drawing: Str, played: Str, revision: In
     ("s", ["done s {revision} {model.verdict(drawing)}"]),
     ("h", ["done h {revision} {model.hint(drawing, played)}"]),
     ("r", model.rock_lines(drawing, "r {revision}")),
+    ("l", model.solution_lines(drawing, "l {revision}")),
   ] {
     expect lines.filter(line => line.contains(" {tag} ")) == ["started {tag} {revision}"] + answers
   }
@@ -321,7 +366,8 @@ test "as a level is edited, its watches say just what the model does" (
     var drawing = sketch.drawing(), revision = 1
     played = moves.map(move => ["U", "D", "L", "R"][move % 4]).join("")
     moves_word = if played.is_empty() { "-" } else { played }
-    watches = "watch solve s b\nwatch hint h b {moves_word}\nwatch rocks r b\n"
+    watches =
+      "watch solve s b\nwatch hint h b {moves_word}\nwatch rocks r b\n" + "watch solutions l b\n"
     expect_the_models_answers(send("a", "board b {drawing}\n{watches}"), drawing, played, revision)
 
     for stroke in strokes {
@@ -550,7 +596,7 @@ test "editors that finish sending at once each get what the model says" (sketch:
   with_server(() => {
     drawings = [sketch.drawing(), spiral]
     replies = tasks.map(drawings, drawing => {
-      pipe_in("board b {drawing}\nsolve s b\nwatch hint h b -\nslove\nrocks r b\n")
+      pipe_in("board b {drawing}\nsolve s b\nwatch hint h b -\nslove\nrocks r b\nsolutions l b\n")
     })
 
     for i, reply in replies { expect_the_models_answers(reply, drawings[i], "", 1) }

@@ -134,6 +134,15 @@ pub fn rock_lines(drawing: Str, about: Str) -> List<Text> {
   lines + ["done {about} rocks {matter} {spare} 0"]
 }
 
+// The lines of a `solutions` search, in the same way.
+pub fn solution_lines(drawing: Str, about: Str) -> List<Text> {
+  solutions = start(drawing).shortest_solutions()
+  if solutions.is_empty() { return ["done {about} impossible"] }
+  lines: List<Text> = solutions.first_items(32).map(moves => "solution {about} {moves}")
+  extent = if solutions.size > 32 { "more" } else { "all" }
+  lines + ["done {about} solutions {solutions[0].size} {lines.size} {extent}"]
+}
+
 // The drawing after an edit, which may leave it without a start or a goal.
 pub fn redrawn(drawing: Str, x: Int, y: Int, symbol: Str) -> Text {
   at = y * (drawing.cut('/').0.size + 1) + x

@@ -7,6 +7,7 @@ test "each kind of search reads its budget, which is a million by default" {
   (words, question) = each(
     ("solve s pond", Question.solve),
     ("rocks s pond", Question.rocks),
+    ("solutions s pond", Question.solutions),
     ("hint s pond UDLR", Question.hint([:up, :down, :left, :right])),
   )
 

@@ -86,6 +86,10 @@ pub spec fn has_no_solution(board: Board) -> Bool {
   every moves: List<Direction> { not is_solution(board, moves) }
 }
 
+pub spec fn is_shortest(board: Board, moves: [Direction]) -> Bool {
+  is_solution(board, moves) and has_no_solution_within(board, moves.size - 1)
+}
+
 // A direction's place in the order U, D, L, R.
 pub spec fn rank(direction: Direction) -> Int {
   match direction {

@@ -24,3 +24,9 @@ pub const trap: Text = [
   "#################G,.",
   "##################..",
 ].join("/")
+
+// Each rung takes URDR or DRUR, so each doubles the number of shortest solutions.
+pub fn ladder(rungs: Int) -> Text {
+  rows = ["...##", ".#...", ".##.#", "....#"].map(row => row.repeat(rungs))
+  "{rows[0]}/S{rows[1][1..rows[1].size - 1]}G/{rows[2]}/{rows[3]}"
+}
