@@ -2,6 +2,7 @@
 // wait, and takes as many of them as fit in its turn at a core.
 import ./board { Board }
 import ./hints { Hint }
+import ./pruning { Outcome, Pruned, Pruning, Trial }
 import ./rocks { RockTest, Tally }
 import ./rules
 import ./search { Finding, Progress, Search, Verdict }
@@ -12,7 +13,7 @@ import ./solutions { Extent, Summary }
 // turns, a few hard levels would hold up every other search.
 const slides_per_turn = 100_000
 
-pub type Question = solve | hint(played: List<Direction>) | rocks | solutions
+pub type Question = solve | hint(played: List<Direction>) | rocks | solutions | prune
 
 // No two jobs on a connection have the same number.
 pub data JobId { tag: Text, number: Int }
@@ -24,6 +25,7 @@ pub type Event =
   | base(Verdict)  // The verdict that the rock tests are compared with.
   | rock(RockTest)
   | solution(List<Direction>)
+  | trial(Trial)
   | done(Ending)
 
 pub type Ending =
@@ -32,6 +34,7 @@ pub type Ending =
   | illegal(IllegalMove)  // The moves that were played break the rules.
   | tally(Tally)
   | listed(Summary)
+  | pruned(Pruned)
   | canceled
   | outdated  // The board changed.
   | failed    // The job panicked, ran out of memory or was refused by the runtime.
@@ -51,7 +54,8 @@ pub spec fn is_true_of(event: Event, job: Job) -> Bool {
     }
     :rock(found) => rocks.is_true_of(found, job.board)
     :solution(moves) => rules.is_shortest(job.board, moves)
-    :started | :done(:tally(_) | :listed(_) | :canceled | :outdated | :failed) => true
+    :trial(_) | :done(:tally(_) | :listed(_) | :pruned(_)) => true
+    :started | :done(:canceled | :outdated | :failed) => true
   }
 }
 
@@ -61,10 +65,12 @@ spec fn suits(event: Event, question: Question) -> Bool {
   match event {
     :depth(_) | :done(:failed) => true
     :done(:verdict(:shortest(_))) => question is :solve
-    :done(:verdict(_)) => question is :solve | :hint(_) | :solutions
+    :done(:verdict(_)) => question is :solve | :hint(_) | :solutions | :prune
     :done(:hint(_) | :illegal(_)) => question is :hint(_)
     :base(_) | :rock(_) | :done(:tally(_)) => question is :rocks
-    :solution(_) | :done(:listed(_)) => question is :solutions
+    :done(:listed(Summary { extent: :all, .. })) => question is :solutions
+    :solution(_) | :done(:listed(_)) => question is :solutions | :prune
+    :trial(_) | :done(:pruned(_)) => question is :prune
     :started | :done(:canceled | :outdated) => false
   }
 }
@@ -88,7 +94,8 @@ pub fn Report.of_failure(job: Frozen<Job>) -> Report {
 // A job that's partly done, with the rock tests that it has reported so far.
 pub type Work { pub readonly job: Frozen<Job>, stage: Stage, reported: ProofOnly<List<RockTest>> }
   claim fits(@stage, @job)
-  claim @stage is :fresh | :searching(_) or @job.question is :rocks
+  claim if @stage is :between_rocks(_, _) | :testing_rock(_, _, _) { @job.question is :rocks }
+  claim if @stage is :between_trials(_) | :in_trial(_, _, _) { @job.question is :prune }
   claim has_counted(@stage, @job.board, @reported)
 
 type Stage =
@@ -96,6 +103,8 @@ type Stage =
   | searching(Search)
   | between_rocks(survey: Survey, from: Size)
   | testing_rock(survey: Survey, square: Size, search: Search)
+  | between_trials(Pruning)
+  | in_trial(prune: Pruning, square: Size, search: Search)
 
 // The verdict on the whole board, and the effects of the rocks so far.
 data Survey { base: Verdict, tally: Tally = Tally {} }
@@ -112,12 +121,14 @@ spec fn fits(stage: Stage, job: Job) -> Bool {
         and current.board == rocks.cleared(job.board, square)
         and current.granted == job.budget
     }
+    :between_trials(_) => true
+    :in_trial(_, _, current) => current.granted == job.budget
   }
 }
 
 spec fn has_counted(stage: Stage, board: Board, reported: [RockTest]) -> Bool {
   match stage {
-    :fresh | :searching(_) => reported.is_empty()
+    :fresh | :searching(_) | :between_trials(_) | :in_trial(_, _, _) => reported.is_empty()
     :between_rocks(survey, square) | :testing_rock(survey, square, _) => {
       square <= board.tiles.size
         and rocks.covers(reported, board, square)
@@ -133,7 +144,10 @@ pub fn Work.new(job: Frozen<Job>) -> Work {
 }
 
 spec fn search_in(stage: Stage?) -> Search? {
-  if stage is some(:searching(current) | :testing_rock(_, _, current)) { current } else { none }
+  match stage {
+    some(:searching(current) | :testing_rock(_, _, current) | :in_trial(_, _, current)) => current
+    else => none
+  }
 }
 
 spec fn tests_in(event: Event?) -> [RockTest] {
@@ -210,13 +224,20 @@ pub fn Work.step(self) -> Step {
   }
 
   // Each step copies the board, and a new search's estimates take four slides from each square.
-  effort_per_square = if @stage is :fresh | :between_rocks(_, _) { 5 } else { 1 }
+  effort_per_square = if @stage is :fresh | :between_rocks(_, _) | :between_trials(_) {
+    5
+  } else {
+    1
+  }
+
   var effort = effort_per_square * @job.board.tiles.size
   (news, next) = match @stage {
     :fresh => begin(@job, edit effort)
     :searching(current) => search_on(@job, current, edit effort)
     :between_rocks(survey, from) => pick_rock(@job, survey, from)
     :testing_rock(survey, square, current) => test_rock(@job, survey, square, current, edit effort)
+    :between_trials(prune) => begin_trial(@job, prune, edit effort)
+    :in_trial(prune, square, current) => go_on_with_trial(prune, square, current, edit effort)
   }
 
   reported: ProofOnly<List<RockTest>> = proof_only(@reported + tests_in(news))
@@ -250,7 +271,10 @@ fn search_on(job: Job, current: Search, edit effort: Int) -> (Event?, Stage?) {
     }
     (:ended(:solution(moves, _)), :hint(_)) => (:done(:hint(hints.from_solution(moves))), none)
     (:ended(finding), :hint(_) | :solve) => (:done(:verdict(finding.verdict())), none)
-    (:ended(finding), :solutions) => list_on(current.found, finding)
+    (:ended(:no_more), :prune) if not current.found.is_empty() => {
+      (none, :between_trials(Pruning.new(job.board, current.found)))
+    }
+    (:ended(finding), :solutions | :prune) => list_on(current.found, finding)
   }
 }
 
@@ -300,4 +324,42 @@ fn test_rock(
       (:rock(found), :between_rocks(Survey { ..survey, tally }, square + 1))
     }
   }
+}
+
+// The replays come before the search, so a rock that they show to be needed takes no budget.
+fn begin_trial(job: Job, prune: Pruning, edit effort: Int) -> (Event?, Stage?) {
+  square = prune.next_rock() else {
+    next = prune.next_pass() else return (:done(:pruned(prune.so_far)), none)
+    return (none, :between_trials(next))
+  }
+
+  without = rocks.without_rock(prune.so_far.board, square)
+  if not pruning.all_still_work(prune.listed, without, edit effort) {
+    return end_trial(prune, square, :needed)
+  }
+
+  (none, :in_trial(prune, square, Search.new(without, job.budget)))
+}
+
+// Each listed solution still works, so any difference shows as a solution that isn't listed.
+fn go_on_with_trial(
+  prune: Pruning,
+  square: Size,
+  current: Search,
+  edit effort: Int,
+) -> (Event?, Stage?) {
+  match current.advance(slides_per_turn, edit effort) {
+    :paused(next) | :deeper(next) => (none, :in_trial(prune, square, next))
+    :ended(:solution(moves, next)) if prune.listed.has(moves) => {
+      (none, :in_trial(prune, square, next))
+    }
+    :ended(:solution(_, _)) => end_trial(prune, square, :needed)
+    :ended(:no_more) => end_trial(prune, square, :cleared)
+    :ended(:undecided(_)) => end_trial(prune, square, :undecided)
+  }
+}
+
+fn end_trial(prune: Pruning, square: Size, outcome: Outcome) -> (Event?, Stage?) {
+  (trial, next) = prune.settle(square, outcome)
+  (:trial(trial), :between_trials(next))
 }

@@ -270,11 +270,12 @@ test "a list gives each shortest solution, after the depths that solve gives" wi
   })
 }
 
-// The lines about the search s, without its start, its depths, its tag or its revision.
-fn findings(reply: Str, revision: Int = 1) -> List<Text> {
-  about = " s {revision} "
-  lines = reply.lines().filter(line => line.contains(about) and not line.starts_with("depth "))
-  lines.map(line => line.replace(about, " "))
+// One search's lines, apart from its start and its depths. `about` is its tag and its revision,
+// which are left out too.
+fn findings(reply: Str, about: Str = "s 1") -> List<Text> {
+  lines =
+    reply.lines().filter(line => line.contains(" {about} ") and not line.starts_with("depth "))
+  lines.map(line => line.replace(" {about} ", " "))
 }
 
 // What a search finds on a new connection.
@@ -284,9 +285,10 @@ fn ask(command: Str, drawing: Str, budget: Str = "") -> List<Text> {
 
 test "one budget covers a list, which ends as solve does if it's empty" with scenarios {
   with_server(() => {
-    expect ask("solutions", "S./.G", "5") == ["done undecided 1"]
-    expect ask("solutions", "S./.G", "6") == ["solution DR", "done solutions 2 1 undecided"]
-    expect ask("solutions", "S.G.") == ["done impossible"]
+    command = each("solutions", "prune")
+    expect ask(command, "S./.G", "5") == ["done undecided 1"]
+    expect ask(command, "S./.G", "6") == ["solution DR", "done solutions 2 1 undecided"]
+    expect ask(command, "S.G.") == ["done impossible"]
   })
 }
 
@@ -300,7 +302,79 @@ fn ladder_solutions(first: Str) -> List<Text> {
 test "a list has up to 32 solutions, and says whether there's a 33rd" with scenarios {
   with_server(() => {
     expect ask("solutions", ladder(5)) == ladder_solutions("") + ["done solutions 20 32 all"]
-    expect ask("solutions", ladder(6)) == ladder_solutions("URDR") + ["done solutions 24 32 more"]
+    expect ask(each("solutions", "prune"), ladder(6))
+      == ladder_solutions("URDR") + ["done solutions 24 32 more"]
+  })
+}
+
+test "of two spare rocks that can't both go, a prune clears the first" with scenarios {
+  with_server(() => {
+    expect ask("rocks", "S##G/....").last() == "done rocks 0 2 0"
+    expect ask("prune", "S##G/....") == [
+      "solution DRU",
+      "trial 1 0 cleared",
+      "trial 2 0 needed",
+      "trial 2 0 needed",
+      "done pruned 1 1 0 S.#G/....",
+    ]
+  })
+}
+
+test "a spare rock is needed if it keeps out a rival" with scenarios {
+  with_server(() => {
+    expect ask("rocks", "S#/.G").last() == "done rocks 0 1 0"
+    expect ask("prune", "S#/.G") == ["solution DR", "trial 1 0 needed", "done pruned 0 1 0 S#/.G"]
+  })
+}
+
+test "clearing one rock can free another, and that depends on the ice" with scenarios {
+  with_server(() => {
+    expect ask("prune", ".G.#./S,.../#..#.") == [
+      "solution URDLU",
+      "trial 3 0 needed",
+      "trial 0 2 needed",
+      "trial 3 2 cleared",
+      "trial 3 0 cleared",
+      "trial 0 2 needed",
+      "trial 0 2 needed",
+      "done pruned 2 1 0 .G.../S,.../#....",
+    ]
+
+    expect ask("prune", ".G.#./S..../#..#.") == [
+      "solution URDLU",
+      "trial 3 0 needed",
+      "trial 0 2 needed",
+      "trial 3 2 needed",
+      "done pruned 0 3 0 .G.#./S..../#..#.",
+    ]
+  })
+}
+
+test "a prune only suggests, and its watch runs again once that's accepted" with scenarios {
+  with_server(() => {
+    expect findings(send("a", "board lake S.G#./....#\nwatch prune w lake\n"), "w 1") == [
+      "solution R",
+      "trial 3 0 needed",
+      "trial 4 1 cleared",
+      "trial 3 0 needed",
+      "done pruned 1 1 0 S.G#./.....",
+    ]
+
+    expect send("a", "show lake\n") == "ok 1 S.G#./....#\n"
+    accepted = send("a", "board lake S.G#./.....\n")
+    expect accepted.starts_with("ok 2\n")
+    expect findings(accepted, "w 2")
+      == ["solution R", "trial 3 0 needed", "done pruned 0 1 0 S.G#./....."]
+  })
+}
+
+test "lists and prunes are refused as solve is, and the connection stays open" with scenarios {
+  with_server(() => {
+    command = each("solutions", "prune")
+    expect send("a", "{command} p nowhere\n") == "error unknown_board no board has that name\n"
+    expect send("a", "board a S./.G\n") == "ok 1\n"
+    expect send("a", "{command} s\n").starts_with("error bad_arguments ")
+    expect send("a", "{command} p a 0\n").starts_with("error bad_budget ")
   })
 }
 
@@ -342,7 +416,7 @@ data Stroke { column: Place, row: Place, brush: Brush }
 type Strokes = List<Stroke> where it.size <= 4
 type Played = List<u8> where it.size <= 3
 
-// Checks what the watches s, h, r and l say about one revision.
+// Checks what the watches s, h, r, l and p say about one revision.
 fn expect_the_models_answers(reply: Str, drawing: Str, played: Str, revision: Int) {
   lines: List<Text> =
     reply.lines().filter(line => not line.starts_with("depth ")).map(line => "{line}")
@@ -352,6 +426,7 @@ fn expect_the_models_answers(reply: Str, drawing: Str, played: Str, revision: In
     ("h", ["done h {revision} {model.hint(drawing, played)}"]),
     ("r", model.rock_lines(drawing, "r {revision}")),
     ("l", model.solution_lines(drawing, "l {revision}")),
+    ("p", model.prune_lines(drawing, "p {revision}")),
   ] {
     expect lines.filter(line => line.contains(" {tag} ")) == ["started {tag} {revision}"] + answers
   }
@@ -366,8 +441,8 @@ test "as a level is edited, its watches say just what the model does" (
     var drawing = sketch.drawing(), revision = 1
     played = moves.map(move => ["U", "D", "L", "R"][move % 4]).join("")
     moves_word = if played.is_empty() { "-" } else { played }
-    watches =
-      "watch solve s b\nwatch hint h b {moves_word}\nwatch rocks r b\n" + "watch solutions l b\n"
+    watches = "watch solve s b\nwatch hint h b {moves_word}\nwatch rocks r b\n"
+      + "watch solutions l b\nwatch prune p b\n"
     expect_the_models_answers(send("a", "board b {drawing}\n{watches}"), drawing, played, revision)
 
     for stroke in strokes {
@@ -595,8 +670,9 @@ test "editors that finish sending at once each get what the model says" (sketch:
     with scenarios {
   with_server(() => {
     drawings = [sketch.drawing(), spiral]
+    lists = "solutions l b\nprune p b\n"
     replies = tasks.map(drawings, drawing => {
-      pipe_in("board b {drawing}\nsolve s b\nwatch hint h b -\nslove\nrocks r b\nsolutions l b\n")
+      pipe_in("board b {drawing}\nsolve s b\nwatch hint h b -\nslove\nrocks r b\n{lists}")
     })
 
     for i, reply in replies { expect_the_models_answers(reply, drawings[i], "", 1) }

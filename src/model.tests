@@ -143,6 +143,31 @@ pub fn solution_lines(drawing: Str, about: Str) -> List<Text> {
   lines + ["done {about} solutions {solutions[0].size} {lines.size} {extent}"]
 }
 
+// The lines of a `prune` search, in the same way.
+pub fn prune_lines(drawing: Str, about: Str) -> List<Text> {
+  solutions = start(drawing).shortest_solutions()
+  var lines = solution_lines(drawing, about), pruned = "{drawing}"
+  if not 1 <= solutions.size <= 32 { return lines }
+  _ = lines.pop()
+  loop {
+    before = start(pruned)
+    for y, row in before.rows {
+      for x, symbol in row.bytes {
+        if symbol != '#' { continue }
+        without = redrawn(pruned, x, y, ".")
+        is_same = start(without).shortest_solutions() == solutions
+        if is_same { pruned = without }
+        lines.push("trial {about} {x} {y} {if is_same { "cleared" } else { "needed" }}")
+      }
+    }
+
+    if start(pruned) == before { break }
+  }
+
+  left = pruned.count("#")
+  lines + ["done {about} pruned {drawing.count("#") - left} {left} 0 {pruned}"]
+}
+
 // The drawing after an edit, which may leave it without a start or a goal.
 pub fn redrawn(drawing: Str, x: Int, y: Int, symbol: Str) -> Text {
   at = y * (drawing.cut('/').0.size + 1) + x

@@ -33,7 +33,7 @@ pub fn parse_command(line: Str) -> Command {
     }
     ["drop", name] => :drop_board(parse_name(name))
     ["show", name] => :show(parse_name(name))
-    ["solve" | "hint" | "rocks" | "solutions", ..] => parse_search(words, is_watch: false)
+    ["solve" | "hint" | "rocks" | "solutions" | "prune", ..] => parse_search(words, is_watch: false)
     ["watch", ..] => parse_search(words[1..], is_watch: true)
     ["cancel", tag] => :cancel(parse_name(tag))
     ["board" | "edit" | "drop" | "show" | "cancel", ..] => fail SyntaxError.bad_arguments
@@ -46,6 +46,7 @@ fn parse_search(words: [Str], is_watch: Bool) -> Command {
     ["solve", _, _, ..] => (Question.solve, words[3..])
     ["rocks", _, _, ..] => (Question.rocks, words[3..])
     ["solutions", _, _, ..] => (Question.solutions, words[3..])
+    ["prune", _, _, ..] => (Question.prune, words[3..])
     ["hint", _, _, moves, ..] => {
       (Question.hint(skating.parse_moves(moves) else fail SyntaxError.bad_moves), words[4..])
     }
@@ -84,6 +85,7 @@ pub fn notice_line(notice: Notice) -> Text {
       "rock {about} {rock.column} {rock.row} {rock.effect.name} {verdict_text(rock.verdict)}\n"
     }
     :solution(moves) => "solution {about} {skating.moves_text(moves)}\n"
+    :trial(trial) => "trial {about} {trial.column} {trial.row} {trial.outcome.name}\n"
     :done(ending) => "done {about} {ending_text(ending)}\n"
   }
 }
@@ -96,6 +98,9 @@ fn ending_text(ending: Ending) -> Text {
     :illegal(move) => "illegal {move.number} {move.mishap.name}"
     :tally(tally) => "rocks {tally.matter} {tally.spare} {tally.undecided}"
     :listed(list) => "solutions {list.length} {list.count} {list.extent.name}"
+    :pruned(pruned) => {
+      "pruned {pruned.cleared} {pruned.needed} {pruned.undecided} {pruned.board.drawing()}"
+    }
     :canceled => "canceled"
     :outdated => "outdated"
     :failed => "failed"

@@ -8,6 +8,7 @@ test "each kind of search reads its budget, which is a million by default" {
     ("solve s pond", Question.solve),
     ("rocks s pond", Question.rocks),
     ("solutions s pond", Question.solutions),
+    ("prune s pond", Question.prune),
     ("hint s pond UDLR", Question.hint([:up, :down, :left, :right])),
   )
 

@@ -115,7 +115,7 @@ spec fn leads_from(from: Int?, notices: [Notice], to: Int?) -> Bool {
   match notice.event {
     :started => from is none and leads_from(notice.revision, notices[1..], to)
     :done(_) => from == notice.revision and leads_from(none, notices[1..], to)
-    :depth(_) | :base(_) | :rock(_) | :solution(_) =>
+    :depth(_) | :base(_) | :rock(_) | :solution(_) | :trial(_) =>
       from == notice.revision and leads_from(from, notices[1..], to)
   }
 }
