@@ -76,3 +76,11 @@ test "a turn also ends when the work is in the estimates, and no slide is tried"
 
   expect 2 <= Work.new(Frozen.of(job)).take_turn().reports.size <= 6
 }
+
+test "a prune's turn ends after a few trials of a large board" {
+  drawing = "SG{"#".repeat(62)}" + "/{"#".repeat(64)}".repeat(63)
+  id = JobId { tag: "j", number: 0 }
+  job = Job { id, board: Board.parse(drawing), question: :prune, budget: 100 }
+  reports = Work.new(Frozen.of(job)).take_turn().reports
+  expect 1 <= reports.count(report => report.event is :trial(_)) <= 5
+}

@@ -479,7 +479,9 @@ fn send_until(connection: Str, text: Str, last: Str) -> List<Text> {
 }
 
 fn without_progress(lines: [Text]) -> List<Text> {
-  lines.filter(line => not ["depth ", "base ", "rock "].any(start => line.starts_with(start)))
+  lines.filter(
+    line => not ["depth ", "base ", "rock ", "trial "].any(start => line.starts_with(start))
+  )
 }
 
 test "an edit cancels a running search, and nothing more is heard of the old board" with scenarios {
@@ -499,6 +501,30 @@ test "an edit cancels a running search, and nothing more is heard of the old boa
     restart = lines.find("started r 2") else panic("no restart")
     expect lines[restart..].all(line => line.contains(" r 2"))
     expect lines[restart..].count(line => line.ends_with(" spare impossible")) == 300
+  })
+}
+
+test "an edit starts a prune again, on the new board with all of its rocks" with scenarios {
+  with_server(() => {
+    commands = "board pit {quarry}\nprune p pit\nedit pit 1 0 ,\n"
+    lines = simulate(only: [], () => send_until("a", commands, "done p 2"))
+    restart = lines.find("started p 2") else panic("no restart")
+    expect lines[restart - 1] == "done p 1 outdated"
+    expect lines[restart..].all(line => line.contains(" p 2"))
+    expect lines[restart..].count(line => line.ends_with(" cleared")) == 300
+    expect lines.last() == "done p 2 pruned 300 0 0 S,.......G{"/..........".repeat(30)}"
+  })
+}
+
+test "a prune holds up no other search, and canceling it leaves the board as it was"
+    with scenarios {
+  with_server(() => {
+    lines = send_until("a", "board pit {quarry}\nprune p pit\nrocks r pit\ncancel p\n", "done r 1")
+    expect without_progress(lines).filter(line => line.starts_with("done "))
+      == ["done p 1 canceled", "done r 1 rocks 0 300 0"]
+    expect send("a", "show pit\n") == "ok 1 {quarry}\n"
+
+    expect send_until("a", "prune p pit\nhint h pit -\n", "done p 1").has("done h 1 hint R 1")
   })
 }
 
