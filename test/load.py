@@ -1,5 +1,6 @@
 #!/usr/bin/env python3
 """Runs the largest boards through the built server, and times it while its cores are full."""
+import itertools
 import os
 import random
 import socket
@@ -45,10 +46,10 @@ def drawing(rows):
     return "/".join("".join(row) for row in rows)
 
 
-def corridor():
+def corridor(bands=21):
     """A board that's one winding corridor, and the moves that get through it."""
     legs = []
-    for band in range(21):
+    for band in range(bands):
         along = "RL"[band % 2]
         legs += [("D", 1), (along, 2), ("U", 1), (along, 2)] * 15 + [(along, 2), ("D", 3)]
 
@@ -63,6 +64,16 @@ def corridor():
             moves += letter
     rows[0][0], rows[y][x] = "S", "G"
     return drawing(rows), moves
+
+
+def corridor_to_a_ladder():
+    """A corridor that ends in five rungs with two ways over each, and its 32 shortest solutions."""
+    board, moves = corridor(bands=20)
+    rows = [list(row) for row in board.split("/")[:-4]]
+    rows += [list((row * 6).ljust(SIDE, "#")) for row in ["...##", ".#...", ".##.#", "....#"]]
+    rows[-3][29] = "G"
+    ways = itertools.product(["URDR", "DRUR"], repeat=5)
+    return drawing(rows), [moves + "RUR" + "".join(way) for way in ways]
 
 
 def trap():
@@ -84,6 +95,40 @@ def check_the_longest_solution():
 
     tally = editor.ask("rocks r b 100000", "done").split()
     assert tally[3] == "rocks" and sum(map(int, tally[4:])) == board.count("#"), tally
+    editor.close()
+
+
+def check_the_longest_list_and_its_prune():
+    board, solutions = corridor_to_a_ladder()
+    listing = [f"solution s 1 {moves}" for moves in solutions]
+    listing.append(f"done s 1 solutions {len(solutions[0])} 32 all")
+    assert pipe_in(f"board b {board}\nsolutions s b")[-33:] == listing
+
+    *counts, pruned = pipe_in(f"board b {board}\nprune s b 20000")[-1].split()[4:]
+    cleared, needed, undecided = map(int, counts)
+    changes = [(old, new) for old, new in zip(board, pruned) if old != new]
+    assert cleared > 0 and changes == [("#", ".")] * cleared, counts
+    assert needed + undecided == pruned.count("#"), counts
+    assert pipe_in(f"board b {pruned}\nsolutions s b")[-33:] == listing
+
+
+def check_that_prunes_hold_up_nobody(server):
+    editor = Editor()
+    editor.send(f"board b {corridor_to_a_ladder()[0]}")
+    editor.send("\n".join(f"prune p{number} b {MAX_BUDGET}" for number in range(31)))
+    tags_in_trials = set()
+    while len(tags_in_trials) < 31:
+        lines = editor.read_until("trial")
+        assert not any(line.startswith("done") for line in lines), lines
+        tags_in_trials.add(lines[-1].split()[1])
+
+    # Each of those prunes takes seconds, even with a core to itself.
+    for asker in [editor, Editor()]:
+        asker.send("board small S##G/....")
+        assert asker.ask("prune q small", "done") == "done q 1 pruned 1 1 0 S.#G/...."
+    editor.send("drop b")
+    assert all(editor.read_until("done")[-1].endswith(" 1 canceled") for _ in range(31))
+    check_that_the_searches_stopped(server)
     editor.close()
 
 
@@ -287,6 +332,8 @@ def main():
     try:
         assert server.stdout.readline().startswith(b"listening on ")
         check_the_longest_solution()
+        check_the_longest_list_and_its_prune()
+        check_that_prunes_hold_up_nobody(server)
         check_a_full_connection()
         check_that_a_script_gets_its_answers()
         check_that_one_editor_can_use_every_core(server)
