@@ -113,6 +113,17 @@ pub spec fn wins_every_tie(board: Board, moves: [Direction]) -> Bool {
   }
 }
 
+// Of the shortest solutions that aren't listed, this is the first.
+pub spec fn is_next_shortest(board: Board, listed: [List<Direction>], moves: [Direction]) -> Bool {
+  is_shortest(board, moves) and not listed.has(moves) and every rival: List<Direction> {
+    if is_shortest(board, rival) and not listed.has(rival) { not comes_before(rival, moves) }
+  }
+}
+
+pub spec fn are_the_shortest(board: Board, listed: [List<Direction>]) -> Bool {
+  every moves: List<Direction> { is_shortest(board, moves) == listed.has(moves) }
+}
+
 // Neither board has a solution, or their shortest solutions are equally long.
 pub spec fn are_equally_hard(a: Board, b: Board) -> Bool {
   every count: Int {

@@ -2,7 +2,7 @@
 // some length, so a search holds just one route in memory, and can say how deep it has looked.
 import ./board { Board }
 import ./estimates { are_lower_bounds, estimate, is_at_most }
-import ./routes { has_direct_route, is_first_route }
+import ./routes { is_direct_route }
 import ./rules
 import ./skating { Direction, Footprint }
 
@@ -37,6 +37,15 @@ pub type Search {
   claim are_lower_bounds(@bounds, @board)
   claim rules.has_no_solution_within(@board, @least_moves - 1)
   claim are_honest(@bookmarks, @board, List.filled(@board.tiles.size, false), @least_moves)
+  // The solutions that this round has passed are just those that it has found.
+  claim every moves in @found {
+    rules.is_solution(@board, moves) and moves.size == @least_moves
+  }
+  claim every moves: List<Direction> {
+    if rules.is_solution(@board, moves) and moves.size == @least_moves {
+      is_behind(moves, @bookmarks) == @found.has(moves)
+    }
+  }
 
 pub fn Search.new(board: Board, budget: Size) -> Search {
   claim result.board == board and result.granted == budget and result.budget == budget
@@ -73,10 +82,22 @@ pub fn Finding.verdict(self) -> Verdict {
 // others can have a turn. It adds the slides that it tries to `effort`.
 pub fn Search.advance(self, max_slides: Size, edit effort: Int) -> Progress {
   claim if result is :ended(finding) and @found.is_empty() { is_true_of(finding.verdict(), @board) }
+  claim if result is :ended(:solution(moves, next)) {
+    rules.is_next_shortest(@board, @found, moves)
+      and next.found == @found + [moves]
+      and next.board == @board
+      and next.granted == @granted
+  }
+
+  claim if result is :ended(:no_more) { rules.are_the_shortest(@board, @found) }
   claim if result is :ended(:undecided(_)) { @budget <= max_slides }
   claim if result is :paused(next) { next.board == @board and next.budget == @budget - max_slides }
   claim if result is :deeper(next) { next.board == @board and next.least_moves > @least_moves }
-  claim if result is :paused(next) | :deeper(next) { next.granted == @granted }
+  claim if result is :paused(next) | :deeper(next) {
+    next.granted == @granted and next.found == @found
+  }
+
+  claim if result is :deeper(_) { @found.is_empty() }
 
   // Each slide comes out of the budget, and a search gives up only when that's all spent.
   claim match result {
@@ -91,9 +112,17 @@ pub fn Search.advance(self, max_slides: Size, edit effort: Int) -> Progress {
 
   var visited = List.filled(@board.tiles.size, false), fuel: Size = min(@budget, max_slides)
   prove every moves: List<Direction> {
-    if rules.is_solution(@board, moves) { has_direct_route(@board, visited, moves.size) }
+    if rules.is_shortest(@board, moves) { is_direct_route(@board, visited, moves) }
   } by {
-    routes.solution_gives_direct_route(@board, visited, moves)
+    routes.shortest_solution_is_direct(@board, visited, moves)
+  }
+
+  prove every moves: List<Direction> {
+    if rules.is_solution(@board, moves) {
+      any best: List<Direction> { rules.is_shortest(@board, best) and best.size <= moves.size }
+    }
+  } by {
+    routes.some_solution_is_shortest(@board, moves)
   }
 
   reserve = @budget - fuel
@@ -103,7 +132,13 @@ pub fn Search.advance(self, max_slides: Size, edit effort: Int) -> Progress {
   effort += @budget - reserve - fuel
   match take outcome {
     :found(moves, bookmarks) => {
-      proof routes.first_route_wins_every_tie(@board, visited, moves)
+      proof routes.direct_route_solves(@board, visited, moves)
+      prove every rival: List<Direction> {
+        if not is_behind(rival, bookmarks) { not rules.comes_before(rival, moves) }
+      } by {
+        routes_are_passed_in_order(moves, rival, bookmarks)
+      }
+
       rest = Search { ..self, budget: reserve + fuel, bookmarks, found: @found + [moves] }
       :ended(:solution(moves, rest))
     }
@@ -136,8 +171,8 @@ type Outcome =
 // that the route to it has been found already.
 data Bookmark { tried: Int, least: Size? } where 0 <= tried < 4
 
-// Looks for a route of at most `moves_left` moves that never rests on a square twice, or on one
-// that's `visited`. Coming back would only put the skater on worse ice. It plays on one
+// Looks for the next route of at most `moves_left` moves that never rests on a square twice, or on
+// one that's `visited`. Coming back would only put the skater on worse ice. It plays on one
 // board and takes each move back, since a copy for each move of a long route would take megabytes.
 // allow(deep-input): each level marks another square, and a board has at most 4,096.
 fn probe(
@@ -153,24 +188,48 @@ fn probe(
   proved require are_honest(bookmarks, board, visited, moves_left)
   decreases moves_left
   claim board == old board and visited == old visited and footprints == old footprints
-  claim if result is :found(moves, _) {
-    rules.is_solution(board, moves) and moves.size <= moves_left
+  claim fuel <= old fuel and has_paid(old fuel - fuel, bookmarks)
+  claim if result is :found(_, marks) | :paused(marks) {
+    are_honest(marks, board, visited, moves_left)
   }
 
-  claim if result is :found(moves, _) { is_first_route(board, visited, moves) }
-  claim fuel <= old fuel and has_paid(old fuel - fuel, bookmarks)
-  claim if result is :paused(marks) { fuel == 0 and are_honest(marks, board, visited, moves_left) }
-  claim if result is :needs(least) {
-    not is_at_most(least, moves_left) and every count: Int {
-      if has_direct_route(board, visited, count) { is_at_most(least, count) }
+  // The bookmarks move past the route that it finds, and past no other.
+  claim if result is :found(moves, marks) {
+    is_in_reach(moves, board, visited, moves_left)
+      and not is_behind(moves, bookmarks)
+      and is_behind(moves, marks)
+      and every route: List<Direction> {
+        if is_in_reach(route, board, visited, moves_left) and route != moves {
+          is_behind(route, marks) == is_behind(route, bookmarks)
+        }
+      }
+  }
+
+  claim if result is :paused(marks) {
+    fuel == 0 and every route: List<Direction> {
+      if is_in_reach(route, board, visited, moves_left) {
+        is_behind(route, marks) == is_behind(route, bookmarks)
+      }
     }
   }
 
-  prove every count: Int {
-    if has_direct_route(board, visited, count) { is_at_most(bounds[board.skater], count) }
+  claim if result is :needs(least) {
+    not is_at_most(least, moves_left) and every route: List<Direction> {
+      if is_direct_route(board, visited, route) {
+        if route.size <= moves_left {
+          is_behind(route, bookmarks)
+        } else {
+          is_at_most(least, route.size)
+        }
+      }
+    }
+  }
+
+  prove every route: List<Direction> {
+    if is_direct_route(board, visited, route) { is_at_most(bounds[board.skater], route.size) }
   } by {
-    routes.direct_route_solves(board, visited, count)
-    estimates.never_overestimate(bounds, board, count)
+    routes.direct_route_solves(board, visited, route)
+    estimates.never_overestimate(bounds, board, route.size)
   }
 
   if visited[board.skater] { return :needs(none) }
@@ -195,9 +254,15 @@ fn probe(
     invariant skating.slide.calls.size + inner.size <= old fuel - fuel + max(bookmarks.size - 1, 0)
 
     // Directions are tried in order, so the first route that's found wins any tie.
-    invariant has_ruled_out(tried, least, board, marked, moves_left)
-    invariant inner.is_empty()
-      or (tried == resume.tried and inner == bookmarks[..bookmarks.size - 1])
+    invariant has_ruled_out(tried, least, board, old visited, moves_left)
+    invariant every route: List<Direction> {
+      if is_in_reach(route, board, old visited, moves_left) and rules.rank(route[0]) < tried {
+        is_behind(route, bookmarks)
+      }
+    }
+
+    invariant inner
+      == if tried == resume.tried { bookmarks[..max(bookmarks.size - 1, 0)] } else { [] }
 
     // A slide that leads back to a bookmark was paid for before the pause.
     if inner.is_empty() and fuel == 0 {
@@ -228,35 +293,55 @@ fn probe(
   ending else :needs(least)
 }
 
-// Each direct route that begins in one of the first `tried` directions takes at least `least`
-// moves, which is more than `moves_left`.
+spec fn is_in_reach(route: [Direction], board: Board, visited: [Bool], moves_left: Int) -> Bool {
+  is_direct_route(board, visited, route) and route.size <= moves_left
+}
+
+// A probe that resumes at these bookmarks skips this route.
+spec fn is_behind(route: [Direction], bookmarks: [Bookmark]) -> Bool {
+  decreases bookmarks.size
+
+  mark = bookmarks.last() else return false
+  first = route.first() else return true
+  rules.rank(first) < mark.tried
+    or (rules.rank(first) == mark.tried and is_behind(route[1..], bookmarks[..bookmarks.size - 1]))
+}
+
+proof fn routes_are_passed_in_order(a: [Direction], b: [Direction], bookmarks: [Bookmark]) {
+  decreases bookmarks.size
+  claim if is_behind(a, bookmarks) and not is_behind(b, bookmarks) { not rules.comes_before(b, a) }
+
+  if a.size > 0 and b.size > 0 and bookmarks.size > 0 {
+    routes_are_passed_in_order(a[1..], b[1..], bookmarks[..bookmarks.size - 1])
+  }
+}
+
+// `least` is more than `moves_left`. Each direct route that's out of reach, and begins in one of
+// the first `tried` directions, takes at least that many moves.
 spec fn has_ruled_out(
   tried: Int,
   least: Size?,
   board: Board,
-  marked: [Bool],
+  visited: [Bool],
   moves_left: Int,
 ) -> Bool {
-  not is_at_most(least, moves_left) and every direction: Direction {
-    every count: Int {
-      if rules.rank(direction) < tried
-          and count > 0
-          and rules.moved(board, direction) is some(next)
-          and has_direct_route(next, marked, count - 1) {
-        is_at_most(least, count)
-      }
+  not is_at_most(least, moves_left) and every route: List<Direction> {
+    if is_direct_route(board, visited, route)
+        and route.size > max(moves_left, 0)
+        and rules.rank(route[0]) < tried {
+      is_at_most(least, route.size)
     }
   }
 }
 
-// A probe that resumes at these bookmarks skips only what has been ruled out.
+// Each bookmark knows what the longer routes that it has passed need.
 spec fn are_honest(bookmarks: [Bookmark], board: Board, visited: [Bool], moves_left: Int) -> Bool {
   decreases bookmarks.size
 
   mark = bookmarks.last() else return true
   if visited.size != board.tiles.size { return false }
   marked = visited.with_item_at(board.skater, true)
-  has_ruled_out(mark.tried, mark.least, board, marked, moves_left)
+  has_ruled_out(mark.tried, mark.least, board, visited, moves_left)
     and if rules.moved(board, Direction.all[mark.tried]) is some(next) {
       are_honest(bookmarks[..bookmarks.size - 1], next, marked, moves_left - 1)
     } else {
