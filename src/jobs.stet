@@ -54,9 +54,45 @@ pub spec fn is_true_of(event: Event, job: Job) -> Bool {
     }
     :rock(found) => rocks.is_true_of(found, job.board)
     :solution(moves) => rules.is_shortest(job.board, moves)
-    :trial(_) | :done(:tally(_) | :listed(_) | :pruned(_)) => true
+    :trial(_) | :done(:tally(_) | :listed(_) | :pruned(_)) => true  // See `follows`.
     :started | :done(:canceled | :outdated | :failed) => true
   }
+}
+
+// What an event says that depends on those that the job reported `earlier`.
+spec fn follows(event: Event, earlier: [Event], board: Board) -> Bool {
+  opaque
+
+  listed = solutions_in(earlier)
+  match event {
+    :solution(moves) => listed.size < 32 and rules.is_next_shortest(board, listed, moves)
+    :trial(trial) => {
+      rules.are_the_shortest(board, listed) and pruning.is_true_of(trial, trials_in(earlier), board)
+    }
+    :done(:tally(tally)) => {
+      rocks.covers(tests_in(earlier), board, board.tiles.size)
+        and rocks.is_tally_of(tally, tests_in(earlier))
+    }
+    :done(:listed(summary)) => solutions.is_true_of(summary, listed, board)
+    :done(:pruned(pruned)) => {
+      rules.are_the_shortest(board, listed)
+        and pruning.is_result_of(pruned, trials_in(earlier), board)
+    }
+    :depth(_) | :done(:verdict(_)) => listed.is_empty()
+    else => true
+  }
+}
+
+spec fn tests_in(events: [Event]) -> [RockTest] {
+  events.flat_map(event => if event is :rock(found) { [found] } else { [] })
+}
+
+spec fn solutions_in(events: [Event]) -> [List<Direction>] {
+  events.flat_map(event => if event is :solution(moves) { [moves] } else { [] })
+}
+
+spec fn trials_in(events: [Event]) -> [Trial] {
+  events.flat_map(event => if event is :trial(trial) { [trial] } else { [] })
 }
 
 // The events that a job may report for each question. Only the session starts or cuts short a
@@ -91,12 +127,10 @@ pub fn Report.of_failure(job: Frozen<Job>) -> Report {
   Report { job, event: :done(:failed) }
 }
 
-// A job that's partly done, with the rock tests that it has reported so far.
-pub type Work { pub readonly job: Frozen<Job>, stage: Stage, reported: ProofOnly<List<RockTest>> }
+// A job that's partly done, with the events that it has reported so far.
+pub type Work { pub readonly job: Frozen<Job>, stage: Stage, reported: ProofOnly<List<Event>> }
   claim fits(@stage, @job)
-  claim if @stage is :between_rocks(_, _) | :testing_rock(_, _, _) { @job.question is :rocks }
-  claim if @stage is :between_trials(_) | :in_trial(_, _, _) { @job.question is :prune }
-  claim has_counted(@stage, @job.board, @reported)
+  claim agrees_with(@stage, @job, @reported)
 
 type Stage =
   | fresh
@@ -113,17 +147,47 @@ data Survey { base: Verdict, tally: Tally = Tally {} }
 spec fn fits(stage: Stage, job: Job) -> Bool {
   match stage {
     :fresh => true
-    :searching(current) => position_of(job) == current.board and current.granted == job.budget
+    :searching(current) => {
+      position_of(job) == current.board
+        and current.granted == job.budget
+        and current.found.size <= if job.question is :solutions | :prune { 32 } else { 0 }
+    }
     :between_rocks(survey, _) => search.is_true_of(survey.base, job.board)
     :testing_rock(survey, square, current) => {
       search.is_true_of(survey.base, job.board)
         and job.board.tiles.get(square) == :rock
         and current.board == rocks.cleared(job.board, square)
         and current.granted == job.budget
+        and current.found.is_empty()
     }
-    :between_trials(_) => true
-    :in_trial(_, _, current) => current.granted == job.budget
+    :between_trials(prune) => prune.original == job.board
+    :in_trial(prune, square, current) => {
+      prune.original == job.board
+        and is_trial_of(current, prune, square)
+        and current.granted == job.budget
+    }
   }
+}
+
+// Without the next rock, each listed solution works, and the search has found no other so far.
+spec fn is_trial_of(current: Search, prune: Pruning, square: Size) -> Bool {
+  prune.next_rock() == square
+    and current.board == rocks.cleared(prune.so_far.board, square)
+    and prune.listed.all(moves => rules.is_solution(current.board, moves))
+    and current.found.all(moves => prune.listed.has(moves))
+}
+
+// The stage is one of the job's own, and its state is what the job has reported.
+spec fn agrees_with(stage: Stage, job: Job, reported: [Event]) -> Bool {
+  opaque
+
+  has_counted(stage, job.board, tests_in(reported))
+    and has_listed(stage, solutions_in(reported), trials_in(reported))
+    and match stage {
+      :fresh | :searching(_) => true
+      :between_rocks(_, _) | :testing_rock(_, _, _) => job.question is :rocks
+      :between_trials(_) | :in_trial(_, _, _) => job.question is :prune
+    }
 }
 
 spec fn has_counted(stage: Stage, board: Board, reported: [RockTest]) -> Bool {
@@ -134,6 +198,16 @@ spec fn has_counted(stage: Stage, board: Board, reported: [RockTest]) -> Bool {
         and rocks.covers(reported, board, square)
         and rocks.is_tally_of(survey.tally, reported)
     }
+  }
+}
+
+spec fn has_listed(stage: Stage, listed: [List<Direction>], trials: [Trial]) -> Bool {
+  match stage {
+    :fresh | :between_rocks(_, _) | :testing_rock(_, _, _) =>
+      listed.is_empty() and trials.is_empty()
+    :searching(current) => listed == current.found and trials.is_empty()
+    :between_trials(prune) | :in_trial(prune, _, _) =>
+      listed == prune.listed and trials == prune.trials
   }
 }
 
@@ -150,8 +224,16 @@ spec fn search_in(stage: Stage?) -> Search? {
   }
 }
 
-spec fn tests_in(event: Event?) -> [RockTest] {
-  if event is some(:rock(found)) { [found] } else { [] }
+spec fn with_news(earlier: [Event], news: Event?) -> [Event] {
+  if news is some(event) { earlier + [event] } else { earlier }
+}
+
+spec fn events_in(reports: [Report]) -> [Event] { reports.map(report => report.event) }
+
+spec fn all_follow(reports: [Report], earlier: [Event], board: Board) -> Bool {
+  every at, report in reports {
+    follows(report.event, earlier + events_in(reports[..at]), board)
+  }
 }
 
 pub data Turn { reports: List<Report>, next: Next }
@@ -160,20 +242,19 @@ pub type Next = more(Work) | done(Report)
 // Takes steps until the job ends or has done a turn's work. Many steps do next to nothing, so a job
 // that waited in line for each one would be held up far longer than its work deserves.
 pub fn Work.take_turn(self) -> Turn {
-  // It passes on every rock that its steps report, in order, and its last report is the only
-  // `done`.
-  spec reported = @reported + result.reports.flat_map(report => tests_in(report.event))
+  // It passes on all that its steps report, in order, and its last report is the only `done`.
+  spec reported = @reported + events_in(result.reports)
   claim every report in result.reports { report.job == @job and report.event is not :done(_) }
   claim if result.next is :more(rest) { rest.job == @job and rest.reported == reported }
   claim if result.next is :done(last) { last.job == @job and last.event is :done(_) }
-  claim if result.next is :done(last) and last.event is :done(:tally(tally)) {
-    rocks.covers(reported, @job.board, @job.board.tiles.size) and rocks.is_tally_of(tally, reported)
-  }
+  claim all_follow(result.reports, @reported, @job.board)
+  claim if result.next is :done(last) { follows(last.event, reported, @job.board) }
 
   var work = self, reports = List<Report>(), effort = 0
   while effort < slides_per_turn {
     invariant work.job == @job
-    invariant work.reported == @reported + reports.flat_map(report => tests_in(report.event))
+    invariant work.reported == @reported + events_in(reports)
+    invariant all_follow(reports, @reported, @job.board)
 
     step = work.step()
     work = step.rest
@@ -195,33 +276,11 @@ pub fn Work.step(self) -> Step {
   claim (result.rest is none) == (result.report?.event is some(:done(_)))
   claim result.report?.event is not some(:done(:failed))
 
-  // By its end, a `rocks` job has reported each rock once, and it counts just what it reported.
-  claim if result.rest is some(rest) { rest.reported == @reported + tests_in(result.report?.event) }
-  claim if result.report?.event is some(:done(:tally(tally))) {
-    rocks.covers(@reported, @job.board, @job.board.tiles.size)
-      and rocks.is_tally_of(tally, @reported)
-  }
+  // Each event agrees with those that came before it.
+  claim if result.rest is some(rest) { rest.reported == with_news(@reported, result.report?.event) }
+  claim if result.report is some(report) { follows(report.event, @reported, @job.board) }
 
-  // A step is short. It takes a search up where it paused, and neither drops nor restarts it.
-  claim Search.advance.calls.size <= 1
-  claim Search.advance called
-    or (search_in(@stage) is none
-      and result.report?.event is none | some(:done(:illegal(_) | :tally(_))))
-  claim every Search.advance(from, max_slides, _) returned progress {
-    1 <= max_slides <= 100_000
-      and (@stage is :fresh or search_in(@stage) == from)
-      and search_in(result.rest?.stage)
-        == if progress is :paused(on) | :deeper(on) { on } else { none }
-  }
-
-  // It passes on the search's own verdict, so `undecided` means that the job's budget was spent.
-  claim every Search.advance(from, _, _) returned progress {
-    from.granted == @job.budget and match result.report?.event {
-      some(:base(verdict) | :done(:verdict(verdict))) => has_ended_with(progress, verdict)
-      some(:rock(found)) => has_ended_with(progress, found.verdict)
-      else => true
-    }
-  }
+  claim is_one_advance(@stage, @job, result.report?.event, result.rest?.stage)
 
   // Each step copies the board, and a new search's estimates take four slides from each square.
   effort_per_square = if @stage is :fresh | :between_rocks(_, _) | :between_trials(_) {
@@ -232,15 +291,16 @@ pub fn Work.step(self) -> Step {
 
   var effort = effort_per_square * @job.board.tiles.size
   (news, next) = match @stage {
-    :fresh => begin(@job, edit effort)
-    :searching(current) => search_on(@job, current, edit effort)
-    :between_rocks(survey, from) => pick_rock(@job, survey, from)
-    :testing_rock(survey, square, current) => test_rock(@job, survey, square, current, edit effort)
-    :between_trials(prune) => begin_trial(@job, prune, edit effort)
-    :in_trial(prune, square, current) => go_on_with_trial(prune, square, current, edit effort)
+    :fresh => @begin(edit effort)
+    :searching(current) => @search_on(current, edit effort)
+    :between_rocks(survey, from) => @pick_rock(survey, from)
+    :testing_rock(survey, square, current) => @test_rock(survey, square, current, edit effort)
+    :between_trials(prune) => @begin_trial(prune, edit effort)
+    :in_trial(prune, square, current) => @go_on_with_trial(prune, square, current, edit effort)
   }
 
-  reported: ProofOnly<List<RockTest>> = proof_only(@reported + tests_in(news))
+  prove is_honest(news, next, @job, @reported)
+  reported: ProofOnly<List<Event>> = proof_only(with_news(@reported, news))
   Step {
     report: news.map(event => Report { job: @job, event }),
     rest: next.map(stage => Work { job: @job, stage, reported }),
@@ -248,21 +308,96 @@ pub fn Work.step(self) -> Step {
   }
 }
 
+spec fn Work.can_be_at(self, stage: Stage) -> Bool {
+  fits(stage, @job) and agrees_with(stage, @job, @reported)
+}
+
+// What's asked of a step from `stage`, which gives an event to report and the next stage.
+spec fn Work.is_sound_step(self, stage: Stage, step: (Event?, Stage?)) -> Bool {
+  (news, next) = step
+  (next is none) == (news is some(:done(_)))
+    and news is not some(:done(:failed))
+    and is_one_advance(stage, @job, news, next)
+    and is_honest(news, next, @job, @reported)
+}
+
+spec fn is_honest(news: Event?, next: Stage?, job: Job, earlier: [Event]) -> Bool {
+  opaque
+
+  if news is some(event)
+      and not (is_true_of(event, job)
+        and suits(event, job.question)
+        and follows(event, earlier, job.board)) {
+    return false
+  }
+
+  stage = next else return true
+  fits(stage, job) and agrees_with(stage, job, with_news(earlier, news))
+}
+
+// A step is short. It takes a search up where it paused, and neither drops nor restarts it.
+spec fn is_one_advance(stage: Stage, job: Job, news: Event?, next: Stage?) -> Bool {
+  Search.advance.calls.size <= 1
+    and (Search.advance called or (search_in(stage) is none and needs_no_search(news)))
+    and every Search.advance(from, max_slides, _) returned progress {
+      1 <= max_slides <= 100_000
+        and from.granted == job.budget
+        and (stage is :fresh or search_in(stage) == from)
+        and goes_on_from(progress, news, next)
+        and passes_on(progress, news)
+    }
+}
+
+spec fn needs_no_search(news: Event?) -> Bool {
+  match news {
+    none | some(:done(:illegal(_) | :tally(_) | :pruned(_))) => true
+    some(:trial(trial)) => trial.outcome is :needed
+    else => false
+  }
+}
+
+// Only a list or a trial goes on from a solution.
+spec fn goes_on_from(progress: Progress, news: Event?, next: Stage?) -> Bool {
+  match progress {
+    :paused(on) | :deeper(on) => search_in(next) == on
+    :ended(:solution(_, on)) if news is none | some(:solution(_)) => search_in(next) == on
+    :ended(_) => search_in(next) is none
+  }
+}
+
+// A step passes on the search's own finding, so `undecided` means that the job's budget was spent.
+spec fn passes_on(progress: Progress, news: Event?) -> Bool {
+  is_spent = progress is :ended(:undecided(_))
+  match news {
+    some(:base(verdict) | :done(:verdict(verdict))) => has_ended_with(progress, verdict)
+    some(:rock(found)) => has_ended_with(progress, found.verdict)
+    some(:done(:listed(list))) => (list.extent is :undecided) == is_spent
+    some(:trial(trial)) => (trial.outcome is :undecided) == is_spent
+    else => true
+  }
+}
+
 spec fn has_ended_with(progress: Progress, verdict: Verdict) -> Bool {
   progress is :ended(finding) and finding.verdict() == verdict
 }
 
-fn begin(job: Job, edit effort: Int) -> (Event?, Stage?) {
-  var position = job.board
-  if job.question is :hint(played) {
-    position = skating.play(job.board, played) catch move { return (:done(:illegal(move)), none) }
+fn Work.begin(self, edit effort: Int) -> (Event?, Stage?) {
+  proved require @can_be_at(:fresh)
+  claim @is_sound_step(:fresh, result)
+
+  var position = @job.board
+  if @job.question is :hint(played) {
+    position = skating.play(@job.board, played) catch move { return (:done(:illegal(move)), none) }
   }
 
-  search_on(job, Search.new(position, job.budget), edit effort)
+  @search_on(Search.new(position, @job.budget), edit effort)
 }
 
-fn search_on(job: Job, current: Search, edit effort: Int) -> (Event?, Stage?) {
-  match (current.advance(slides_per_turn, edit effort), job.question) {
+fn Work.search_on(self, current: Search, edit effort: Int) -> (Event?, Stage?) {
+  proved require @can_be_at(:searching(current))
+  claim @is_sound_step(:searching(current), result)
+
+  match (current.advance(slides_per_turn, edit effort), @job.question) {
     (:paused(next), _) => (none, :searching(next))
     (:deeper(next), _) => (:depth(next.depth()), :searching(next))
     (:ended(finding), :rocks) => {
@@ -272,7 +407,7 @@ fn search_on(job: Job, current: Search, edit effort: Int) -> (Event?, Stage?) {
     (:ended(:solution(moves, _)), :hint(_)) => (:done(:hint(hints.from_solution(moves))), none)
     (:ended(finding), :hint(_) | :solve) => (:done(:verdict(finding.verdict())), none)
     (:ended(:no_more), :prune) if not current.found.is_empty() => {
-      (none, :between_trials(Pruning.new(job.board, current.found)))
+      (none, :between_trials(Pruning.new(@job.board, current.found)))
     }
     (:ended(finding), :solutions | :prune) => list_on(current.found, finding)
   }
@@ -293,41 +428,57 @@ fn list_on(listed: [List<Direction>], finding: Finding) -> (Event?, Stage?) {
 }
 
 // Each rock's search has the whole budget, so that one hard rock doesn't leave the rest undecided.
-fn pick_rock(job: Job, survey: Survey, from: Size) -> (Event?, Stage?) {
-  offset = job.board.tiles[from..].find(:rock) else {
-    proof rocks.skipping_misses_no_rock(job.board, from, job.board.tiles.size)
+fn Work.pick_rock(self, survey: Survey, from: Size) -> (Event?, Stage?) {
+  proved require @can_be_at(:between_rocks(survey, from))
+  claim @is_sound_step(:between_rocks(survey, from), result)
+
+  offset = @job.board.tiles[from..].find(:rock) else {
+    proof rocks.skipping_misses_no_rock(@job.board, from, @job.board.tiles.size)
     return (:done(:tally(survey.tally)), none)
   }
 
   square = from + offset
-  proof rocks.skipping_misses_no_rock(job.board, from, square)
+  proof rocks.skipping_misses_no_rock(@job.board, from, square)
   (
     none,
-    :testing_rock(survey, square, Search.new(rocks.without_rock(job.board, square), job.budget)),
+    :testing_rock(survey, square, Search.new(rocks.without_rock(@job.board, square), @job.budget)),
   )
 }
 
-fn test_rock(
-  job: Job,
+fn Work.test_rock(
+  self,
   survey: Survey,
   square: Size,
   current: Search,
   edit effort: Int,
 ) -> (Event?, Stage?) {
-  proved require fits(:testing_rock(survey, square, current), job)
+  proved require @can_be_at(:testing_rock(survey, square, current))
+  claim @is_sound_step(:testing_rock(survey, square, current), result)
 
   match current.advance(slides_per_turn, edit effort) {
     :paused(next) | :deeper(next) => (none, :testing_rock(survey, square, next))
     :ended(finding) => {
-      found = rocks.judge(job.board, survey.base, square, finding.verdict())
+      found = rocks.judge(@job.board, survey.base, square, finding.verdict())
       tally = survey.tally.plus(found.effect)
+      spec tests = tests_in(@reported)
+      prove tests_in(@reported + [:rock(found)]) == tests + [found]
+      prove rocks.covers(tests + [found], @job.board, square + 1)
+      prove rocks.is_tally_of(tally, tests + [found])
+      prove agrees_with(
+        :between_rocks(Survey { ..survey, tally }, square + 1),
+        @job,
+        @reported + [:rock(found)],
+      )
       (:rock(found), :between_rocks(Survey { ..survey, tally }, square + 1))
     }
   }
 }
 
 // The replays come before the search, so a rock that they show to be needed takes no budget.
-fn begin_trial(job: Job, prune: Pruning, edit effort: Int) -> (Event?, Stage?) {
+fn Work.begin_trial(self, prune: Pruning, edit effort: Int) -> (Event?, Stage?) {
+  proved require @can_be_at(:between_trials(prune))
+  claim @is_sound_step(:between_trials(prune), result)
+
   square = prune.next_rock() else {
     next = prune.next_pass() else return (:done(:pruned(prune.so_far)), none)
     return (none, :between_trials(next))
@@ -335,31 +486,44 @@ fn begin_trial(job: Job, prune: Pruning, edit effort: Int) -> (Event?, Stage?) {
 
   without = rocks.without_rock(prune.so_far.board, square)
   if not pruning.all_still_work(prune.listed, without, edit effort) {
-    return end_trial(prune, square, :needed)
+    return @end_trial(prune, square, :needed)
   }
 
-  (none, :in_trial(prune, square, Search.new(without, job.budget)))
+  (none, :in_trial(prune, square, Search.new(without, @job.budget)))
 }
 
 // Each listed solution still works, so any difference shows as a solution that isn't listed.
-fn go_on_with_trial(
+fn Work.go_on_with_trial(
+  self,
   prune: Pruning,
   square: Size,
   current: Search,
   edit effort: Int,
 ) -> (Event?, Stage?) {
+  proved require @can_be_at(:in_trial(prune, square, current))
+  claim @is_sound_step(:in_trial(prune, square, current), result)
+
   match current.advance(slides_per_turn, edit effort) {
     :paused(next) | :deeper(next) => (none, :in_trial(prune, square, next))
     :ended(:solution(moves, next)) if prune.listed.has(moves) => {
       (none, :in_trial(prune, square, next))
     }
-    :ended(:solution(_, _)) => end_trial(prune, square, :needed)
-    :ended(:no_more) => end_trial(prune, square, :cleared)
-    :ended(:undecided(_)) => end_trial(prune, square, :undecided)
+    :ended(:solution(_, _)) => @end_trial(prune, square, :needed)
+    :ended(:no_more) => @end_trial(prune, square, :cleared)
+    :ended(:undecided(_)) => @end_trial(prune, square, :undecided)
   }
 }
 
-fn end_trial(prune: Pruning, square: Size, outcome: Outcome) -> (Event?, Stage?) {
+fn Work.end_trial(self, prune: Pruning, square: Size, outcome: Outcome) -> (Event?, Stage?) {
+  proved require @can_be_at(:between_trials(prune)), prune.next_rock() == square
+  proved require pruning.is_outcome(
+    outcome,
+    prune.original,
+    rocks.cleared(prune.so_far.board, square),
+  )
+  claim result.0 is some(:trial(trial)) and trial.outcome == outcome
+  claim result.1 is some(:between_trials(_)) and is_honest(result.0, result.1, @job, @reported)
+
   (trial, next) = prune.settle(square, outcome)
   (:trial(trial), :between_trials(next))
 }

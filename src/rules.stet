@@ -124,6 +124,10 @@ pub spec fn are_the_shortest(board: Board, listed: [List<Direction>]) -> Bool {
   every moves: List<Direction> { is_shortest(board, moves) == listed.has(moves) }
 }
 
+pub spec fn have_the_same_shortest(a: Board, b: Board) -> Bool {
+  every moves: List<Direction> { is_shortest(a, moves) == is_shortest(b, moves) }
+}
+
 // Neither board has a solution, or their shortest solutions are equally long.
 pub spec fn are_equally_hard(a: Board, b: Board) -> Bool {
   every count: Int {
