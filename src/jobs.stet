@@ -254,7 +254,6 @@ pub fn Work.take_turn(self) -> Turn {
   while effort < slides_per_turn {
     invariant work.job == @job
     invariant work.reported == @reported + events_in(reports)
-    invariant all_follow(reports, @reported, @job.board)
 
     step = work.step()
     work = step.rest

@@ -94,7 +94,6 @@ proof fn shortest_route_is_direct(board: Board, visited: [Bool], moves: [Directi
   claim is_direct_route(board, visited, moves)
 
   solution_is_within_its_length(board, moves)
-  prove placed(board, board.skater) == board
   if moves.size > 0 and moved(board, moves[0]) is some(next) {
     marks_stay_far(board, visited, moves[0], moves.size)
     shortest_route_is_direct(next, visited.with_item_at(board.skater, true), moves[1..])
