@@ -292,6 +292,24 @@ test "one budget covers a list, which ends as solve does if it's empty" with sce
   })
 }
 
+type Budget = Int where 1 <= it <= 60
+
+test "a list begins as solve does, on the same budget" (sketch: Sketch, budget: Budget)
+    with scenarios {
+  with_server(() => {
+    board = "board a {each(sketch.drawing(), "#,G./.S,./.#,.")}\n"
+    solved = pipe_in("{board}solve s a {budget}\n")
+    listed = pipe_in("{board}solutions s a {budget}\n")
+    (depths, solution) = solved.cut_text("done s 1 shortest ")
+    if solution is some(rest) {
+      expect listed.starts_with("{depths}solution s 1 {rest.cut(' ').1 else panic("no moves")}")
+      expect not listed[depths.size..].contains("depth")
+    } else {
+      expect listed == solved
+    }
+  })
+}
+
 // The lines for each way up five rungs, after the moves in `first`.
 fn ladder_solutions(first: Str) -> List<Text> {
   List.filled_by(32, number => {
