@@ -1,7 +1,8 @@
 # Thin Ice Level Checker
 
-A TCP server that checks the levels of a skating puzzle for its editor. It finds shortest solutions,
-gives hints and tests which rocks matter, side by side on one connection.
+A TCP server that checks the levels of a skating puzzle for its editor. It finds and lists shortest
+solutions, gives hints, tests which rocks matter and prunes those that don't, side by side on one
+connection.
 
     stet build
     tmp/main --listen 127.0.0.1:7070
@@ -46,6 +47,15 @@ Lines with `>` are the editor's.
     rock r 1 3 0 matters impossible
     rock r 1 4 1 spare shortest 1 R
     done r 1 rocks 1 1 0
+    > prune p lake
+    ok
+    started p 1
+    depth p 1 0
+    solution p 1 R
+    trial p 1 3 0 needed
+    trial p 1 4 1 cleared
+    trial p 1 3 0 needed
+    done p 1 pruned 1 1 0 S.G#./.....
 
 ## The protocol
 Each command is a line of up to 16 KB, and gets one reply, in order: `ok …` or `error CODE MESSAGE`.
@@ -62,7 +72,9 @@ connection short for another reason, such as a line over 16 KB, it sends `bye RE
 | `solve TAG NAME [BUDGET]` | Looks for a shortest solution. |
 | `hint TAG NAME MOVES [BUDGET]` | Looks for the best move after `MOVES`, which is `-` for none. |
 | `rocks TAG NAME [BUDGET]` | Solves the level, and then again without each rock in turn. |
-| `watch solve …`, `watch hint …`, `watch rocks …` | A background check, which runs again after every edit until it's canceled. |
+| `solutions TAG NAME [BUDGET]` | Lists the shortest solutions in the order U, D, L, R, up to 32 of them. |
+| `prune TAG NAME [BUDGET]` | Lists them, and then suggests which rocks can go without changing them. |
+| `watch solve …`, and the same for the other four | A background check, which runs again after every edit until it's canceled. |
 | `cancel TAG` | Ends a search or a watch. |
 
 The editor chooses names and tags, of 1 to 64 letters, digits, `.`, `-` or `_`. A connection may have
@@ -77,18 +89,42 @@ Searches send these lines at any time. Each has the tag and the board's revision
 | `depth TAG REV N` | No solution has N moves or fewer. For a hint, they count from its position. |
 | `base TAG REV VERDICT` | The verdict on the whole board, which comes before its rocks. |
 | `rock TAG REV COLUMN ROW EFFECT VERDICT` | The rock `matters`, is `spare` or is `undecided`. The verdict is for the board without it. |
+| `solution TAG REV MOVES` | The next shortest solution. |
+| `trial TAG REV COLUMN ROW OUTCOME` | A prune has tried removing the rock, which is `cleared`, `needed` or `undecided`. |
 | `done TAG REV ENDING` | The last line after each `started`. |
 
 A verdict is `shortest LENGTH MOVES`, `impossible`, or `undecided DEPTH` if the budget ran out.
 
 | Ending | From |
 |-|-|
-| A verdict | `solve`, or `hint` if it found no solution |
+| A verdict | `solve`, or `hint`, `solutions` or `prune` if it found no solution |
 | `hint MOVE MOVES_LEFT`, `solved`, `illegal MOVE_NUMBER blocked`, `illegal MOVE_NUMBER water` | `hint` |
 | `rocks MATTER SPARE UNDECIDED`, which are counts | `rocks` |
+| `solutions LENGTH COUNT EXTENT` | `solutions`, or `prune` if the extent isn't `all` |
+| `pruned CLEARED NEEDED UNDECIDED DRAWING` | `prune` |
 | `outdated` | An edit. The search starts again at once, with the same tag. |
 | `canceled` | `cancel` or `drop` |
 | `failed` | A search that the server couldn't finish, as when it's out of memory |
+
+## Lists and prunes
+One budget covers a whole list. Its extent is `all` if there's no other shortest solution, `more` if
+there's a 33rd, or `undecided` if the budget ran out first.
+
+If its list is `all`, a prune tries removing each rock, row by row from the top left, from the board as
+pruned so far. Each trial gets the full budget.
+
+| Outcome | Without the rock |
+|-|-|
+| `cleared` | The shortest solutions are exactly those listed, though the skater may take other squares. The rock is sound ice in later trials. |
+| `needed` | They would differ. If a listed one no longer works, that's so whatever the budget. |
+| `undecided` | The budget ran out before any difference was found. The rock stays. |
+
+It goes over the remaining rocks again until a whole pass clears none. `CLEARED` counts all of the
+passes, and `NEEDED` and `UNDECIDED` count the last. A rock that `rocks` calls `spare` may still be
+`needed`, since `spare` only means that the shortest length is the same without it.
+
+Pruning only suggests. To accept, send `DRAWING` back with `board`. If you cut a prune short, you can
+still remove the rocks that it has `cleared`.
 
 ## From a script
 Send the commands, close the sending side and read to the end.
@@ -121,12 +157,25 @@ These hold for every board and budget, by the rules in src/rules.stet.
 - Before a job gives its counts of rocks, it has reported each rock once, in order, and the counts are
   of those reports.
 
+**Lists and prunes**
+- Each listed solution is a shortest one, and is the first in the order U, D, L, R that hasn't been
+  listed yet. A list has at most 32, and its ending gives their length and their number.
+- A list is called `all` only if none is missing, and `more` only if it has 32 and there's another.
+- A prune tries rocks only once it has listed every shortest solution.
+- After each `cleared`, the board as pruned so far has exactly the shortest solutions of the editor's.
+- A rock is `needed` only if removing it from that board would change them, and `undecided` only if
+  every listed solution works without it.
+- The pruned board differs from the editor's only by the cleared rocks. The last pass tried each rock
+  that remains once, in order, and cleared none. The counts are of the trials that were reported.
+
 **Budgets**
 - Every search gets the budget that was requested. That includes one that an edit restarts, and the
-  search without each rock.
+  search without each rock, in `rocks` or in a trial.
 - Each slide that a search tries comes out of its budget, apart from those that lead back to where
-  it paused. Its verdict is `undecided` only once it has tried as many slides as its budget.
-- A step of a job tries at most 100,000 new slides, and the next step goes on from there.
+  it paused or found its last solution. A verdict, a list or a trial is `undecided` only once its
+  search has tried as many slides as its budget.
+- A step of a job searches at most 100,000 new slides, and the next step goes on from there. A trial's
+  replays of the listed solutions aren't counted in that.
 
 **A connection's boards and searches**
 - Editing a square changes only that square, and the start or the goal if that's what is drawn. A
@@ -158,6 +207,8 @@ estimates' queue has an estimate. If such a check fails in a job, that search en
 ## What's only tested
 - That searches do reach an answer within their budget, that reported depths are as deep as they
   could be, and that a rock isn't left `undecided` when its verdicts settle it.
+- That a list sends the depths that `solve` would, and needs no more budget for its first solution.
+  That a trial ends at the first difference, and that a prune's earlier passes go in order too.
 - Reading commands and drawings, passing each command to the session, and writing the lines that are
   sent. The server's lines are compared with a slow, separate model of the game, as small boards are
   edited.
@@ -165,9 +216,9 @@ estimates' queue has an estimate. If such a check fails in a job, that search en
   for a job that runs out of memory. No test makes a job panic, or the runtime refuse one of its turns.
 - That an editor that has finished sending gets the same lines as one that hasn't, and then the close.
   That its searches stop once a line can't be delivered is only tested by test/load.py.
-- That a long search or a slow editor holds up nobody else: a job's turn at a core is short, editors
-  share the cores however many searches each has, and jobs pause while 64 reports wait for their
-  editor to read. test/load.py loads the built server, with the largest boards.
+- That a long search, a prune or a slow editor holds up nobody else: a job's turn at a core is short,
+  editors share the cores however many searches each has, and jobs pause while 64 reports wait for
+  their editor to read. test/load.py loads the built server, with the largest boards.
 - That long searches run side by side on all of the cores. test/load.py looks at the built server's
   threads for this, which it can only do on Linux with two cores or more.
 - The limits on a line's length and on time.
@@ -176,7 +227,7 @@ estimates' queue has an estimate. If such a check fails in a job, that search en
 | In src/ | |
 |-|-|
 | board, skating | Boards and moves |
-| estimates, search, hints, rocks | The solver, which is IDA* that can pause, and what's built on it |
+| estimates, search, hints, rocks, solutions, pruning | The solver, which is IDA* that can pause, and what's built on it |
 | rules, wear, routes | The rules as the proofs see them, and lemmas about them |
 | jobs, workers | A search as a series of short turns, and the tasks that run them |
 | session, protocol, talk, main | One connection's state, its lines, its loop, and the listener |
