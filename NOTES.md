@@ -1,10 +1,17 @@
 # Notes
 
+## Open question
+- What should a hint say if its own position can't be won, but the budget runs out on an earlier one?
+  The ticket doesn't say. By rule 3 it stops there and ends `undecided DEPTH`, with that earlier
+  position's depth. Going further back could give a COUNT that isn't the fewest, and `impossible` could
+  call a good level broken. But the player then isn't told that they're stuck, which would take a new
+  ending.
+
 ## Rules that must always hold
 1. Every solution replays legally, with no slide across ice that has already broken.
 2. A solution called shortest has no shorter rival, and a hint is the first move of one.
-3. A level is called impossible only if it has no solution. A search that runs out of budget says
-   undecided.
+3. A level is called impossible only if it has no solution from its start, even in a hint. A search
+   that runs out of budget says undecided.
 4. A rock is said to matter, or to be spare, only if that's true.
 5. Once I've edited a board, I hear nothing more about the old one, and its searches start again on
    the new one.
@@ -18,6 +25,10 @@
     board, so I can use a prune that I've cut short.
 12. A rock is called `needed` only if removing it would change the shortest solutions.
 13. Pruning only suggests. It leaves my board, its revision and my other searches alone.
+14. A hint's `back COUNT` is the fewest moves to take back so that the level can be won again.
+15. If I take back COUNT moves and follow the hints from there, I win in MOVES_LEFT moves, or have won
+    already if the advice is `solved`.
+16. Asking for a hint changes neither my board nor its revision.
 
 ## Other rules
 - Water drowns the skater: a slide that would enter it is illegal. Only rocks and the edge block.
@@ -36,6 +47,8 @@
   estimating each square's distance from the goal before the search, don't.
 - A search that an edit restarts gets the whole budget that it was asked with.
 - In `rocks`, the whole board and each rock get the full budget.
+- A hint takes moves back only once its own position is known to be lost. It tries the earlier ones
+  from the latest to the start, each with the full budget, so it may spend that once for each move.
 - If several solutions are shortest, `solve` sends the first in the order U, D, L, R.
 - A list sends each solution as it's found. Going on from a solution costs only the slides that
   haven't been tried yet, so a list whose last slide spends the budget is still `all`.
