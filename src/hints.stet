@@ -1,4 +1,5 @@
 // A hint gives away the first move of the first shortest solution, and how many moves are left.
+// If the position is lost, it does that for the latest one that isn't.
 import ./board { Board }
 import ./rules
 import ./skating { Direction }
@@ -16,6 +17,24 @@ pub spec fn is_true_of(hint: Hint, position: Board) -> Bool {
           and moves.first() == direction
       }
     }
+  }
+}
+
+// With the last `count` moves taken back, the level can't be won.
+pub spec fn is_lost(board: Board, played: [Direction], count: Int) -> Bool {
+  taken_back(board, played, count) is some(position) and rules.has_no_solution(position)
+}
+
+pub spec fn must_take_back(board: Board, played: [Direction], count: Int) -> Bool {
+  1 <= count <= played.size and every fewer in 0..count { is_lost(board, played, fewer) }
+}
+
+// The position before the last `count` moves, with the ice as it was then.
+pub spec fn taken_back(board: Board, played: [Direction], count: Int) -> Board? {
+  if 0 <= count <= played.size {
+    rules.replayed(board, played[..played.size - count])
+  } else {
+    none
   }
 }
 

@@ -31,7 +31,8 @@ pub type Event =
 pub type Ending =
   | verdict(Verdict)
   | hint(Hint)
-  | illegal(IllegalMove)  // The moves that were played break the rules.
+  | back(count: Int, advice: Hint)  // The hint for the position before the last `count` moves.
+  | illegal(IllegalMove)            // The moves that were played break the rules.
   | tally(Tally)
   | listed(Summary)
   | pruned(Pruned)
@@ -47,6 +48,12 @@ pub spec fn is_true_of(event: Event, job: Job) -> Bool {
     :base(verdict) | :done(:verdict(verdict)) =>
       position is some(board) and search.is_true_of(verdict, board)
     :done(:hint(hint)) => position is some(board) and hints.is_true_of(hint, board)
+    :done(:back(count, advice)) => {
+      job.question is :hint(played)
+        and hints.must_take_back(job.board, played, count)
+        and hints.taken_back(job.board, played, count) is some(board)
+        and hints.is_true_of(advice, board)
+    }
     :done(:illegal(move)) => {
       position is none
         and job.question is :hint(played)
@@ -102,7 +109,7 @@ spec fn suits(event: Event, question: Question) -> Bool {
     :depth(_) | :done(:failed) => true
     :done(:verdict(:shortest(_))) => question is :solve
     :done(:verdict(_)) => question is :solve | :hint(_) | :solutions | :prune
-    :done(:hint(_) | :illegal(_)) => question is :hint(_)
+    :done(:hint(_) | :back(_, _) | :illegal(_)) => question is :hint(_)
     :base(_) | :rock(_) | :done(:tally(_)) => question is :rocks
     :done(:listed(Summary { extent: :all, .. })) => question is :solutions
     :solution(_) | :done(:listed(_)) => question is :solutions | :prune
@@ -135,6 +142,8 @@ pub type Work { pub readonly job: Frozen<Job>, stage: Stage, reported: ProofOnly
 type Stage =
   | fresh
   | searching(Search)
+  | taking_back(count: Size)  // Taking back fewer of a hint's moves doesn't help.
+  | searching_earlier(count: Size, search: Search)
   | between_rocks(survey: Survey, from: Size)
   | testing_rock(survey: Survey, square: Size, search: Search)
   | between_trials(Pruning)
@@ -151,6 +160,16 @@ spec fn fits(stage: Stage, job: Job) -> Bool {
       position_of(job) == current.board
         and current.granted == job.budget
         and current.found.size <= if job.question is :solutions | :prune { 32 } else { 0 }
+    }
+    :taking_back(count) => {
+      job.question is :hint(played) and hints.must_take_back(job.board, played, count)
+    }
+    :searching_earlier(count, current) => {
+      job.question is :hint(played)
+        and hints.must_take_back(job.board, played, count)
+        and hints.taken_back(job.board, played, count) == current.board
+        and current.granted == job.budget
+        and current.found.is_empty()
     }
     :between_rocks(survey, _) => search.is_true_of(survey.base, job.board)
     :testing_rock(survey, square, current) => {
@@ -185,6 +204,7 @@ spec fn agrees_with(stage: Stage, job: Job, reported: [Event]) -> Bool {
     and has_listed(stage, solutions_in(reported), trials_in(reported))
     and match stage {
       :fresh | :searching(_) => true
+      :taking_back(_) | :searching_earlier(_, _) => job.question is :hint(_)
       :between_rocks(_, _) | :testing_rock(_, _, _) => job.question is :rocks
       :between_trials(_) | :in_trial(_, _, _) => job.question is :prune
     }
@@ -193,6 +213,7 @@ spec fn agrees_with(stage: Stage, job: Job, reported: [Event]) -> Bool {
 spec fn has_counted(stage: Stage, board: Board, reported: [RockTest]) -> Bool {
   match stage {
     :fresh | :searching(_) | :between_trials(_) | :in_trial(_, _, _) => reported.is_empty()
+    :taking_back(_) | :searching_earlier(_, _) => reported.is_empty()
     :between_rocks(survey, square) | :testing_rock(survey, square, _) => {
       square <= board.tiles.size
         and rocks.covers(reported, board, square)
@@ -205,6 +226,7 @@ spec fn has_listed(stage: Stage, listed: [List<Direction>], trials: [Trial]) -> 
   match stage {
     :fresh | :between_rocks(_, _) | :testing_rock(_, _, _) =>
       listed.is_empty() and trials.is_empty()
+    :taking_back(_) | :searching_earlier(_, _) => listed.is_empty() and trials.is_empty()
     :searching(current) => listed == current.found and trials.is_empty()
     :between_trials(prune) | :in_trial(prune, _, _) =>
       listed == prune.listed and trials == prune.trials
@@ -219,7 +241,8 @@ pub fn Work.new(job: Frozen<Job>) -> Work {
 
 spec fn search_in(stage: Stage?) -> Search? {
   match stage {
-    some(:searching(current) | :testing_rock(_, _, current) | :in_trial(_, _, current)) => current
+    some(:searching(current) | :searching_earlier(_, current)) => current
+    some(:testing_rock(_, _, current) | :in_trial(_, _, current)) => current
     else => none
   }
 }
@@ -282,16 +305,13 @@ pub fn Work.step(self) -> Step {
   claim is_one_advance(@stage, @job, result.report?.event, result.rest?.stage)
 
   // Each step copies the board, and a new search's estimates take four slides from each square.
-  effort_per_square = if @stage is :fresh | :between_rocks(_, _) | :between_trials(_) {
-    5
-  } else {
-    1
-  }
-
-  var effort = effort_per_square * @job.board.tiles.size
+  begins_a_search = @stage is :fresh | :taking_back(_) | :between_rocks(_, _) | :between_trials(_)
+  var effort = (if begins_a_search { 5 } else { 1 }) * @job.board.tiles.size
   (news, next) = match @stage {
     :fresh => @begin(edit effort)
     :searching(current) => @search_on(current, edit effort)
+    :taking_back(count) => @take_back(count, edit effort)
+    :searching_earlier(count, current) => @search_earlier(count, current, edit effort)
     :between_rocks(survey, from) => @pick_rock(survey, from)
     :testing_rock(survey, square, current) => @test_rock(survey, square, current, edit effort)
     :between_trials(prune) => @begin_trial(prune, edit effort)
@@ -404,6 +424,7 @@ fn Work.search_on(self, current: Search, edit effort: Int) -> (Event?, Stage?) {
       (:base(base), :between_rocks(Survey { base }, 0))
     }
     (:ended(:solution(moves, _)), :hint(_)) => (:done(:hint(hints.from_solution(moves))), none)
+    (:ended(:no_more), :hint(played)) if not played.is_empty() => (none, :taking_back(1))
     (:ended(finding), :hint(_) | :solve) => (:done(:verdict(finding.verdict())), none)
     (:ended(:no_more), :prune) if not current.found.is_empty() => {
       (none, :between_trials(Pruning.new(@job.board, current.found)))
@@ -424,6 +445,33 @@ fn list_on(listed: [List<Direction>], finding: Finding) -> (Event?, Stage?) {
   }
 
   (:done(:listed(solutions.summarize(listed, extent))), none)
+}
+
+// Playing the earlier moves again restores the ice. Each position's search has the whole budget.
+fn Work.take_back(self, count: Size, edit effort: Int) -> (Event?, Stage?) {
+  proved require @can_be_at(:taking_back(count))
+  claim @is_sound_step(:taking_back(count), result)
+
+  :hint(played) = @job.question else panic("only a hint takes moves back")
+  kept = played[..played.size - count]
+  position = skating.play(@job.board, kept) catch _ { panic("these moves were legal before") }
+  effort += kept.size
+  (none, :searching_earlier(count, Search.new(position, @job.budget)))
+}
+
+// An undecided position ends the hint, since it may be the one that the player should go back to.
+fn Work.search_earlier(self, count: Size, current: Search, edit effort: Int) -> (Event?, Stage?) {
+  proved require @can_be_at(:searching_earlier(count, current))
+  claim @is_sound_step(:searching_earlier(count, current), result)
+
+  match current.advance(slides_per_turn, edit effort) {
+    :paused(next) | :deeper(next) => (none, :searching_earlier(count, next))
+    :ended(:solution(moves, _)) => (:done(:back(count, hints.from_solution(moves))), none)
+    :ended(:no_more) if @job.question is :hint(played) and count < played.size => {
+      (none, :taking_back(count + 1))
+    }
+    :ended(finding) => (:done(:verdict(finding.verdict())), none)
+  }
 }
 
 // Each rock's search has the whole budget, so that one hard rock doesn't leave the rest undecided.

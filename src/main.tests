@@ -223,12 +223,56 @@ test "following the hints solves the level" with scenarios {
 test "a hint knows about the ice that the player has broken" with scenarios {
   with_server(() => {
     expect send("a", "board pond {spiral}\n") == "ok 1\n"
-    expect last_line(send("a", "hint h pond DU\n")) == "done h 1 impossible"
+    expect last_line(send("a", "hint h pond DU\n")) == "done h 1 back 1 hint R 3"
     expect last_line(send("a", "hint h pond DUD\n")) == "done h 1 illegal 3 water"
     expect last_line(send("a", "hint h pond L\n")) == "done h 1 illegal 1 blocked"
     expect last_line(send("a", "hint h pond D 1\n")) == "done h 1 undecided 2"
     expect send("a", "hint h pond down\n").starts_with("error bad_moves ")
     expect send("a", "hint h pond\n").starts_with("error bad_arguments ")
+  })
+}
+
+test "a stuck player is told how many moves to take back, in one search" with scenarios {
+  with_server(() => {
+    commands = "board pond {spiral}\nhint h pond DU\n"
+    expected = "ok 1\nok\nstarted h 1\ndone h 1 back 1 hint R 3\n"
+    expect send("a", commands) == expected
+    expect pipe_in(commands) == expected
+  })
+}
+
+test "taking moves back restores the ice, and leaves the editor's board alone" with scenarios {
+  with_server(() => {
+    expect send("a", "board pond {spiral}\n") == "ok 1\n"
+    expect last_line(send("a", "hint h pond DRUDL\n")) == "done h 1 back 1 hint U 2"
+    expect last_line(send("a", "hint h pond DRUDLU\n")) == "done h 1 back 2 hint U 2"
+    expect send("a", "show pond\n") == "ok 1 {spiral}\n"
+  })
+}
+
+// How a hint ends on a new connection.
+fn hint_after(drawing: Str, moves: Str, budget: Str = "") -> Text {
+  last_line(pipe_in("board a {drawing}\nhint h a {moves} {budget}\n")).trim_prefix("done h 1 ")
+}
+
+test "a hint goes back to the latest position that can be won" with scenarios {
+  with_server(() => {
+    expect hint_after("SG../..../..#.", "RDU") == "back 3 hint D 3"
+    expect hint_after("S.G#./....#", "RLDR") == "back 3 solved"
+    expect hint_after("S.G#./....#", "RDLR") == "back 1 hint U 2"
+  })
+}
+
+test "a hint says impossible if taking back every move wouldn't help" with scenarios {
+  with_server(() => { expect hint_after("S.G.", each("RL", "-")) == "impossible" })
+}
+
+test "after an edit, a watched hint works out afresh how far to go back" with scenarios {
+  with_server(() => {
+    expect last_line(send("a", "board pond {spiral}\nwatch hint w pond DU\n"))
+      == "done w 1 back 1 hint R 3"
+    expect last_line(send("a", "edit pond 0 2 .\n")) == "done w 2 back 1 hint L 2"
+    expect last_line(send("a", "board pond .S#/G../#..\n")) == "done w 3 hint L 2"
   })
 }
 

@@ -110,7 +110,18 @@ pub fn hint(drawing: Str, played: Str) -> Text {
     game = game.after(played[at..at + 1]) else return "illegal {at + 1} {mishap}"
   }
 
-  moves = game.best_solution() else return "impossible"
+  for count in 0..=played.size {
+    earlier = start(drawing).after(played[..played.size - count]) else panic("an illegal move")
+    if earlier.advice() is some(advice) {
+      return if count == 0 { advice } else { "back {count} {advice}" }
+    }
+  }
+
+  "impossible"
+}
+
+fn Game.advice(self) -> Text? {
+  moves = try @best_solution()
   if moves.is_empty() { "solved" } else { "hint {moves[..1]} {moves.size}" }
 }
 

@@ -1,5 +1,6 @@
 // The lines that an editor sends, and those that it gets back. README.md describes them.
 import ./board { Board, BoardError, Symbol }
+import ./hints { Hint }
 import ./jobs { Ending, Question }
 import ./search { Verdict }
 import ./session { Name, Notice, Request }
@@ -93,8 +94,8 @@ pub fn notice_line(notice: Notice) -> Text {
 fn ending_text(ending: Ending) -> Text {
   match ending {
     :verdict(verdict) => verdict_text(verdict)
-    :hint(:go(direction, moves_left)) => "hint {direction.letter} {moves_left}"
-    :hint(:solved) => "solved"
+    :hint(hint) => hint_text(hint)
+    :back(count, advice) => "back {count} {hint_text(advice)}"
     :illegal(move) => "illegal {move.number} {move.mishap.name}"
     :tally(tally) => "rocks {tally.matter} {tally.spare} {tally.undecided}"
     :listed(list) => "solutions {list.length} {list.count} {list.extent.name}"
@@ -104,6 +105,13 @@ fn ending_text(ending: Ending) -> Text {
     :canceled => "canceled"
     :outdated => "outdated"
     :failed => "failed"
+  }
+}
+
+fn hint_text(hint: Hint) -> Text {
+  match hint {
+    :go(direction, moves_left) => "hint {direction.letter} {moves_left}"
+    :solved => "solved"
   }
 }
 
