@@ -1,0 +1,92 @@
+import ./jobs { Ending, Job, JobId, Work }
+import ./model { Sketch }
+import ./protocol
+import ./search { Search, Verdict }
+import ./session { Notice }
+import ./skating
+
+const plenty = 1_000_000
+
+fn moves_in(played: Str) -> List<Direction> { skating.parse_moves(played) else panic("bad moves") }
+
+fn ask(drawing: Str, played: Str, budget: Size = plenty) -> Ending {
+  id = JobId { tag: "h", number: 0 }
+  job = Job { id, board: Board.parse(drawing), question: :hint(moves_in(played)), budget }
+  var work = Work.new(Frozen.of(job))
+  loop {
+    step = work.step()
+    if step.report?.event is some(:done(ending)) { return ending }
+    work = step.rest else panic("no done")
+  }
+}
+
+// Every way to play up to six legal moves.
+fn games_on(drawing: Str) -> List<Text> {
+  var games: List<Text> = [""], next = 0
+  while next < games.size and games[next].size < 6 {
+    longer = ["U", "D", "L", "R"].map(letter => games[next] + letter)
+    games += longer.filter(played => model.start(drawing).after(played) is not none)
+    next += 1
+  }
+
+  games
+}
+
+// Many generated levels are broken, so these add ones on which a player can go wrong.
+fn each_level(sketch: Sketch) -> Text {
+  each(sketch.drawing(), model.redrawn(".#.S/..../..G.", sketch.start % 3, sketch.goal % 2, ","))
+}
+
+test "after any legal moves, a hint says what the model does" (sketch: Sketch) {
+  drawing = each_level(sketch)
+  for played in games_on(drawing) {
+    notice = Notice { tag: "h", revision: 1, event: :done(ask(drawing, played)) }
+    expect protocol.notice_line(notice) == "done h 1 {model.hint(drawing, played)}\n"
+  }
+}
+
+test "a player who takes the moves back and follows the hints wins as promised" (sketch: Sketch) {
+  drawing = each_level(sketch)
+  for stuck in games_on(drawing) {
+    :back(count, advice) = ask(drawing, stuck) else continue
+    var played = "{stuck[..stuck.size - count]}"
+    expect ask(drawing, played) == :hint(advice)
+
+    promised = if advice is :go(_, moves_left) { moves_left } else { 0 }
+    for moves_left in reverse 1..promised + 1 {
+      :hint(:go(direction, left)) = ask(drawing, played) else panic("the hints stopped")
+      expect left == moves_left
+      played.add(direction.letter)
+    }
+
+    expect model.start(drawing).after(played) is some(last) and last.is_won()
+  }
+}
+
+fn verdict_after(drawing: Str, played: Str, budget: Size) -> Verdict {
+  position = skating.play(Board.parse(drawing), moves_in(played))
+  var search = Search.new(position, budget), effort = 0
+  loop {
+    match take search.advance(plenty, edit effort) {
+      :paused(next) | :deeper(next) => search = next
+      :ended(finding) => return finding.verdict()
+    }
+  }
+}
+
+type Budget = Int where 1 <= it <= 40
+
+test "a small budget changes a hint only if one position's own search runs out" (
+  sketch: Sketch,
+  budget: Budget,
+) {
+  drawing = each_level(sketch)
+  for played in games_on(drawing) {
+    verdicts =
+      List.filled_by(played.size + 1, kept => verdict_after(drawing, played[..kept], budget))
+    expect ask(drawing, played, budget) == match verdicts.last_where(v => v is not :impossible) {
+      some(:undecided(depth)) => Ending.verdict(:undecided(depth))
+      else => ask(drawing, played)
+    }
+  }
+}
