@@ -1,4 +1,4 @@
-import ./samples { trap }
+import ./samples { dead_end, trap }
 
 // It has no solution, and the rock at 0 0 is walled in. A separate program counted 644,596 slides
 // to rule out 25 moves, of which the last round takes 107,540, so that round has to pause.
@@ -59,6 +59,7 @@ fn count_turns(drawing: Str, question: Question, budget: Size) -> Int {
 test "a turn is worth 100,000 to 200,000 slides, however they're split into rounds and rocks" {
   expect count_turns(trap, :solve, 80_000) == 1
   expect 5 <= count_turns(trap, each(Question.solve, :hint([])), 1_000_000) <= 11
+  expect 5 <= count_turns(dead_end, :hint([:left]), 1_000_000) <= 11
 
   // Its 98 rocks take nearly a million slides, and estimating for them is worth 200,000.
   expect 6 <= count_turns(trap, :rocks, 10_000) <= 15
@@ -75,6 +76,17 @@ test "a turn also ends when the work is in the estimates, and no slide is tried"
   }
 
   expect 2 <= Work.new(Frozen.of(job)).take_turn().reports.size <= 6
+}
+
+test "a hint's turn ends after a few positions of a large board" {
+  // The goal is walled in, so each of the 31 positions takes estimates and no slide.
+  stairs = List.filled_by(
+    16,
+    row => "{"#".repeat(row)}{if row == 0 { "S." } else { ".." }}".pad_end(64, '#'),
+  )
+  drawing = stairs.join("/") + "/{"#".repeat(64)}".repeat(47) + "/G{"#".repeat(63)}"
+  played = skating.parse_moves("RD".repeat(15)) else panic("bad moves")
+  expect 6 <= count_turns(drawing, :hint(played), 1) <= 16
 }
 
 test "a prune's turn ends after a few trials of a large board" {

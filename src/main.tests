@@ -6,7 +6,7 @@ import tasks
 import server/scenarios { checkpoint, close, send_sigterm, wait, write_bytes, write_bytes_until }
 import ./crowds
 import ./model { Place, Sketch }
-import ./samples { ladder, trap }
+import ./samples { dead_end, ladder, trap }
 
 fn with_server(scenario: fn()) {
   scenarios.run(main, settings: ["--listen", "127.0.0.1:8090"], scenario)
@@ -838,6 +838,31 @@ test "a shutdown doesn't wait for an editor that has finished sending" with scen
     expect since.exit_codes() == [0]
     expect checkpoint().at - since.at < 1000
     expect read_to_end(connection) == "bye shutting_down\n"
+  })
+}
+
+test "a hint that's taking moves back holds up nobody, and can be canceled or outdated"
+    with scenarios {
+  scenarios.run(crowded_main, () => {
+    connection = net.connect("127.0.0.1", 8090)
+    connection.add("board b {dead_end}\nhint h b L\n")
+    expect read_so_far(connection) == "ok 1\nok\nstarted h 1\n"
+
+    connection.add("board pond {spiral}\nhint q pond DU\n")
+    expect last_line(read_so_far(connection)) == "done q 1 back 1 hint R 3"
+
+    (command, reply) = each(
+      ("cancel h", "ok\ndone h 1 canceled\n"),
+      ("board b ..S/##G", "ok 2\ndone h 1 outdated\nstarted h 2\ndepth h 2 1\ndone h 2 hint R 2\n"),
+      ("board b .,S/##G", "ok 2\ndone h 1 outdated\nstarted h 2\ndone h 2 back 1 hint D 1\n"),
+    )
+
+    connection.add("{command}\n")
+    expect read_so_far(connection) == reply
+
+    wait(5m)
+    Net.shutdown(connection)
+    expect read_to_end(connection) == ""
   })
 }
 

@@ -25,6 +25,9 @@ pub const trap: Text = [
   "##################..",
 ].join("/")
 
+// The trap, with a start from which L leaves the skater stuck in the corner.
+pub const dead_end: Text = ".,S{trap[3..21]}#{trap[22..].replace("S", ".")}"
+
 // Each rung takes URDR or DRUR, so each doubles the number of shortest solutions.
 pub fn ladder(rungs: Int) -> Text {
   rows = ["...##", ".#...", ".##.#", "....#"].map(row => row.repeat(rungs))

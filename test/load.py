@@ -98,6 +98,19 @@ def check_the_longest_solution():
     editor.close()
 
 
+def check_the_longest_way_back():
+    board, there = corridor()
+    board, back = board.replace(",", "."), there[::-1].translate(str.maketrans("UDLR", "DURL"))
+    assert pipe_in(f"board b {board}\nhint h b {there}{back}")[2:] == [
+        "started h 1",
+        f"done h 1 back {len(back)} solved",
+    ]
+
+    # With the goal walled in, it has to go all the way back.
+    broken = board[:-SIDE] + "G" + board[1 - SIDE :].replace("G", ".")
+    assert pipe_in(f"board b {broken}\nhint h b {there}{back}")[-1] == "done h 1 impossible"
+
+
 def check_the_longest_list_and_its_prune():
     board, solutions = corridor_to_a_ladder()
     listing = [f"solution s 1 {moves}" for moves in solutions]
@@ -332,6 +345,7 @@ def main():
     try:
         assert server.stdout.readline().startswith(b"listening on ")
         check_the_longest_solution()
+        check_the_longest_way_back()
         check_the_longest_list_and_its_prune()
         check_that_prunes_hold_up_nobody(server)
         check_a_full_connection()
