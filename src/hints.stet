@@ -38,6 +38,31 @@ pub spec fn taken_back(board: Board, played: [Direction], count: Int) -> Board? 
   }
 }
 
+// A player who follows a hint is one move nearer. The next hint says so, and doesn't send them
+// back.
+pub proof fn following_a_hint_wins(
+  position: Board,
+  direction: Direction,
+  moves_left: Int,
+  next: Hint,
+) {
+  require is_true_of(:go(direction, moves_left), position)
+  claim moves_left >= 1
+  claim rules.moved(position, direction) is some(after) and not rules.has_no_solution(after)
+  claim if rules.moved(position, direction) is some(after) and is_true_of(next, after) {
+    match next {
+      :solved => moves_left == 1
+      :go(_, left) => left == moves_left - 1
+    }
+  }
+
+  if rules.moved(position, direction) is some(reached) {
+    prove every rest: List<Direction> {
+      if rules.is_solution(reached, rest) { rules.is_solution(position, [direction] + rest) }
+    }
+  }
+}
+
 pub fn from_solution(moves: List<Direction>) -> Hint {
   :go(moves.first() else return :solved, moves.size)
 }

@@ -45,8 +45,11 @@ pub spec fn is_true_of(event: Event, job: Job) -> Bool {
   position = position_of(job)
   match event {
     :depth(depth) => position is some(board) and rules.has_no_solution_within(board, depth)
-    :base(verdict) | :done(:verdict(verdict)) =>
-      position is some(board) and search.is_true_of(verdict, board)
+    :base(verdict) | :done(:verdict(verdict)) => {
+      position is some(board)
+        and search.is_true_of(verdict, board)
+        and (verdict is not :impossible or is_broken(job))
+    }
     :done(:hint(hint)) => position is some(board) and hints.is_true_of(hint, board)
     :done(:back(count, advice)) => {
       job.question is :hint(played)
@@ -64,6 +67,13 @@ pub spec fn is_true_of(event: Event, job: Job) -> Bool {
     :trial(_) | :done(:tally(_) | :listed(_) | :pruned(_)) => true  // See `follows`.
     :started | :done(:canceled | :outdated | :failed) => true
   }
+}
+
+// The level has no solution from its start, nor after any of a hint's moves.
+spec fn is_broken(job: Job) -> Bool {
+  :hint(played) = job.question else return rules.has_no_solution(job.board)
+  rules.has_no_solution(job.board)
+    and every count in 0..=played.size { hints.is_lost(job.board, played, count) }
 }
 
 // What an event says that depends on those that the job reported `earlier`.
@@ -468,9 +478,15 @@ fn Work.search_earlier(self, count: Size, current: Search, edit effort: Int) -> 
     :paused(next) | :deeper(next) => (none, :searching_earlier(count, next))
     :ended(:solution(moves, _)) => (:done(:back(count, hints.from_solution(moves))), none)
     :ended(:no_more) if @job.question is :hint(played) and count < played.size => {
+      prove hints.is_lost(@job.board, played, count)
       (none, :taking_back(count + 1))
     }
-    :ended(finding) => (:done(:verdict(finding.verdict())), none)
+    :ended(finding) => {
+      prove @job.question is :hint(played) and hints.is_lost(@job.board, played, 0)
+      prove position_of(@job) is some(position) and rules.has_no_solution(position)
+      prove if finding is :no_more { current.board == @job.board and is_broken(@job) }
+      (:done(:verdict(finding.verdict())), none)
+    }
   }
 }
 
