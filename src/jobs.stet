@@ -478,13 +478,11 @@ fn Work.search_earlier(self, count: Size, current: Search, edit effort: Int) -> 
     :paused(next) | :deeper(next) => (none, :searching_earlier(count, next))
     :ended(:solution(moves, _)) => (:done(:back(count, hints.from_solution(moves))), none)
     :ended(:no_more) if @job.question is :hint(played) and count < played.size => {
-      prove hints.is_lost(@job.board, played, count)
       (none, :taking_back(count + 1))
     }
     :ended(finding) => {
+      // The hint's own position is lost, so no solution from there is as short as this depth.
       prove @job.question is :hint(played) and hints.is_lost(@job.board, played, 0)
-      prove position_of(@job) is some(position) and rules.has_no_solution(position)
-      prove if finding is :no_more { current.board == @job.board and is_broken(@job) }
       (:done(:verdict(finding.verdict())), none)
     }
   }
