@@ -32,6 +32,10 @@ Lines with `>` are the editor's.
     started h 1
     depth h 1 1
     done h 1 hint U 2
+    > hint h pond DU
+    ok
+    started h 1
+    done h 1 back 1 hint R 3
     > edit pond 1 2 #
     ok 2
     started check 2
@@ -70,7 +74,7 @@ connection short for another reason, such as a line over 16 KB, it sends `bye RE
 | `show NAME` | The reply is `ok REVISION DRAWING`. |
 | `drop NAME` | Forgets a board, and cancels its searches. |
 | `solve TAG NAME [BUDGET]` | Looks for a shortest solution. |
-| `hint TAG NAME MOVES [BUDGET]` | Looks for the best move after `MOVES`, which is `-` for none. |
+| `hint TAG NAME MOVES [BUDGET]` | Looks for the best move after `MOVES`, which is `-` for none, or for how many of them to take back. |
 | `rocks TAG NAME [BUDGET]` | Solves the level, and then again without each rock in turn. |
 | `solutions TAG NAME [BUDGET]` | Lists the shortest solutions in the order U, D, L, R, up to 32 of them. |
 | `prune TAG NAME [BUDGET]` | Lists them, and then suggests which rocks can go without changing them. |
@@ -99,12 +103,22 @@ A verdict is `shortest LENGTH MOVES`, `impossible`, or `undecided DEPTH` if the 
 |-|-|
 | A verdict | `solve`, or `hint`, `solutions` or `prune` if it found no solution |
 | `hint MOVE MOVES_LEFT`, `solved`, `illegal MOVE_NUMBER blocked`, `illegal MOVE_NUMBER water` | `hint` |
+| `back COUNT hint MOVE MOVES_LEFT`, `back COUNT solved` | `hint`, if its position can't be won |
 | `rocks MATTER SPARE UNDECIDED`, which are counts | `rocks` |
 | `solutions LENGTH COUNT EXTENT` | `solutions`, or `prune` if the extent isn't `all` |
 | `pruned CLEARED NEEDED UNDECIDED DRAWING` | `prune` |
 | `outdated` | An edit. The search starts again at once, with the same tag. |
 | `canceled` | `cancel` or `drop` |
 | `failed` | A search that the server couldn't finish, as when it's out of memory |
+
+## A stuck player
+If a hint's moves are legal but its position can't be won, it ends `back COUNT ADVICE`. `COUNT` is the
+fewest of the last moves to take back so that the level can be won again, with the ice as it was then.
+`ADVICE` is what a hint says in that earlier position, and its `MOVES_LEFT` counts from there. A hint
+ends `impossible` only if taking back every move wouldn't help, so the level is broken.
+
+Each position gets the full budget, and the earlier ones send no `depth` lines. If the budget runs out
+on one of them, the hint ends `undecided DEPTH` with that position's depth. Ask again with more.
 
 ## Lists and prunes
 One budget covers a whole list. Its extent is `all` if there's no other shortest solution, `more` if
@@ -138,8 +152,9 @@ read is cut off after 60 s.
 
 The server can't tell an editor that has gone from one that has only finished sending, until a line
 can't be delivered. It then cancels all of that editor's searches. Until then they keep running, and
-with the largest budget a search may be silent for about a minute, or longer on a busy server. To stop
-them at once, send `cancel` or `drop` before you close.
+with the largest budget a search may be silent for about a minute, or longer on a busy server. A hint
+may be silent that long for each move that it takes back. To stop them at once, send `cancel` or `drop`
+before you close.
 
 ## What's proved
 These hold for every board and budget, by the rules in src/rules.stet.
@@ -151,6 +166,11 @@ These hold for every board and budget, by the rules in src/rules.stet.
   L, R. A hint is the first move of that solution.
 - A level called impossible has no solution, so running out of budget never gives that verdict. No
   solution is as short as a reported depth.
+- A hint's `back COUNT` is the fewest moves to take back, and its advice is the hint for that earlier
+  position. A hint says `impossible` only if the level can't be won from its start, or after any of
+  the moves.
+- A hint's move is legal and leaves a position that can be won. The next hint there has one move
+  fewer left, or is `solved` if that was the last, unless it runs out of budget.
 - `illegal` names the first illegal move, and says rightly whether it was blocked or met water.
 - A rock that's said to matter changes whether the level can be solved, or in how few moves. One
   that's called spare changes neither.
@@ -169,13 +189,13 @@ These hold for every board and budget, by the rules in src/rules.stet.
   that remains once, in order, and cleared none. The counts are of the trials that were reported.
 
 **Budgets**
-- Every search gets the budget that was requested. That includes one that an edit restarts, and the
-  search without each rock, in `rocks` or in a trial.
+- Every search gets the budget that was requested. That includes one that an edit restarts, the search
+  of each earlier position in a hint, and the search without each rock, in `rocks` or in a trial.
 - Each slide that a search tries comes out of its budget, apart from those that lead back to where
   it paused or found its last solution. A verdict, a list or a trial is `undecided` only once its
   search has tried as many slides as its budget.
 - A step of a job searches at most 100,000 new slides, and the next step goes on from there. A trial's
-  replays of the listed solutions aren't counted in that.
+  replays of the listed solutions aren't counted in that, and nor is playing a hint's moves.
 
 **A connection's boards and searches**
 - Editing a square changes only that square, and the start or the goal if that's what is drawn. A
@@ -202,11 +222,13 @@ panics.
 
 ## What's checked as it runs
 Indexes, sums and conversions that the compiler couldn't prove safe, and that each square in the
-estimates' queue has an estimate. If such a check fails in a job, that search ends with `failed`.
+estimates' queue has an estimate. That only a hint takes moves back, and that the moves that it keeps
+are still legal. If such a check fails in a job, that search ends with `failed`.
 
 ## What's only tested
 - That searches do reach an answer within their budget, that reported depths are as deep as they
   could be, and that a rock isn't left `undecided` when its verdicts settle it.
+- That a hint sends no depths for earlier positions, and which depth it gives if one is `undecided`.
 - That a list sends the depths that `solve` would, and needs no more budget for its first solution.
   That a trial ends at the first difference, and that a prune's earlier passes go in order too.
 - Reading commands and drawings, passing each command to the session, and writing the lines that are
