@@ -157,68 +157,69 @@ may be silent that long for each move that it takes back. To stop them at once, 
 before you close.
 
 ## What's proved
-These hold for every board and budget, by the rules in src/rules.stet.
+These hold for every board and budget, by the rules in src/rules.stet. A *job* is one run of a search
+on one revision of a board, and its *reports* become the lines that the editor gets.
+
+The proofs cover what a job reports, and what a connection does with a command or a report once it has
+it. The steps between are only tested: reading and passing on commands, starting jobs, collecting their
+reports and writing the lines. So it isn't proved that every report reaches the editor. Nor is it proved
+that a search ever ends, that it won't end `undecided` or `failed`, or that nothing panics.
 
 **Answers**
 - Every solution replays legally and ends on the goal. Legal moves never take the skater onto water,
   onto cracked ice twice, or onto any square three times.
 - A solution called shortest has no shorter rival, and is the first of its length in the order U, D,
   L, R. A hint is the first move of that solution.
-- A level called impossible has no solution, so running out of budget never gives that verdict. No
-  solution is as short as a reported depth.
+- A level called impossible has no solution, so running out of budget never gives that verdict.
+- Every solution is longer than any reported depth. For a hint, both count from its position.
 - A hint's `back COUNT` is the fewest moves to take back, and its advice is the hint for that earlier
   position. A hint says `impossible` only if the level can't be won from its start, or after any of
   the moves.
 - A hint's move is legal and leaves a position that can be won. The next hint there has one move
-  fewer left, or is `solved` if that was the last, unless it runs out of budget.
+  fewer left, or is `solved` if that was the last. But it may be `undecided`, even on the same budget.
 - `illegal` names the first illegal move, and says rightly whether it was blocked or met water.
-- A rock that's said to matter changes whether the level can be solved, or in how few moves. One
-  that's called spare changes neither.
-- Before a job gives its counts of rocks, it has reported each rock once, in order, and the counts are
-  of those reports.
+- Removing a rock that `matters` changes whether the level can be solved, or in how few moves.
+  Removing a `spare` one changes neither. That's for one rock alone, and not for several at once.
+- `rocks` reports each rock once, in order, and then gives the counts of those reports.
 
 **Lists and prunes**
 - Each listed solution is a shortest one, and is the first in the order U, D, L, R that hasn't been
   listed yet. A list has at most 32, and its ending gives their length and their number.
 - A list is called `all` only if none is missing, and `more` only if it has 32 and there's another.
 - A prune tries rocks only once it has listed every shortest solution.
-- After each `cleared`, the board as pruned so far has exactly the shortest solutions of the editor's.
+- After each `cleared`, the board as pruned so far has the same shortest solutions as the editor's.
 - A rock is `needed` only if removing it from that board would change them, and `undecided` only if
   every listed solution works without it.
 - The pruned board differs from the editor's only by the cleared rocks. The last pass tried each rock
   that remains once, in order, and cleared none. The counts are of the trials that were reported.
 
 **Budgets**
-- Every search gets the budget that was requested. That includes one that an edit restarts, the search
-  of each earlier position in a hint, and the search without each rock, in `rocks` or in a trial.
-- Each slide that a search tries comes out of its budget, apart from those that lead back to where
-  it paused or found its last solution. A verdict, a list or a trial is `undecided` only once its
-  search has tried as many slides as its budget.
-- A step of a job searches at most 100,000 new slides, and the next step goes on from there. A trial's
-  replays of the listed solutions aren't counted in that, and nor is playing a hint's moves.
+- Each board or position that's searched gets the whole budget that was requested: each earlier position
+  in a hint, the board without each rock in `rocks` or a trial, and the new board after an edit. So one
+  command may spend its budget many times.
+- Each new slide that's searched comes out of that budget. A verdict, a list or a trial is `undecided`
+  only once it's all spent.
+- A job searches at most 100,000 new slides at a time, and then goes on from where it paused.
+- Those counts leave out playing a hint's moves, replaying the listed solutions in a trial, estimating
+  distances to the goal, and retracing the route to where a job paused or found its last solution.
 
 **A connection's boards and searches**
 - Editing a square changes only that square, and the start or the goal if that's what is drawn. A
   board refuses it only if the square is off the board, or it would cover the start or the goal.
 - A revision starts at 1, and goes up by one just when its board changes.
-- After an edit, each of that board's open searches has a new job on the new board. A job's report is
-  passed on just if that job is still the search's own and hasn't ended, so it's about the current
-  board.
-- A new board is refused only at the limit of 256. A search is refused only at the limit of 32, or if
-  its tag is in use or its board is unknown. Such a refusal changes nothing.
+- When a board changes, each of its running searches and watches gets a new job on the new board.
+  Reports from a job that's outdated, canceled or done are dropped, and no others are.
+- A well-formed new board is refused only at the limit of 256. A well-formed search is refused only at
+  the limit of 32, or if its tag is in use or its board is unknown. Such a refusal changes nothing.
 - `cancel` and `drop` close their searches, and say `canceled` of those that were running. Starting,
   canceling, editing and dropping leave all other boards and searches untouched.
 - For each tag, `started` and `done` alternate. Its other lines come between the two, with the same
   revision, and a search stops running only with a `done`.
-- Whenever a job's work ends, even by a panic or a memory limit, it hands over a `done`.
+- Whenever a job's work ends, even by a panic or a memory limit, it reports a `done`.
 - A line that can't be read as a command changes no board or search. That the connection then stays
   open is only tested.
-- Once the server is waiting for the searches of an editor that has finished sending, it waits until
-  none is running, unless a shutdown or a failure ends the connection.
-
-The proofs begin with a command that has been read, and end with the reports that are to be written
-as lines. They cover the calls that return, so they don't say that a search ever ends or that nothing
-panics.
+- Once the server sees that an editor has finished sending, it waits until none of that editor's
+  searches is running, unless a shutdown or a failure ends the connection. Seeing it is only tested.
 
 ## What's checked as it runs
 Indexes, sums and conversions that the compiler couldn't prove safe, and that each square in the
