@@ -6,7 +6,7 @@ import tasks
 import server/scenarios { checkpoint, close, send_sigterm, wait, write_bytes, write_bytes_until }
 import ./crowds
 import ./model { Place, Sketch }
-import ./samples { dead_end, ladder, trap }
+import ./samples { dead_end, ladder, trap, worn_out, wrong_turn }
 
 fn with_server(scenario: fn()) {
   scenarios.run(main, settings: ["--listen", "127.0.0.1:8090"], scenario)
@@ -344,6 +344,37 @@ fn findings(reply: Str, about: Str = "s 1") -> List<Text> {
 // What a search finds on a new connection.
 fn ask(command: Str, drawing: Str, budget: Str = "") -> List<Text> {
   findings(pipe_in("board a {drawing}\n{command} s a {budget}\n"))
+}
+
+test "a level that's impossible only because the ice wears is called so" with scenarios {
+  with_server(() => {
+    for command in ["solve", "solutions", "prune"] {
+      expect ask(command, worn_out) == ["done impossible"]
+    }
+
+    expect hint_after(worn_out, "-") == "impossible"
+  })
+}
+
+test "each rock of such a level is settled too" with scenarios {
+  with_server(() => {
+    expect ask("rocks", worn_out).filter(line => not line.ends_with(" spare impossible")) == [
+      "base impossible",
+      "rock 13 4 matters shortest 13 DLDRURURDLDRU",
+      "rock 13 5 matters shortest 9 DRURDLDRU",
+      "rock 10 7 matters shortest 9 DLDRDRURU",
+      "rock 15 10 matters shortest 20 LURDLDLDRDLURURULDRU",
+      "done rocks 4 75 0",
+    ]
+  })
+}
+
+test "a player who's stuck only because the ice wears is told how far to go back" with scenarios {
+  with_server(() => {
+    expect hint_after(wrong_turn, "LRDRL") == "back 2 hint L 8"
+    expect hint_after(wrong_turn, "LRDR") == "back 1 hint L 8"
+    expect hint_after(wrong_turn, "LRD") == "hint L 8"
+  })
 }
 
 test "one budget covers a list, which ends as solve does if it's empty" with scenarios {

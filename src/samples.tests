@@ -33,3 +33,51 @@ pub fn ladder(rungs: Int) -> Text {
   rows = ["...##", ".#...", ".##.#", "....#"].map(row => row.repeat(rungs))
   "{rows[0]}/S{rows[1][1..rows[1].size - 1]}G/{rows[2]}/{rows[3]}"
 }
+
+// It was drawn at random, and is impossible only because the ice wears.
+pub const worn_out: Text = [
+  "..#.##...#,#.,..,...",
+  "##....##,.,,,.,.....",
+  ".#....,...##.,.,#,.#",
+  ".#.S#..#.#.#..##.,##",
+  ".,...,.......#.....,",
+  ".......,...,.#,##.#.",
+  ",,##..,##,#....,..G.",
+  ",#...#.,..#...,.,.,#",
+  ",..,.#,.#..#.#..#.##",
+  ".,#....,#..,.,..,,..",
+  "#.,.....##.....##,..",
+  "##,..,...#....,..#,.",
+  "#.,.#,..,....#,,..,.",
+  "...,.,.#.,#.....#.,,",
+  ",..#..###...,.#,#.#,",
+  ",...,,.,..,.,.#,#...",
+  ",.........,#........",
+  ".,.,......,..,.,.#..",
+  "..#..,.,........,...",
+  ".####,#.....,..,.#.,",
+].join("/")
+
+// It was drawn at random too. After LRDR or LRDRL, it's lost only because the ice wears.
+pub const wrong_turn: Text = [
+  ".##.#......#..##.#..",
+  ".#.........##..#....",
+  ".#..#............#..",
+  ".....##..#.#...#..#.",
+  "...........#........",
+  "#..#.....#.....#.#..",
+  "#...##.........#....",
+  "..S#.G..#.#.........",
+  "......#.#.....#.....",
+  "..............#.#...",
+  "..#..........##.....",
+  "..#....####.........",
+  "#...##...........#..",
+  ".#.........#.......#",
+  ".####....#.......#..",
+  "....................",
+  "#..#..#..#......#..#",
+  ".........#....#....#",
+  "............#...#...",
+  ".....##....#.#......",
+].join("/")
