@@ -44,7 +44,10 @@
   among the 32, until it's canceled. Canceling a watch that's at rest sends no second `done`.
 - A hint's moves may rest on the goal and go on. The position is solved only if they end there.
 - A slide that turns out to be illegal counts toward the budget. Playing a hint's moves, and
-  estimating each square's distance from the goal before the search, don't.
+  estimating distances from the goal, don't. A search estimates once before it begins. It does so
+  again, up to 16 times, whenever it has tried four more slides for each square of the board.
+- A level or position that's lost only because the ice wears is settled on the default budget, unless
+  it's one of the rare hard ones that README.md describes.
 - A search that an edit restarts gets the whole budget that it was asked with.
 - In `rocks`, the whole board and each rock get the full budget.
 - A hint takes moves back only once its own position is known to be lost. It tries the earlier ones

@@ -1,134 +1,385 @@
-// For each square, the number of moves to the goal if the ice wore no further. Wear only takes
-// moves away, so a real game needs at least as many, and can't be won from a square that has none.
+// The number of moves to the goal if the ice wore no further, except on a few watched squares.
+// Wear only takes moves away, so a real game needs at least as many, and can't be won if there's no
+// estimate. Watching every square would be exact, and far too slow. But a level that's lost to wear
+// is nearly always lost on a handful of them.
 import ./board { Board }
 import ./rules { is_solvable_within, moved }
 import ./skating { Direction }
 import ./wear { placed }
 
-// A breadth-first search backward from the goal.
-pub fn estimate(board: Board) -> List<Size?> {
-  claim are_lower_bounds(result, board)
+// These two bound the time and the memory that estimates take.
+const max_watched = 16
+const max_ways = 16
 
-  origins = origins_of(board)
-  var estimates = List<Size?>.filled(board.tiles.size, none), queue = Deque<Int>()
-  estimates[board.goal] = 0
-  queue.push_back(board.goal)
-  while queue.pop_front() is some(stop) {
-    invariant estimates.size == board.tiles.size and is_at_most(estimates[board.goal], 0)
-    invariant every square in 0..estimates.size {
-      queue.items().has(square)
-        or every origin in origins[square] { allows_move(estimates, origin, square) }
+// For each watched square, how often some moves enter it, or how often they may.
+type Entries = [u8; max_watched]
+const no_entries: Entries = [0; max_watched]
+
+// A way from a square to the goal.
+data Way { moves: Size, entries: Entries }
+
+// A square has several ways if the longer ones are easier on the watched ice.
+pub type Estimates {
+  pub readonly watched: List<Int>,
+  ways: List<List<Way>>,
+  board: ProofOnly<Board>,
+  origins: ProofOnly<List<List<Origin>>>,
+}
+  claim @watched.size <= 16 and @ways.size == @board.tiles.size
+  claim are_all_listed(@origins, @board, @watched)
+  claim has_way(@ways, @board.goal, Way { moves: 0, entries: no_entries })
+  claim every stop in 0..@ways.size {
+    every rest in @ways[stop] {
+      every origin in @origins[stop] { allows_move(@ways, origin, rest, @board, @watched) }
+    }
+  }
+
+// A breadth-first search backward from the goal.
+pub fn estimate(board: Board, take watched: List<Int> = []) -> Estimates {
+  require watched.size <= max_watched
+  claim are_lower_bounds(result, board) and result.watched == old watched
+
+  origins = origins_of(board, watched)
+  room = room_on(board, watched)
+  var ways = List.filled(board.tiles.size, List<Way>()), queue = Deque<(Int, Way)>()
+  offer(edit ways, edit queue, board.goal, Way { moves: 0, entries: no_entries })
+  while queue.pop_front() is some((stop, rest)) {
+    invariant ways.size == board.tiles.size
+    invariant has_way(ways, board.goal, Way { moves: 0, entries: no_entries })
+    invariant every square in 0..ways.size {
+      every way in ways[square] {
+        queue.items().has((square, way))
+          or every origin in origins[square] { allows_move(ways, origin, way, board, watched) }
+      }
     }
 
-    rest = estimates[stop] else panic("a square is queued with its estimate")
-    lower_to(edit estimates, edit queue, origins[stop], rest + 1)
+    spec before = ways
+    spec waiting = queue.items()
+    for done, origin in origins[stop] {
+      invariant has_only_added(before, waiting, ways, queue.items())
+      invariant every earlier in origins[stop][..done] {
+        allows_move(ways, earlier, rest, board, watched)
+      }
+
+      way = Way { moves: rest.moves + 1, entries: sum(rest.entries, origin.entries) }
+      if fits(way.entries, room) { offer(edit ways, edit queue, origin.square, way) }
+    }
   }
 
-  estimates
+  Estimates { watched, ways, board: proof_only(board), origins: proof_only(origins) }
 }
 
-// Lowers the estimates of `squares` to `move_count`, and queues those that change.
-fn lower_to(edit estimates: [Size?], edit queue: Deque<Int>, squares: [Int], move_count: Int) {
-  claim every square in squares { is_at_most(estimates[square], move_count) }
-  claim every square in (old queue).items() { queue.items().has(square) }
-  claim every square, before in old estimates {
-    estimates[square] == before
-      or (estimates[square] == move_count
-        and not is_at_most(before, move_count)
-        and queue.items().has(square))
+// Adds and queues a way, unless the square has one that's as good. The last that it has room for
+// ignores the wear, so that it's as good as any that come later.
+fn offer(edit ways: [List<Way>], edit queue: Deque<(Int, Way)>, square: Int, way: Way) {
+  claim has_way(ways, square, way)
+  claim has_only_added(old ways, (old queue).items(), ways, queue.items())
+
+  if ways[square].any(known => known.moves <= way.moves and fits(known.entries, way.entries)) {
+    return
   }
 
-  for square in squares {
-    if estimates[square] is some(known) and known <= move_count { continue }
-    estimates[square] = move_count
-    queue.push_back(square)
-  }
+  kept = if ways[square].size + 1 < max_ways { way } else { Way { ..way, entries: no_entries } }
+  ways[square].push(kept)
+  queue.push_back((square, kept))
 }
 
-// For each square, those from which one move ends there.
-fn origins_of(board: Board) -> List<List<Int>> {
-  claim result.size == board.tiles.size
-  claim every square in 0..board.tiles.size { is_listed(result, board, square) }
+// Nothing has been lost, and each new way is queued.
+spec fn has_only_added(
+  before: [List<Way>],
+  waiting: [(Int, Way)],
+  after: [List<Way>],
+  queued: [(Int, Way)],
+) -> Bool {
+  after.size == before.size
+    and every item in waiting { queued.has(item) }
+    and every square in 0..after.size {
+      every way in before[square] { after[square].has(way) }
+        and every way in after[square] { before[square].has(way) or queued.has((square, way)) }
+    }
+}
 
-  var origins = List.filled(board.tiles.size, List<Int>())
-  for square in 0..board.tiles.size {
-    invariant every earlier in 0..square { is_listed(origins, board, earlier) }
+// Where a move begins, and what it enters.
+data Origin { square: Int, entries: Entries }
 
-    for direction in Direction.all {
-      if skating.stop_from(board, square, direction) is some(stop) { origins[stop].push(square) }
+// For each square, the moves that end there, from the squares that the skater can get to.
+fn origins_of(board: Board, watched: [Int]) -> List<List<Origin>> {
+  claim are_all_listed(result, board, watched)
+
+  var origins = List.filled(board.tiles.size, List<Origin>()), lane = List<Int>()
+  var unexplored: List<Int> = [board.skater]
+  while unexplored.pop() is some(square) {
+    invariant origins.size == board.tiles.size
+    invariant every other in 0..origins.size {
+      every way: Direction {
+        if is_reached(origins, board, other) and not unexplored.has(other) {
+          is_listed(origins, board, watched, other, way)
+        }
+      }
+    }
+
+    for done, direction in Direction.all {
+      invariant origins.size == board.tiles.size
+      invariant every other in 0..origins.size {
+        every way: Direction {
+          if is_reached(origins, board, other)
+              and not unexplored.has(other)
+              and (other != square or rules.rank(way) < done) {
+            is_listed(origins, board, watched, other, way)
+          }
+        }
+      }
+
+      stop = skating.stop_from(board, square, direction, edit lane) else continue
+      if origins[stop].is_empty() and stop != board.skater { unexplored.push(stop) }
+      origins[stop].push(Origin { square, entries: entries_in(lane, watched) })
     }
   }
 
   origins
 }
 
-spec fn is_listed(origins: [List<Int>], board: Board, square: Int) -> Bool {
-  require 0 <= square < board.tiles.size
+fn entries_in(squares: [Int], watched: [Int]) -> Entries {
+  claim every at in 0..max_watched { result[at] == entered_at(squares, watched, at) }
 
-  every direction: Direction {
-    if moved(placed(board, square), direction) is some(after) {
-      after.skater < origins.size and origins[after.skater].has(square)
+  var entries = no_entries
+  for at, square in watched { entries[at] = u8(squares.count(each => each == square)) }
+  entries
+}
+
+fn room_on(board: Board, watched: [Int]) -> Entries {
+  claim every at in 0..max_watched { result[at] == room_at(board, watched, at) }
+
+  var room = no_entries
+  for at, square in watched { room[at] = skating.entries_left(board, square) }
+  room
+}
+
+fn sum(a: Entries, b: Entries) -> Entries {
+  claim every at in 0..max_watched { result[at] == Int(a[at]) + b[at] }
+
+  var total = no_entries
+  for at in 0..max_watched { total[at] = a[at] + b[at] }
+  total
+}
+
+fn fits(entries: Entries, room: Entries) -> Bool {
+  claim result == is_within(entries, room)
+
+  for at in 0..max_watched {
+    if entries[at] > room[at] { return false }
+  }
+
+  true
+}
+
+// The estimate for a position of the board that these were made for.
+pub fn Estimates.moves_left(self, position: Board) -> Size? {
+  claim every count: Int {
+    if @allow(position, count) { is_at_most(result, count) }
+  }
+
+  @fewest_moves(position.skater, no_entries, room_on(position, @watched))
+}
+
+// For a skater who has `used` some of the room by the time that they're on `square`.
+fn Estimates.fewest_moves(self, square: Int, used: Entries, room: Entries) -> Size? {
+  claim every way in @ways[square] {
+    is_at_most(result, way.moves)
+      or any at in 0..max_watched { Int(used[at]) + way.entries[at] > room[at] }
+  }
+
+  var fewest: Size? = none
+  for way in @ways[square] {
+    if fewest is some(moves) and moves <= way.moves { continue }
+    if fits(sum(used, way.entries), room) { fewest = way.moves }
+  }
+
+  fewest
+}
+
+// Estimates that also watch a square which these are wrong about. There are none if that isn't
+// found, or no more can be watched.
+pub fn Estimates.sharpened(self, board: Board) -> Estimates? {
+  claim if result is some(sharper) {
+    are_lower_bounds(sharper, board) and sharper.watched.size == @watched.size + 1
+  }
+
+  if @watched.size == max_watched { return none }
+  estimate(board, @watched + [try @weak_square(board)])
+}
+
+// Follows the first route that these take for a shortest one, and returns the last square on it
+// that wouldn't hold. The last is the best to watch, since most routes share their ends.
+fn Estimates.weak_square(self, board: Board) -> Int? {
+  room = room_on(board, @watched)
+  var at = board.skater, used = no_entries, weak: Int? = none
+  var entries = List.filled(board.tiles.size, 0), lane = List<Int>()
+  for left in reverse 0..(try @moves_left(board)) {
+    for direction in Direction.all {
+      stop = skating.stop_from(board, at, direction, edit lane) else continue
+      used_then = sum(used, entries_in(lane, @watched))
+      if @fewest_moves(stop, used_then, room) != left { continue }
+      for square in lane {
+        entries[square] += 1
+        if entries[square] > skating.entries_left(board, square) { weak = square }
+      }
+
+      (at, used) = (stop, used_then)
+      break
     }
   }
+
+  weak
 }
+
+// About how many slides take as long as making these did.
+pub fn Estimates.effort(self) -> Int { 4 * @ways.sum(ways => max(ways.size, 1)) }
 
 pub spec fn is_at_most(estimate: Size?, move_count: Int) -> Bool {
   estimate is some(least) and least <= move_count
 }
 
-// A move from `origin` to `stop` lowers the estimate by one at most.
-pub spec fn allows_move(estimates: [Size?], origin: Int, stop: Int) -> Bool {
-  if 0 <= origin < estimates.size and 0 <= stop < estimates.size and estimates[stop] is some(rest) {
-    is_at_most(estimates[origin], rest + 1)
-  } else {
-    true
+// How many more times the skater may enter the watched square number `at`.
+spec fn room_at(board: Board, watched: [Int], at: Int) -> Int {
+  square = watched.get(at) else return 0
+  if 0 <= square < board.tiles.size { wear.entries_left(board, square) } else { 0 }
+}
+
+spec fn entered_at(squares: [Int], watched: [Int], at: Int) -> Int {
+  square = watched.get(at) else return 0
+  squares.count_of(square)
+}
+
+spec fn is_within(entries: Entries, room: Entries) -> Bool {
+  every at in 0..max_watched { entries[at] <= room[at] }
+}
+
+spec fn is_reached(origins: [List<Origin>], board: Board, square: Int) -> Bool {
+  0 <= square < origins.size and (square == board.skater or origins[square].size > 0)
+}
+
+spec fn is_listed(
+  origins: [List<Origin>],
+  board: Board,
+  watched: [Int],
+  square: Int,
+  direction: Direction,
+) -> Bool {
+  if not 0 <= square < board.tiles.size { return true }
+  after = moved(placed(board, square), direction) else return true
+  lane = wear.lane(placed(board, square), direction)
+  after.skater < origins.size and any origin in origins[after.skater] {
+    origin.square == square
+      and every at in 0..max_watched { origin.entries[at] == entered_at(lane, watched, at) }
   }
 }
 
-pub spec fn are_lower_bounds(estimates: [Size?], board: Board) -> Bool {
-  estimates.size == board.tiles.size
-    and is_at_most(estimates[board.goal], 0)
-    and every square in 0..board.tiles.size {
-      every direction: Direction {
-        if moved(placed(board, square), direction) is some(after) {
-          allows_move(estimates, square, after.skater)
-        }
+spec fn are_all_listed(origins: [List<Origin>], board: Board, watched: [Int]) -> Bool {
+  origins.size == board.tiles.size and every square in 0..origins.size {
+    every direction: Direction {
+      if is_reached(origins, board, square) {
+        is_listed(origins, board, watched, square, direction)
       }
+    }
+  }
+}
+
+// If there's room for a move and then the way `rest`, the move's origin has a way that's as good.
+spec fn allows_move(
+  ways: [List<Way>],
+  origin: Origin,
+  rest: Way,
+  board: Board,
+  watched: [Int],
+) -> Bool {
+  is_too_hard = any at in 0..max_watched {
+    Int(rest.entries[at]) + origin.entries[at] > room_at(board, watched, at)
+  }
+
+  is_too_hard
+    or (0 <= origin.square < ways.size and any known in ways[origin.square] {
+      known.moves <= rest.moves + 1 and every at in 0..max_watched {
+        known.entries[at] <= Int(rest.entries[at]) + origin.entries[at]
+      }
+    })
+}
+
+spec fn has_way(ways: [List<Way>], square: Int, way: Way) -> Bool {
+  0 <= square < ways.size and any known in ways[square] {
+    known.moves <= way.moves and is_within(known.entries, way.entries)
+  }
+}
+
+// The position has a way of at most `move_count` moves, and room for it.
+pub spec fn Estimates.allow(self, position: Board, move_count: Int) -> Bool {
+  position.skater < @ways.size and any way in @ways[position.skater] {
+    way.moves <= move_count
+      and every at in 0..max_watched { way.entries[at] <= room_at(position, @watched, at) }
+  }
+}
+
+// The position may have come from the board that the estimates were made for.
+pub spec fn are_lower_bounds(estimates: Estimates, position: Board) -> Bool {
+  wear.is_worn_from(position, estimates.board)
+    and is_reached(estimates.origins, estimates.board, position.skater)
+    and every at in 0..max_watched {
+      room_at(position, estimates.watched, at) <= room_at(estimates.board, estimates.watched, at)
     }
 }
 
 // The estimates for a board stay good as its ice wears.
-pub proof fn hold_after_move(estimates: [Size?], board: Board, direction: Direction) {
+pub proof fn hold_after_move(estimates: Estimates, board: Board, direction: Direction) {
   require are_lower_bounds(estimates, board)
   claim if moved(board, direction) is some(next) { are_lower_bounds(estimates, next) }
 
   wear.gliding_wears_the_ice(board, direction)
-  if moved(board, direction) is some(worn) {
-    prove every square in 0..worn.tiles.size {
-      every way: Direction {
-        if moved(placed(worn, square), way) is some(after) {
-          allows_move(estimates, square, after.skater)
-        }
+  move_is_listed(estimates, board, direction)
+}
+
+// Each legal move has an origin, which says how much of the room it uses.
+proof fn move_is_listed(estimates: Estimates, board: Board, direction: Direction) {
+  require are_lower_bounds(estimates, board)
+  claim if moved(board, direction) is some(next) {
+    next.skater < estimates.origins.size and any origin in estimates.origins[next.skater] {
+      origin.square == board.skater and every at in 0..max_watched {
+        origin.entries[at] + room_at(next, estimates.watched, at)
+          == room_at(board, estimates.watched, at)
       }
+    }
+  }
+
+  spec fresh = placed(estimates.board, board.skater)
+  wear.fresher_ice_glides_alike(board, fresh, direction)
+  prove is_listed(estimates.origins, estimates.board, estimates.watched, board.skater, direction)
+  if moved(board, direction) is some(after) {
+    prove every at in 0..max_watched {
+      entered_at(wear.lane(fresh, direction), estimates.watched, at)
+          + room_at(after, estimates.watched, at)
+        == room_at(board, estimates.watched, at)
     } by {
-      wear.fresher_ice_glides_alike(placed(worn, square), placed(board, square), way)
+      wear.gliding_wears_the_ice(board, direction)
+      if estimates.watched.get(at) is some(square) and 0 <= square < board.tiles.size {
+        wear.lane_is_paid_for(board, fresh, direction, square)
+      }
     }
   }
 }
 
-pub proof fn never_overestimate(estimates: [Size?], board: Board, move_count: Int) {
+pub proof fn never_overestimate(estimates: Estimates, board: Board, move_count: Int) {
   require are_lower_bounds(estimates, board)
   decreases move_count
-  claim if is_solvable_within(board, move_count) { is_at_most(estimates[board.skater], move_count) }
+  claim if is_solvable_within(board, move_count) { estimates.allow(board, move_count) }
 
   prove every direction: Direction {
     if move_count > 0
         and moved(board, direction) is some(next)
         and is_solvable_within(next, move_count - 1) {
-      is_at_most(estimates[board.skater], move_count)
+      estimates.allow(board, move_count)
     }
   } by {
     hold_after_move(estimates, board, direction)
+    move_is_listed(estimates, board, direction)
     if moved(board, direction) is some(after) {
       never_overestimate(estimates, after, move_count - 1)
     }

@@ -1,29 +1,13 @@
 import ./samples { dead_end, trap }
 
-// It has no solution, and the rock at 0 0 is walled in. A separate program counted 644,596 slides
-// to rule out 25 moves, of which the last round takes 107,540, so that round has to pause.
-const maze_rows = [
-  "##....#.......",
-  "#.#.......#.#.",
-  ".......####...",
-  ".............#",
-  "........##...#",
-  ".......S..#...",
-  "....#.........",
-  "#.............",
-  "....#.........",
-  "..#.........#.",
-  ".............#",
-  "############.#",
-  "###########G,.",
-  "############..",
-]
+// It has no solution, and the rock at 0 0 is walled in. A separate program counted 617,433 slides
+// to rule out 30 moves, of which the last round takes 210,420, so that round has to pause.
+const maze: Text = "#{trap[1..]}"
 
 // The verdicts of a job's first `count` searches.
 fn first_verdicts(question: Question, budget: Size, count: Int) -> List<Verdict> {
   id = JobId { tag: "j", number: 0 }
-  var work =
-    Work.new(Frozen.of(Job { id, board: Board.parse(maze_rows.join("/")), question, budget }))
+  var work = Work.new(Frozen.of(Job { id, board: Board.parse(maze), question, budget }))
   var verdicts = List<Verdict>()
   while verdicts.size < count {
     step = work.step()
@@ -40,9 +24,9 @@ fn first_verdicts(question: Question, budget: Size, count: Int) -> List<Verdict>
 
 test "a search that's longer than a step goes on until its whole budget is spent" {
   set_time_limit(120s)
-  expect first_verdicts(:solve, 644_595, 1) == [:undecided(24)]
-  expect first_verdicts(:solve, 644_596, 1) == [:undecided(25)]
-  expect first_verdicts(:rocks, 644_596, 2) == [:undecided(25), :undecided(25)]
+  expect first_verdicts(:solve, 617_432, 1) == [:undecided(29)]
+  expect first_verdicts(:solve, 617_433, 1) == [:undecided(30)]
+  expect first_verdicts(:rocks, 617_433, 2) == [:undecided(30), :undecided(30)]
 }
 
 fn count_turns(drawing: Str, question: Question, budget: Size) -> Int {
@@ -57,12 +41,13 @@ fn count_turns(drawing: Str, question: Question, budget: Size) -> Int {
 }
 
 test "a turn is worth 100,000 to 200,000 slides, however they're split into rounds and rocks" {
-  expect count_turns(trap, :solve, 80_000) == 1
+  // Its estimates are worth as much as its first 50,000 slides.
+  expect count_turns(trap, :solve, 30_000) == 1
   expect 5 <= count_turns(trap, each(Question.solve, :hint([])), 1_000_000) <= 11
   expect 5 <= count_turns(dead_end, :hint([:left]), 1_000_000) <= 11
 
-  // Its 98 rocks take nearly a million slides, and estimating for them is worth 200,000.
-  expect 6 <= count_turns(trap, :rocks, 10_000) <= 15
+  // Its 89 rocks take 270,000 slides, and their estimates and rounds are worth about 900,000.
+  expect 6 <= count_turns(trap, :rocks, 3_000) <= 15
 }
 
 test "a turn also ends when the work is in the estimates, and no slide is tried" {

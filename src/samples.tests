@@ -1,32 +1,29 @@
 // Boards that several files' tests use.
 
-// It has countless routes, each of which ends by crossing the cracked square twice. So a search
-// spends its whole budget, even if that's 200 million slides.
+// It has countless routes, each of which crosses the cracked row and then has to slide along it.
+// They cross at more squares than a search can watch, so it spends its whole budget, even if that's
+// 30 million slides.
 pub const trap: Text = [
-  "....................",
-  ".....#.........#....",
-  "#...........#...#...",
-  "...............#....",
-  ".................#..",
-  "....#....##.#....#..",
-  "....##..#...#.#.....",
-  ".##.........#.......",
-  "........S#..#.......",
-  "......#............#",
-  ".................#..",
-  ".....#..##....#..#..",
-  "..#.....##.....#....",
-  "......#......#......",
-  "..#..#...#..........",
-  "......##.##.........",
-  "...................#",
-  "##################.#",
-  "#################G,.",
-  "##################..",
+  "....##....#.#.....#...#.........................",
+  "####.........#................#...............#.",
+  "#.#........##.........##..........#...#...#....#",
+  "......#...........#..........#.......#..........",
+  ".##................#....S.##..#.#........#...#..",
+  "...........#...............##.#..#.#......#.....",
+  "................#.......#.....#..##.............",
+  "..............#............##....#...#....#.....",
+  "#..................#......#...#...#.#.........#.",
+  "##.#............#...........#.....#....#....#...",
+  "#...........#........................#..........",
+  "....#.......#...#.#....#....##...........#......",
+  "..........#.....#..#..........#....#...........#",
+  "#..............................................#",
+  ".,,,,,,,,,,,,,,,,,,,,,,,,,,,,,,,,,,,,,,,,,,,,,,G",
+  "...............................................#",
 ].join("/")
 
-// The trap, with a start from which L leaves the skater stuck in the corner.
-pub const dead_end: Text = ".,S{trap[3..21]}#{trap[22..].replace("S", ".")}"
+// The trap, with a start from which L leaves the skater stuck in a pocket.
+pub const dead_end: Text = ".#.,S{trap[5..].replace("S", ".")}"
 
 // Each rung takes URDR or DRUR, so each doubles the number of shortest solutions.
 pub fn ladder(rungs: Int) -> Text {

@@ -1,7 +1,8 @@
 // Finds the shortest solutions by iterative deepening (IDA*). Each round tries every route of up to
 // some length, so a search holds just one route in memory, and can say how deep it has looked.
+// While it goes on, it sharpens the estimates that tell it which routes to skip.
 import ./board { Board }
-import ./estimates { are_lower_bounds, estimate, is_at_most }
+import ./estimates { Estimates, are_lower_bounds, estimate, is_at_most }
 import ./routes { is_direct_route }
 import ./rules
 import ./skating { Direction, Footprint }
@@ -26,7 +27,8 @@ pub spec fn is_true_of(verdict: Verdict, board: Board) -> Bool {
 // `budget` is the number of slides that the search may still try, of those that it was `granted`.
 pub type Search {
   pub readonly board: Board,
-  bounds: Frozen<List<Size?>>,
+  bounds: Frozen<Estimates>,
+  patience: Size?,  // The slides to try before it sharpens the bounds, if it still can.
   least_moves: Size,
   pub readonly granted: ProofOnly<Size>,
   budget: Size,
@@ -35,6 +37,11 @@ pub type Search {
 }
   claim @budget <= @granted
   claim are_lower_bounds(@bounds, @board)
+  // Each sharpening watches one more square, and has to be earned by slides out of the budget.
+  claim 4 * @board.tiles.size * @bounds.watched.size <= @granted - @budget
+  claim if @patience is some(slides) {
+    4 * @board.tiles.size * (@bounds.watched.size + 1) <= @granted - @budget + slides
+  }
   claim rules.has_no_solution_within(@board, @least_moves - 1)
   claim are_honest(@bookmarks, @board, List.filled(@board.tiles.size, false), @least_moves)
   // The solutions that this round has passed are just those that it has found.
@@ -52,8 +59,13 @@ pub fn Search.new(board: Board, budget: Size) -> Search {
   claim result.found.is_empty()
 
   bounds = Frozen.of(estimate(board))
-  Search { board, bounds, least_moves: 0, granted: proof_only(budget), budget }
+  patience = slides_per_sharpening(board)
+  Search { board, bounds, patience, least_moves: 0, granted: proof_only(budget), budget }
 }
+
+// These take about as long as estimating does, so a quick search never waits for sharper bounds,
+// and the budget limits the time that's spent on them.
+fn slides_per_sharpening(board: Board) -> Size { 4 * board.tiles.size }
 
 // No solution has this many moves or fewer.
 pub fn Search.depth(self) -> Int {
@@ -79,7 +91,8 @@ pub fn Finding.verdict(self) -> Verdict {
 }
 
 // Searches to the next solution or the end of the round, or pauses after `max_slides` so that
-// others can have a turn. It adds the slides that it tries to `effort`.
+// others can have a turn. It also pauses once it has sharpened its bounds. It adds its work to
+// `effort`, in slides.
 pub fn Search.advance(self, max_slides: Size, edit effort: Int) -> Progress {
   claim if result is :ended(finding) and @found.is_empty() { is_true_of(finding.verdict(), @board) }
   claim if result is :ended(:solution(moves, next)) {
@@ -91,7 +104,10 @@ pub fn Search.advance(self, max_slides: Size, edit effort: Int) -> Progress {
 
   claim if result is :ended(:no_more) { rules.are_the_shortest(@board, @found) }
   claim if result is :ended(:undecided(_)) { @budget <= max_slides }
-  claim if result is :paused(next) { next.board == @board and next.budget == @budget - max_slides }
+  claim if result is :paused(next) {
+    next.board == @board and next.budget == @budget - min(max_slides, @patience else max_slides)
+  }
+
   claim if result is :deeper(next) { next.board == @board and next.least_moves > @least_moves }
   claim if result is :paused(next) | :deeper(next) {
     next.granted == @granted and next.found == @found
@@ -108,9 +124,19 @@ pub fn Search.advance(self, max_slides: Size, edit effort: Int) -> Progress {
   }
 
   claim if succeeds { has_tried_at_most(max_slides, @bookmarks) }
-  claim if succeeds { has_paid(effort - old effort, @bookmarks) }
+  claim if succeeds {
+    has_paid(effort - old effort, @bookmarks)
+      or any Estimates.effort(_) returned more { has_paid(effort - old effort - more, @bookmarks) }
+  }
+
+  // It estimates at most once, and only when it has tried the slides that earn that.
+  claim estimate.calls.size <= 1
+  claim if estimate called {
+    result is :paused(next) and next.bounds.watched.size == @bounds.watched.size + 1
+  }
 
   var visited = List.filled(@board.tiles.size, false), fuel: Size = min(@budget, max_slides)
+  if @patience is some(slides) { fuel = min(fuel, slides) }
   prove every moves: List<Direction> {
     if rules.is_shortest(@board, moves) { is_direct_route(@board, visited, moves) }
   } by {
@@ -129,7 +155,9 @@ pub fn Search.advance(self, max_slides: Size, edit effort: Int) -> Progress {
   var board = copy @board, footprints = List<Footprint>()
   outcome =
     probe(edit board, @least_moves, @bookmarks, @bounds, edit visited, edit footprints, edit fuel)
-  effort += @budget - reserve - fuel
+  spent = @budget - reserve - fuel
+  effort += spent
+  patience: Size? = @patience.map(slides => slides - spent)
   match take outcome {
     :found(moves, bookmarks) => {
       proof routes.direct_route_solves(@board, visited, moves)
@@ -139,16 +167,28 @@ pub fn Search.advance(self, max_slides: Size, edit effort: Int) -> Progress {
         routes_are_passed_in_order(moves, rival, bookmarks)
       }
 
-      rest = Search { ..self, budget: reserve + fuel, bookmarks, found: @found + [moves] }
+      rest = Search { ..self, patience, budget: reserve + fuel, bookmarks, found: @found + [moves] }
       :ended(:solution(moves, rest))
     }
     :needs(some(least_moves)) if @found.is_empty() => {
-      :deeper(Search { ..self, least_moves, budget: reserve + fuel, bookmarks: [] })
+      :deeper(Search { ..self, patience, least_moves, budget: reserve + fuel, bookmarks: [] })
     }
     :needs(_) => :ended(:no_more)
     :paused(_) if reserve == 0 => :ended(:undecided(@depth()))
-    :paused(bookmarks) => :paused(Search { ..self, budget: reserve, bookmarks })
+    :paused(bookmarks) => {
+      next = Search { ..self, patience, budget: reserve, bookmarks }
+      :paused(if patience == 0 { next.sharpened(edit effort) } else { next })
+    }
   }
+}
+
+// The bookmarks don't depend on the bounds, so the round goes on from where it is.
+fn Search.sharpened(self, edit effort: Int) -> Search {
+  proved require @patience == 0
+
+  sharper = @bounds.sharpened(@board) else return Search { ..self, patience: none }
+  effort += sharper.effort()
+  Search { ..self, bounds: Frozen.of(sharper), patience: slides_per_sharpening(@board) }
 }
 
 // `slide` has been called `count` times, apart from any slides that led back to the bookmarks.
@@ -179,7 +219,7 @@ fn probe(
   edit board: Board,
   moves_left: Int,
   bookmarks: [Bookmark],
-  bounds: [Size?],
+  bounds: Estimates,
   edit visited: [Bool],
   edit footprints: List<Footprint>,
   edit fuel: Size,
@@ -226,14 +266,14 @@ fn probe(
   }
 
   prove every route: List<Direction> {
-    if is_direct_route(board, visited, route) { is_at_most(bounds[board.skater], route.size) }
+    if is_direct_route(board, visited, route) { bounds.allow(board, route.size) }
   } by {
     routes.direct_route_solves(board, visited, route)
     estimates.never_overestimate(bounds, board, route.size)
   }
 
   if visited[board.skater] { return :needs(none) }
-  bound = bounds[board.skater] else return :needs(none)
+  bound = bounds.moves_left(board) else return :needs(none)
   if bound > moves_left { return :needs(bound) }
   if board.skater == board.goal {
     if not bookmarks.is_empty() { return :needs(none) }

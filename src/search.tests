@@ -1,4 +1,5 @@
 import ./model { Sketch }
+import ./samples { worn_out }
 
 const plenty = 1_000_000
 
@@ -71,6 +72,15 @@ test "all of a search's rounds share one budget" {
 test "pauses change neither the verdict nor what the budget buys" (sketch: Sketch, budget: u8) {
   board = Board.parse(each(sketch.drawing(), "S...#./.#..../....#./#.#.../##G,.#/###..#"))
   expect run(board, budget, each(1, 2, 7)) == run(board, budget, plenty)
+}
+
+test "a search sharpens its bounds after the same slides however it pauses, and not before" {
+  // The board has 400 squares, and is seen to be impossible once a square is watched.
+  board = Board.parse(worn_out)
+  max_slides = each(7, 1600, plenty)
+  expect run(board, 1600, max_slides).0 is :undecided(_)
+  expect run(board, 1601, max_slides).0 == :impossible
+  expect run(board, plenty, max_slides) == run(board, plenty, plenty)
 }
 
 fn expect_to_match_the_model(drawing: Str, budget: Size) {

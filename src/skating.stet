@@ -68,17 +68,22 @@ pub spec fn retraced(board: Board, footprints: [Footprint]) -> Board {
   retraced(before, footprints[..footprints.size - 1])
 }
 
-// Where a move from `start` would end, or none if it's illegal. It doesn't wear the ice.
-pub fn stop_from(board: Board, start: Int, direction: Direction) -> Int? {
+// Where a move from `start` would end, or none if it's illegal. It doesn't wear the ice, and leaves
+// the squares that it would enter in `lane`.
+pub fn stop_from(board: Board, start: Int, direction: Direction, edit lane: List<Int>) -> Int? {
   require 0 <= start < board.tiles.size
   claim if result is some(stop) { 0 <= stop < board.tiles.size }
   claim if rules.moved(placed(board, start), direction) is some(after) { result == after.skater }
+  claim result is none or lane == wear.lane(placed(board, start), direction)
 
   if open_square_ahead(board, start, direction) is none { return none }
   spec stop = rules.glided(placed(board, start), direction)?.skater
+  lane.clear()
   var at = start
   while open_square_ahead(board, at, direction) is some(square) {
     invariant stop is none or rules.glided(placed(board, at), direction)?.skater == stop
+    invariant lane + wear.lane(placed(board, at), direction)
+      == wear.lane(placed(board, start), direction)
 
     if board.tiles[square] is :water { return none }
     proof wear.fresher_ice_glides_alike(
@@ -86,10 +91,23 @@ pub fn stop_from(board: Board, start: Int, direction: Direction) -> Int? {
       placed(board, square),
       direction,
     )
+    lane.push(square)
     at = square
   }
 
   at
+}
+
+// How many more times the skater may enter a square.
+pub fn entries_left(board: Board, square: Int) -> u8 {
+  claim result == wear.entries_left(board, square)
+
+  is_underfoot = square == board.skater
+  match board.tiles[square] {
+    :ice => if is_underfoot { 1 } else { 2 }
+    :cracked => if is_underfoot { 0 } else { 1 }
+    :water | :rock => 0
+  }
 }
 
 // The square next to `at`, unless a rock or the edge is in the way.

@@ -100,7 +100,7 @@ proof fn trail_is_paid_for(worn: Board, fresh: Board, moves: [Direction], square
   }
 }
 
-proof fn lane_is_paid_for(worn: Board, fresh: Board, direction: Direction, square: Int) {
+pub proof fn lane_is_paid_for(worn: Board, fresh: Board, direction: Direction, square: Int) {
   require is_worn_from(worn, fresh), worn.skater == fresh.skater, 0 <= square < worn.tiles.size
   decreases if direction is :up | :left { worn.skater } else { worn.tiles.size - worn.skater }
   claim if glided(worn, direction) is some(after) {

@@ -77,12 +77,11 @@ def corridor_to_a_ladder():
 
 
 def trap():
-    """An open rink with countless routes, each of which ends by crossing a cracked square twice."""
+    """An open rink with countless routes, which cross a cracked row and then have to slide along it."""
     rng = random.Random(1)
     rows = [["#" if rng.random() < 0.15 else "." for _ in range(SIDE)] for _ in range(SIDE - 4)]
     rows[30][30] = "S"
-    rows += ["." * (SIDE - 1) + "#"]
-    rows += [corner.rjust(SIDE, "#") for corner in ["#.#", "G,.", "#.."]]
+    rows += [left + ice * (SIDE - 2) + right for left, ice, right in ["...", "#.#", ".,G", "..#"]]
     return drawing(rows)
 
 
