@@ -6,7 +6,7 @@ import tasks
 import server/scenarios { checkpoint, close, send_sigterm, wait, write_bytes, write_bytes_until }
 import ./crowds
 import ./model { Place, Sketch }
-import ./samples { dead_end, ladder, trap, worn_out, wrong_turn }
+import ./samples { dead_end, garden, ladder, trap, worn_out, wrong_turn }
 
 fn with_server(scenario: fn()) {
   scenarios.run(main, settings: ["--listen", "127.0.0.1:8090"], scenario)
@@ -503,6 +503,22 @@ test "a watch checks the level again after each edit, until it's canceled" with 
   })
 }
 
+test "a connection may have 256 searches, and a watch at rest keeps its place" with scenarios {
+  with_server(() => {
+    watches = List.filled_by(256, i => "watch solve w{i} pond\n").join("")
+    reply = send("a", "board pond {spiral}\n{watches}")
+    expect reply.lines().count(line => line == "ok") == 256
+    expect send("a", "solve s pond\n")
+      == "error too_many_searches a connection has at most 256 searches\n"
+    expect send("a", "cancel w255\nsolve s pond\n")
+      == "ok\nok\nstarted s 1\ndepth s 1 3\ndone s 1 shortest 4 DRUL\n"
+
+    endings = send("a", "edit pond 1 2 #\n").lines().filter(line => line.starts_with("done "))
+    expect endings.size == 255
+    for i in 0..255 { expect endings.has("done w{i} 2 shortest 2 DL") }
+  })
+}
+
 test "a search that an edit restarts keeps its budget" with scenarios {
   with_server(() => {
     // Both boards take ten slides to solve.
@@ -782,6 +798,18 @@ test "a running watch finishes its run on the last revision" with scenarios {
     endings = reply.lines().filter(line => line.starts_with("done w 1 "))
     expect endings == ["done w 1 outdated"] or endings == ["done w 1 shortest 4 DRUL"]
     expect reply.ends_with("\nstarted w 2\ndepth w 2 1\ndone w 2 shortest 2 DL\n")
+  })
+}
+
+test "a script's 256 prunes are all answered" with scenarios {
+  set_time_limit(120s)
+  with_server(() => {
+    ending = ask("prune", garden).last() else panic("no ending")
+    expect ending.starts_with("done pruned 43 8 0 ")
+
+    reply = pipe_in("board q {garden}\n" + List.filled_by(256, i => "prune p{i} q\n").join(""))
+    expect not reply.contains("error")
+    expect reply.count(ending.trim_prefix("done") + "\n") == 256
   })
 }
 

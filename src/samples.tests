@@ -78,3 +78,21 @@ pub const wrong_turn: Text = [
   "............#...#...",
   ".....##....#.#......",
 ].join("/")
+
+// Pruning it takes a few milliseconds, which is more than one turn.
+pub const garden: Text = [
+  "...#.#,....#.,",
+  ".,,#,..,...#.#",
+  "#.......,.....",
+  "......#.#...#.",
+  "S.#......#....",
+  "...#.......##,",
+  ",,.#.###.#..#.",
+  ".#.,...#..#...",
+  "#..###..##,.,,",
+  "###..,,.....#,",
+  "#..###...,.,.#",
+  "..,#.,..,#...,",
+  ".#..#.#...#,.,",
+  ",##,#,#.#..G#.",
+].join("/")
