@@ -40,6 +40,7 @@ pub type Session {
   searches: Map<Text, Search> = Map(),
   pub readonly jobs_started: Int = 0,
 }
+  claim @levels.size <= 256
   // Each job asks just what was requested, and is never on an outdated board.
   claim every tag, search in @searches {
     search.job.id.tag == tag and is_up_to_date(search, @levels)
@@ -254,6 +255,9 @@ pub fn Session.start(edit self, tag: Str, request: Request) -> List<Notice> {
   claim keeps_editor_informed(old self, if succeeds { result } else { [] }, self)
   claim succeeds
     == (not (old @searches).has(tag) and old @searches.size < 32 and @levels.has(request.level))
+
+  // However slow the searches are, there's room to check every board at once.
+  claim if old @searches.size < @levels.size { never fails :too_many_searches }
   claim if fails { identical(self, old self) }
   claim if succeeds {
     @searches.get(tag) is some(search)

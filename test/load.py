@@ -193,6 +193,22 @@ def check_that_a_script_gets_its_answers():
     assert sorted(line for line in lines if line.startswith("done ")) == sorted(endings)
 
 
+def check_that_a_whole_pack_is_answered():
+    """Each of 256 boards has a search, of any kind, and they're all under way at once."""
+    rng = random.Random(1)
+    searches = ["solve s{0} b{0}", "hint s{0} b{0} -", "solutions s{0} b{0}", "prune s{0} b{0}"]
+    hard = [(trap(), f"{rng.choice(searches)} 300000") for _ in range(256)]
+    corner = [row[:20] for row in trap().split("/")[:19]] + ["S" + "." * 18 + "G"]
+    rocks = [(drawing(corner), "rocks s{0} b{0}")] * 256
+    for pack in [[(corridor()[0], searches[0])] * 256, hard, rocks]:
+        commands = [f"board b{n} {board}\n{search.format(n)}" for n, (board, search) in enumerate(pack)]
+        lines = [line.split() for line in pipe_in("\n".join(commands))]
+        unanswered = [words for words in lines if words[0] == "error" or words[-1] == "failed"]
+        assert not unanswered, f"{len(unanswered)} of 256 got a line such as {unanswered[0]}"
+        tags = sorted(words[1] for words in lines if words[0] == "done")
+        assert tags == sorted(f"s{number}" for number in range(256)), tags
+
+
 def check_a_busy_server():
     editors = [Editor() for _ in range(3)]
     for editor in editors:
@@ -349,6 +365,7 @@ def main():
         check_that_prunes_hold_up_nobody(server)
         check_a_full_connection()
         check_that_a_script_gets_its_answers()
+        check_that_a_whole_pack_is_answered()
         check_that_one_editor_can_use_every_core(server)
         check_a_busy_server()
         check_that_editors_share_the_cores()
