@@ -41,7 +41,7 @@
 - An edit can't cover the start or the goal. Moving one leaves sound ice where it was.
 - An edit doesn't repeat a search that has finished, unless that's a watch.
 - A tag is free again after its `done`, apart from `outdated`. A watch keeps its tag, and its place
-  among the 32, until it's canceled. Canceling a watch that's at rest sends no second `done`.
+  among the 256, until it's canceled. Canceling a watch that's at rest sends no second `done`.
 - A hint's moves may rest on the goal and go on. The position is solved only if they end there.
 - A slide that turns out to be illegal counts toward the budget. Playing a hint's moves, and
   estimating distances from the goal, don't. A search estimates once before it begins. It does so

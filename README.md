@@ -82,7 +82,7 @@ connection short for another reason, such as a line over 16 KB, it sends `bye RE
 | `cancel TAG` | Ends a search or a watch. |
 
 The editor chooses names and tags, of 1 to 64 letters, digits, `.`, `-` or `_`. A connection may have
-256 boards and 32 searches. A budget is the number of slides that a search may try, from 1 to
+256 boards and 256 searches. A budget is the number of slides that a search may try, from 1 to
 1,000,000,000. The default is 1,000,000, which takes about 30 ms.
 
 Searches send these lines at any time. Each has the tag and the board's revision after its first word.
@@ -150,6 +150,11 @@ that's running goes on to its `done`, however long that takes. Then the server c
 with no further line. A shutdown still ends it with `bye shutting_down`, and a script that doesn't
 read is cut off after 60 s.
 
+A script may send up to 256 boards and 256 searches, each with its own tag, and none is refused for
+room. Beyond that, a search gets `error too_many_searches` if 256 are still open, which depends on
+timing. So split a larger pack into batches of 256, and give each its own connection. Or read as you
+go: after each `done`, `drop` that board and send the next.
+
 The server can't tell an editor that has gone from one that has only finished sending, until a line
 can't be delivered. It then cancels all of that editor's searches. Until then they keep running, and
 with the largest budget a search may be silent for about a minute, or longer on a busy server. A hint
@@ -210,7 +215,7 @@ that a search ever ends, that it won't end `undecided` or `failed`, or that noth
 - When a board changes, each of its running searches and watches gets a new job on the new board.
   Reports from a job that's outdated, canceled or done are dropped, and no others are.
 - A well-formed new board is refused only at the limit of 256. A well-formed search is refused only at
-  the limit of 32, or if its tag is in use or its board is unknown. Such a refusal changes nothing.
+  the limit of 256, or if its tag is in use or its board is unknown. Such a refusal changes nothing.
 - `cancel` and `drop` close their searches, and say `canceled` of those that were running. Starting,
   canceling, editing and dropping leave all other boards and searches untouched.
 - For each tag, `started` and `done` alternate. Its other lines come between the two, with the same

@@ -3,7 +3,7 @@ import ./board { Board }
 import ./jobs { Ending, Event, Job, JobId, Question, Report }
 
 const max_levels = 256
-const max_searches = 32
+const max_searches = max_levels  // So that a script can check all of its boards at once.
 
 pub type Name = Text where 1 <= it.size <= 64, it.bytes.all(byte => is_name_byte(byte))
 
@@ -125,7 +125,7 @@ pub table SessionError | message: Str {
   unknown_board        | "no board has that name"
   unknown_search       | "no search has that tag"
   tag_in_use           | "another search has that tag"
-  too_many_searches    | "a connection has at most 32 searches"
+  too_many_searches    | "a connection has at most 256 searches"
   too_many_boards      | "a connection has at most 256 boards"
 }
 
@@ -254,7 +254,7 @@ pub fn Session.drop_board(edit self, name: Str) -> List<Notice> {
 pub fn Session.start(edit self, tag: Str, request: Request) -> List<Notice> {
   claim keeps_editor_informed(old self, if succeeds { result } else { [] }, self)
   claim succeeds
-    == (not (old @searches).has(tag) and old @searches.size < 32 and @levels.has(request.level))
+    == (not (old @searches).has(tag) and old @searches.size < 256 and @levels.has(request.level))
 
   // However slow the searches are, there's room to check every board at once.
   claim if old @searches.size < @levels.size { never fails :too_many_searches }

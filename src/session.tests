@@ -56,9 +56,9 @@ test "dropping a board cancels its searches, even if it's put back at once" {
   expect session.hear(first_report(dropped)) is none
 }
 
-test "a connection has at most 32 searches, and one that ends makes room" {
+test "a connection has at most 256 searches, and one that ends makes room" {
   var session = busy_session()
-  for i in 3..32 { _ = session.start("s{i}", solving("pond")) }
+  for i in 3..256 { _ = session.start("s{i}", solving("pond")) }
   expect session.start("more", solving("pond")) fails :too_many_searches
   _ = session.hear(last_report(session.jobs_since(0)[0]))
   expect text_of(session.start("more", solving("pond"))) == "started more 1\n"

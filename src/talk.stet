@@ -18,7 +18,9 @@ pub const options: listener.Options = listener.Options {
   request_read_timeout: 60s,  // Otherwise each byte of a line would buy another 60 s.
   files_per_connection: 0,
   memory_per_connection: 8 << 20,
-  limits: tasks.Limits { cpu: :per_slice(10s), memory: 64 << 20 },  // Its jobs count toward this.
+
+  // Its 256 jobs count toward this, and each may hold up to 1.7 MB of estimates.
+  limits: tasks.Limits { cpu: :per_slice(10s), memory: 512 << 20 },
 }
 
 pub fn handle_connection(

@@ -150,15 +150,15 @@ def check_a_full_connection():
     for number in range(256):
         editor.ask(f"board b{number} {board}", "ok")
 
-    editor.send("\n".join(f"watch solve s{number} b0" for number in range(32)))
-    for _ in range(32):
+    editor.send("\n".join(f"watch solve s{number} b0" for number in range(256)))
+    for _ in range(256):
         assert editor.read_until("done")[-1].endswith(f" 1 shortest {len(moves)} {moves}")
 
     # A brush stroke sends a burst of edits, which leave the board as it was.
     editor.send("\n".join(f"edit b0 1 0 {'~#'[number % 2]}" for number in range(200)))
     editor.read_until("ok 201")
     endings = []
-    while len(endings) < 32:
+    while len(endings) < 256:
         ending = editor.read_until("done")[-1]
         if ending.split()[2:] != ["200", "outdated"]:
             endings.append(ending)
@@ -188,8 +188,8 @@ def check_that_a_script_gets_its_answers():
 
     board, moves = corridor()
     boards = [f"board b{number} {board}" for number in range(256)]
-    lines = pipe_in("\n".join(boards + [f"watch solve s{number} b0" for number in range(32)]))
-    endings = [f"done s{number} 1 shortest {len(moves)} {moves}" for number in range(32)]
+    lines = pipe_in("\n".join(boards + [f"watch solve s{number} b0" for number in range(256)]))
+    endings = [f"done s{number} 1 shortest {len(moves)} {moves}" for number in range(256)]
     assert sorted(line for line in lines if line.startswith("done ")) == sorted(endings)
 
 
