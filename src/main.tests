@@ -263,6 +263,14 @@ test "a hint goes back to the latest position that can be won" with scenarios {
   })
 }
 
+test "a player who's known to be stuck is told so, even if the budget runs out" with scenarios {
+  with_server(() => {
+    expect hint_after(spiral, "DU", "1") == "stuck 1 undecided 2"
+    expect hint_after(spiral, "DRUDLU", "1") == "stuck 2 undecided 1"
+    expect hint_after(spiral, "D", "1") == "undecided 2"
+  })
+}
+
 test "a hint says impossible if taking back every move wouldn't help" with scenarios {
   with_server(() => { expect hint_after("S.G.", each("RL", "-")) == "impossible" })
 }
