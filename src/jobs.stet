@@ -374,8 +374,12 @@ spec fn is_one_advance(stage: Stage, job: Job, news: Event?, next: Stage?) -> Bo
         and (stage is :fresh or search_in(stage) == from)
         and goes_on_from(progress, news, next)
         and passes_on(progress, news)
+        and (not is_plain_undecided(news) or position_of(job) == from.board)
     }
 }
+
+// This ending says that the job's own position may still be won, for all that the server knows.
+spec fn is_plain_undecided(news: Event?) -> Bool { news is some(:done(:verdict(:undecided(_)))) }
 
 spec fn needs_no_search(news: Event?) -> Bool {
   match news {
