@@ -1,12 +1,5 @@
 # Notes
 
-## Open question
-- What should a hint say if its own position can't be won, but the budget runs out on an earlier one?
-  The ticket doesn't say. By rule 3 it stops there and ends `undecided DEPTH`, with that earlier
-  position's depth. Going further back could give a COUNT that isn't the fewest, and `impossible` could
-  call a good level broken. But the player then isn't told that they're stuck, which would take a new
-  ending.
-
 ## Rules that must always hold
 1. Every solution replays legally, with no slide across ice that has already broken.
 2. A solution called shortest has no shorter rival, and a hint is the first move of one.
@@ -27,8 +20,10 @@
 13. Pruning only suggests. It leaves my board, its revision and my other searches alone.
 14. A hint's `back COUNT` is the fewest moves to take back so that the level can be won again.
 15. If I take back COUNT moves and follow the hints from there, I win in MOVES_LEFT moves, or have won
-    already if the advice is `solved`.
+    already if the advice is `solved`. On a tight budget, a later hint may be `undecided` instead.
 16. Asking for a hint changes neither my board nor its revision.
+17. I'm told `stuck COUNT` only if my position can't be won, even with fewer than COUNT moves taken
+    back. A hint's plain `undecided` is always about my own position.
 
 ## Other rules
 - Water drowns the skater: a slide that would enter it is illegal. Only rocks and the edge block.

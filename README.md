@@ -104,6 +104,7 @@ A verdict is `shortest LENGTH MOVES`, `impossible`, or `undecided DEPTH` if the 
 | A verdict | `solve`, or `hint`, `solutions` or `prune` if it found no solution |
 | `hint MOVE MOVES_LEFT`, `solved`, `illegal MOVE_NUMBER blocked`, `illegal MOVE_NUMBER water` | `hint` |
 | `back COUNT hint MOVE MOVES_LEFT`, `back COUNT solved` | `hint`, if its position can't be won |
+| `stuck COUNT undecided DEPTH` | `hint`, if its position can't be won and the budget ran out on an earlier one |
 | `rocks MATTER SPARE UNDECIDED`, which are counts | `rocks` |
 | `solutions LENGTH COUNT EXTENT` | `solutions`, or `prune` if the extent isn't `all` |
 | `pruned CLEARED NEEDED UNDECIDED DRAWING` | `prune` |
@@ -118,7 +119,10 @@ fewest of the last moves to take back so that the level can be won again, with t
 ends `impossible` only if taking back every move wouldn't help, so the level is broken.
 
 Each position gets the full budget, and the earlier ones send no `depth` lines. If the budget runs out
-on one of them, the hint ends `undecided DEPTH` with that position's depth. Ask again with more.
+on one of them, the hint ends `stuck COUNT undecided DEPTH`. `COUNT` is the number of moves taken back
+to reach that position, so taking back fewer won't help, and `DEPTH` is that position's depth. It
+doesn't promise that taking back `COUNT` moves is enough, or that the level can be won. Ask again with
+more. A plain `undecided DEPTH` is always about the player's own position.
 
 ## Lists and prunes
 One budget covers a whole list. Its extent is `all` if there's no other shortest solution, `more` if
@@ -180,6 +184,9 @@ that a search ever ends, that it won't end `undecided` or `failed`, or that noth
 - A hint's `back COUNT` is the fewest moves to take back, and its advice is the hint for that earlier
   position. A hint says `impossible` only if the level can't be won from its start, or after any of
   the moves.
+- A hint says `stuck COUNT` only if its position can't be won, even with fewer than `COUNT` moves taken
+  back, and the budget ran out on the position with `COUNT` taken back. Every solution from there is
+  longer than its depth. A plain `undecided` means that it ran out on the hint's own position.
 - A hint's move is legal and leaves a position that can be won. The next hint there has one move
   fewer left, or is `solved` if that was the last. But it may be `undecided`, even on the same budget.
 - `illegal` names the first illegal move, and says rightly whether it was blocked or met water.
@@ -234,7 +241,7 @@ are still legal. If such a check fails in a job, that search ends with `failed`.
 ## What's only tested
 - That searches do reach an answer within their budget, that reported depths are as deep as they
   could be, and that a rock isn't left `undecided` when its verdicts settle it.
-- That a hint sends no depths for earlier positions, and which depth it gives if one is `undecided`.
+- That a hint sends no depths for earlier positions.
 - That a list sends the depths that `solve` would, and needs no more budget for its first solution.
   That a trial ends at the first difference, and that a prune's earlier passes go in order too.
 - Reading commands and drawings, passing each command to the session, and writing the lines that are

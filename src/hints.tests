@@ -84,8 +84,10 @@ test "a small budget changes a hint only if one position's own search runs out" 
   for played in games_on(drawing) {
     verdicts =
       List.filled_by(played.size + 1, kept => verdict_after(drawing, played[..kept], budget))
-    expect ask(drawing, played, budget) == match verdicts.last_where(v => v is not :impossible) {
-      some(:undecided(depth)) => Ending.verdict(:undecided(depth))
+    count = verdicts.reversed().find_where(verdict => verdict is not :impossible) else played.size
+    expect ask(drawing, played, budget) == match verdicts[played.size - count] {
+      :undecided(depth) if count == 0 => Ending.verdict(:undecided(depth))
+      :undecided(depth) => :stuck(count, depth)
       else => ask(drawing, played)
     }
   }

@@ -32,6 +32,7 @@ pub type Ending =
   | verdict(Verdict)
   | hint(Hint)
   | back(count: Int, advice: Hint)  // The hint for the position before the last `count` moves.
+  | stuck(count: Int, depth: Int)   // The budget ran out on that position, and later ones are lost.
   | illegal(IllegalMove)            // The moves that were played break the rules.
   | tally(Tally)
   | listed(Summary)
@@ -56,6 +57,12 @@ pub spec fn is_true_of(event: Event, job: Job) -> Bool {
         and hints.must_take_back(job.board, played, count)
         and hints.taken_back(job.board, played, count) is some(board)
         and hints.is_true_of(advice, board)
+    }
+    :done(:stuck(count, depth)) => {
+      job.question is :hint(played)
+        and hints.must_take_back(job.board, played, count)
+        and hints.taken_back(job.board, played, count) is some(board)
+        and rules.has_no_solution_within(board, depth)
     }
     :done(:illegal(move)) => {
       position is none
@@ -119,7 +126,7 @@ spec fn suits(event: Event, question: Question) -> Bool {
     :depth(_) | :done(:failed) => true
     :done(:verdict(:shortest(_))) => question is :solve
     :done(:verdict(_)) => question is :solve | :hint(_) | :solutions | :prune
-    :done(:hint(_) | :back(_, _) | :illegal(_)) => question is :hint(_)
+    :done(:hint(_) | :back(_, _) | :stuck(_, _) | :illegal(_)) => question is :hint(_)
     :base(_) | :rock(_) | :done(:tally(_)) => question is :rocks
     :done(:listed(Summary { extent: :all, .. })) => question is :solutions
     :solution(_) | :done(:listed(_)) => question is :solutions | :prune
@@ -403,6 +410,7 @@ spec fn passes_on(progress: Progress, news: Event?) -> Bool {
   is_spent = progress is :ended(:undecided(_))
   match news {
     some(:base(verdict) | :done(:verdict(verdict))) => has_ended_with(progress, verdict)
+    some(:done(:stuck(_, depth))) => has_ended_with(progress, :undecided(depth))
     some(:rock(found)) => has_ended_with(progress, found.verdict)
     some(:done(:listed(list))) => (list.extent is :undecided) == is_spent
     some(:trial(trial)) => (trial.outcome is :undecided) == is_spent
@@ -484,10 +492,14 @@ fn Work.search_earlier(self, count: Size, current: Search, edit effort: Int) -> 
     :ended(:no_more) if @job.question is :hint(played) and count < played.size => {
       (none, :taking_back(count + 1))
     }
-    :ended(finding) => {
-      // The hint's own position is lost, so no solution from there is as short as this depth.
+    :ended(:no_more) => {
       prove @job.question is :hint(played) and hints.is_lost(@job.board, played, 0)
-      (:done(:verdict(finding.verdict())), none)
+      prove is_honest(:done(:verdict(:impossible)), none, @job, @reported)
+      (:done(:verdict(:impossible)), none)
+    }
+    :ended(:undecided(depth)) => {
+      prove is_honest(:done(:stuck(count, depth)), none, @job, @reported)
+      (:done(:stuck(count, depth)), none)
     }
   }
 }

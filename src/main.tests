@@ -278,8 +278,12 @@ test "a hint says impossible if taking back every move wouldn't help" with scena
 test "each position gets the full budget, and only the player's own sends depths" with scenarios {
   with_server(() => {
     // From the last position back, the searches take 16, 20, 36 and 6 slides.
-    (budget, ending) =
-      each((36, "back 3 hint U 3"), (35, "undecided 5"), (19, "undecided 4"), (15, "undecided 3"))
+    (budget, ending) = each(
+      (36, "back 3 hint U 3"),
+      (35, "stuck 2 undecided 5"),
+      (19, "stuck 1 undecided 4"),
+      (15, "undecided 3"),
+    )
 
     expect pipe_in("board a .#.S/..../..G.\nhint h a DLUD {budget}\n")
       == "ok 1\nok\nstarted h 1\ndepth h 1 3\ndone h 1 {ending}\n"
@@ -289,7 +293,7 @@ test "each position gets the full budget, and only the player's own sends depths
 test "a hint doesn't call a level broken until it has ruled out the start" with scenarios {
   with_server(() => {
     // After D, it takes no slide to see that the skater is stuck.
-    expect hint_after("#S#/G,./#,.", "D", "1") == "undecided 3"
+    expect hint_after("#S#/G,./#,.", "D", "1") == "stuck 1 undecided 3"
     expect hint_after("#S#/G,./#,.", "D") == "impossible"
   })
 }

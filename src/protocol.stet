@@ -96,6 +96,7 @@ fn ending_text(ending: Ending) -> Text {
     :verdict(verdict) => verdict_text(verdict)
     :hint(hint) => hint_text(hint)
     :back(count, advice) => "back {count} {hint_text(advice)}"
+    :stuck(count, depth) => "stuck {count} undecided {depth}"
     :illegal(move) => "illegal {move.number} {move.mishap.name}"
     :tally(tally) => "rocks {tally.matter} {tally.spare} {tally.undecided}"
     :listed(list) => "solutions {list.length} {list.count} {list.extent.name}"
