@@ -4,6 +4,7 @@ import itertools
 import os
 import random
 import socket
+import statistics
 import subprocess
 import time
 
@@ -83,6 +84,16 @@ def trap():
     rows[30][30] = "S"
     rows += [left + ice * (SIDE - 2) + right for left, ice, right in ["...", "#.#", ".,G", "..#"]]
     return drawing(rows)
+
+
+def garden():
+    """A board that takes a few milliseconds to prune."""
+    rows = """
+        ...#.#,....#., .,,#,..,...#.# #.......,..... ......#.#...#. S.#......#....
+        ...#.......##, ,,.#.###.#..#. .#.,...#..#... #..###..##,.,, ###..,,.....#,
+        #..###...,.,.# ..,#.,..,#..., .#..#.#...#,., ,##,#,#.#..G#.
+    """
+    return drawing(rows.split())
 
 
 def check_the_longest_solution():
@@ -264,6 +275,39 @@ def check_that_editors_share_the_cores():
             check_that_a_crowd_holds_up_nobody(editor_count, budget, question, "undecided")
 
 
+def check_that_short_searches_pass_their_editors_long_ones():
+    board, there = corridor()
+    back = there[::-1].translate(str.maketrans("UDLR", "DURL"))[:20]
+    quiet, crowd = Editor(), [Editor() for _ in range(10)]
+    for editor in [quiet, crowd[0]]:
+        editor.send(f"board q {garden()}\nboard c {board.replace(',', '.')}")
+    for editor in crowd:
+        editor.send(f"board b {trap()}")
+        editor.send("\n".join(f"solve s{number} b {MAX_BUDGET}" for number in range(31)))
+    for editor in crowd:
+        editor.read_until("depth s30 1 23")
+
+    def time_taken(editor, question, ending):
+        started = time.monotonic()
+        assert editor.ask(question, "done").startswith(f"done q 1 {ending}")
+        return time.monotonic() - started
+
+    for search in [("prune q q", "pruned 43 8 0 "), (f"hint q c {there}{back}", "back 20 solved")]:
+        alone, busy = [
+            statistics.median(time_taken(editor, *search) for _ in range(5))
+            for editor in [quiet, crowd[0]]
+        ]
+        # The first limit is for 4 free cores, and the second for a machine that's slow or loaded.
+        assert busy < max(0.1, 4 * alone), f"`{search[1]}` took {busy:.3f} s, and {alone:.3f} s alone"
+
+    crowd[0].read_until("depth s30 1 24")
+    for editor in crowd:
+        editor.send("drop b")
+        assert all(editor.read_until("done")[-1].endswith(" 1 canceled") for _ in range(31))
+    for editor in [quiet] + crowd:
+        editor.close()
+
+
 def busy_helper_threads(server):
     """Counts those that are running or ready to run, so other load on the machine hides none."""
     count = 0
@@ -369,6 +413,7 @@ def main():
         check_that_one_editor_can_use_every_core(server)
         check_a_busy_server()
         check_that_editors_share_the_cores()
+        check_that_short_searches_pass_their_editors_long_ones()
         check_that_the_searches_stopped(server)
         check_that_a_search_stops_while_its_editor_stays(server)
         check_that_a_search_stops_when_its_editor_goes(server)
