@@ -101,3 +101,35 @@ test "no job on a small board waits for long ones, however many rocks or rounds 
     expect finished(collect()) == [0]
   }))
 }
+
+type Editors = Int where 1 <= it <= 12
+type Searches = Int where 1 <= it <= 255
+type Rows = Int where 1 <= it <= 30
+
+test "a job of a few turns passes the long ones, however many its own editor and others have" (
+  editors: Editors,
+  searches: Searches,
+  rows: Rows,
+) {
+  own = Desk.signals().jobs_changed.to_int() + 1
+  with_workers(
+    () => tasks.cancel_when(
+      () => {
+        _ = tasks.sleep(50ms)
+
+        // It takes up to seven turns, and a core comes free at least every 3 ms.
+        job = job_on(quarry[..10 + 11 * each(rows, 30)], :rocks, 0)
+        started = Clock.monotonic()
+        start([job])
+        while finished(Desk.take_reports()).is_empty() {
+          _ = Desk.signals().reports_changed.wait_until(forever, () => Desk.has_reports())
+        }
+
+        expect Clock.monotonic() - started <= 30ms
+      },
+      () => {
+        _ = tasks.map_index(editors, i => crowds.keep_searching(own + i, searches))
+      },
+    )
+  )
+}
