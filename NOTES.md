@@ -56,8 +56,13 @@
   the number of passes, so a prune may spend its budget many times for each rock.
 - Long searches run side by side on all of the server's cores, even those of one connection. Beyond
   that they take turns, so they slow each other down but never change an answer. Busy connections
-  share the cores evenly, however many searches each has. A search that needs only a few milliseconds
-  doesn't wait behind long ones, even on its own connection.
+  share the cores' time evenly, however many searches each has and whether they're long or short.
+- A search that needs only a few milliseconds doesn't wait behind long ones, even on its own
+  connection. Of a connection's searches, the one that has had the least time goes first, so one that
+  starts along with long ones keeps pace with them until it ends. It may take its connection up to
+  100 ms past its share, which the long ones then pay back.
+- Long searches go on however many short ones arrive, since every fourth turn goes to a search that
+  its connection has kept waiting longest.
 - The server is for the studio's own network, so there's no sign-in and no limit on silence.
 - An editor may stay silent for good once it has sent a command. It has 60 s for its first command,
   to finish a line, and to read on when the server can't send. The 60 s for a line are in all,

@@ -252,8 +252,9 @@ are still legal. If such a check fails in a job, that search ends with `failed`.
 - That an editor that has finished sending gets the same lines as one that hasn't, and then the close.
   That its searches stop once a line can't be delivered is only tested by test/load.py.
 - That a long search, a prune or a slow editor holds up nobody else: a job's turn at a core is short,
-  editors share the cores however many searches each has, and jobs pause while 64 reports wait for
-  their editor to read. test/load.py loads the built server, with the largest boards.
+  editors share the cores evenly however many searches each has, short searches pass long ones
+  without stopping them, and jobs pause while 64 reports wait for their editor to read. test/load.py
+  loads the built server, with the largest boards and packs of 256.
 - That long searches run side by side on all of the cores. test/load.py looks at the built server's
   threads for this, which it can only do on Linux with two cores or more.
 - The limits on a line's length and on time.
@@ -264,5 +265,5 @@ are still legal. If such a check fails in a job, that search ends with `failed`.
 | board, skating | Boards and moves |
 | estimates, search, hints, rocks, solutions, pruning | The solver, which is IDA* that can pause, and what's built on it |
 | rules, wear, routes | The rules as the proofs see them, and lemmas about them |
-| jobs, workers | A search as a series of short turns, and the tasks that run them |
+| jobs, workers, rota | A search as a series of short turns, the tasks that run them, and whose turn is next |
 | session, protocol, talk, main | One connection's state, its lines, its loop, and the listener |

@@ -1,10 +1,9 @@
 // These tests run the real main on a simulated network and clock.
-import cores
 import net
 import sim
 import tasks
 import server/scenarios { checkpoint, close, send_sigterm, wait, write_bytes, write_bytes_until }
-import ./crowds
+import ./crowds { Frost, Weather }
 import ./model { Place, Sketch }
 import ./samples { dead_end, garden, ladder, trap, worn_out, wrong_turn }
 
@@ -871,17 +870,22 @@ test "an editor that has finished sending has 60 s to read on" with scenarios {
   })
 }
 
-// The same server, but other work has all of its cores for the first five minutes.
+// The same server, but only a job's first turn gets a core in the first five minutes.
 fn crowded_main() -> u8 {
-  _ = listener.serve(
-    "127.0.0.1",
-    8090,
-    talk.options,
-    _ => {},
-    connection => talk.handle_connection(edit connection),
-    talk.send_goodbye,
-    background: () => crowds.hold_cores(cores.count(), 5m),
-  )
+  with Cores, Weather = Frost.new() {
+    _ = listener.serve(
+      "127.0.0.1",
+      8090,
+      talk.options,
+      _ => {},
+      connection => talk.handle_connection(edit connection),
+      talk.send_goodbye,
+      background: () => {
+        if tasks.sleep(5m) is :woke { Weather.thaw() }
+      },
+    )
+  }
+
   0
 }
 
@@ -939,14 +943,17 @@ test "a hint that's taking moves back holds up nobody, and can be canceled or ou
 
 // The same server, but its jobs have too little memory for a large board.
 fn cramped_main() -> u8 {
-  _ = listener.serve(
-    "127.0.0.1",
-    8090,
-    talk.options,
-    _ => {},
-    connection => talk.handle_connection(edit connection, tasks.Limits { memory: 64 << 10 }),
-    talk.send_goodbye,
-  )
+  with Cores = Rota.new(cores.count()) {
+    _ = listener.serve(
+      "127.0.0.1",
+      8090,
+      talk.options,
+      _ => {},
+      connection => talk.handle_connection(edit connection, tasks.Limits { memory: 64 << 10 }),
+      talk.send_goodbye,
+    )
+  }
+
   0
 }
 

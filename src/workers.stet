@@ -1,10 +1,9 @@
 // Runs one connection's jobs side by side. The connection's own task says which jobs it wants and
 // collects their reports, so only that task touches the session or the socket.
 import cores
-import runtime
 import tasks
-import server/slots
 import ./jobs { Job, JobId, Report, Turn, Work }
+import ./rota { Ticket }
 
 // Beyond this, jobs wait for the editor to read, so a slow one can't fill the server's memory.
 const max_unread_reports = 64
@@ -69,10 +68,7 @@ fn Trays.take_reports(edit self) -> List<Report> {
 // Runs until it's canceled. The session limits the number of jobs, so none waits for another.
 pub fn run_jobs(limits: tasks.Limits) {
   jobs_changed = Desk.signals().jobs_changed
-
-  // Slots are shared out by tenant, so each editor gets one share, however many jobs it has. No two
-  // desks have the same key, and 0 would mean no tenant.
-  runtime.set_tenant(jobs_changed.to_int() + 1)
+  _member = rota.Member.new(editor_number())
   tasks.workers(
     max_tasks: tasks.unlimited,
     () => jobs_changed.wait_for_item(() => Desk.next_job()),
@@ -102,32 +98,27 @@ spec fn has_sent_done(job: Frozen<Job>) -> Bool {
 fn work_through(job: Frozen<Job>) {
   claim has_sent_done(job)
 
-  var work = Work.new(job), is_first = true
+  var work = Work.new(job), ticket = Ticket.new(editor_number())
   loop {
     invariant work.job == job
 
-    Turn { reports, next } = take_turn(work, is_first) else return send(Report.of_failure(job))
+    Turn { reports, next } = take_turn(work, edit ticket) else return send(Report.of_failure(job))
     for report in reports { send(report) }
     match take next {
       :more(rest) => work = rest
       :done(last) => return send(last)
     }
-
-    is_first = false
   }
 }
 
-// Runs a turn on a helper thread, or returns none if the job is canceled or the runtime refuses it.
-// Editors take turns at the cores, which leaves the main thread free to answer commands. Most jobs
-// end in their first turn, so those have a line of their own, apart from the long jobs.
-fn take_turn(work: Work, is_first: Bool) -> Turn? {
-  try slots.run_when_free(
-    if is_first { "first turns" } else { "later turns" },
-    () => cores.count(),
-    forever,
-    () => cores.compute(() => work.take_turn()),
-  )
+// Runs a turn on a helper thread, which leaves the main thread free to answer commands. Returns
+// none if the job is canceled or the runtime refuses it.
+fn take_turn(work: Work, edit ticket: Ticket) -> Turn? {
+  try rota.with_core(edit ticket, () => cores.compute(() => work.take_turn()))
 }
+
+// No two desks have the same one.
+fn editor_number() -> Int { Desk.signals().jobs_changed.to_int() }
 
 // A canceled job sends nothing.
 fn send(take report: Report) {

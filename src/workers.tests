@@ -1,9 +1,10 @@
 import ./board { Board }
-import ./crowds
+import ./crowds { Frost, Weather }
 import ./jobs { Question }
 import ./model { Sketch }
+import ./rota { Cores, Rota }
 
-with Desk = Trays.new()
+with Desk = Trays.new(), Cores = Rota.new(cores.count())
 
 // Testing its rocks takes several turns, and gives 303 reports.
 const quarry = "S........G" + "/##########".repeat(30)
@@ -62,44 +63,46 @@ test "a job that's canceled while it waits never starts" {
   expect Desk.next_job() is none
 }
 
-// Stands in for long searches, which have all but `spare` of the cores until the test's body ends.
-fn while_the_cores_are_held(spare: Int = 0, test_body: fn()) {
-  tasks.cancel_when(
-    () => {
-      _ = tasks.sleep(1s)
-      test_body()
-    },
-    () => crowds.hold_cores(cores.count() - spare, forever),
-  )
-}
-
-test "while other work holds the cores, a long job waits its turn and a short one doesn't" {
-  with_workers(() => {
-    while_the_cores_are_held(() => {
+test "while later turns get no core, a job that needs them waits and a short one doesn't" {
+  with Cores, Weather = Frost.new() {
+    with_workers(() => {
       start([job_on(quarry, :rocks, 0), job_on("#S#/G../#..", :hint([:down]), 1)])
       expect finished(collect()) == [1]
+      Weather.thaw()
+      expect finished(collect()) == [0]
     })
-
-    expect finished(collect()) == [0]
-  })
+  }
 }
 
 test "a long job doesn't wait while any core is free" {
   expect cores.count() >= 2
-  with_workers(() => while_the_cores_are_held(spare: 1, () => {
-    start([job_on(quarry, :rocks, 0)])
-    expect finished(collect()) == [0]
-  }))
+  with_workers(
+    () => tasks.cancel_when(
+      () => {
+        _ = tasks.sleep(1s)
+        start([job_on(quarry, :rocks, 0)])
+        expect finished(collect()) == [0]
+      },
+      () => {
+        _ = tasks.map_index(cores.count() - 1, _ => {
+          var ticket = Ticket.new(-1)
+          rota.with_core(edit ticket, () => tasks.sleep(forever))
+        })
+      },
+    )
+  )
 }
 
-test "no job on a small board waits for long ones, however many rocks or rounds it has" (
+test "a job on a small board takes one turn, however many rocks or rounds it has" (
   sketch: Sketch,
   question: Question,
 ) {
-  with_workers(() => while_the_cores_are_held(() => {
-    start([job_on(sketch.drawing(), question, 0)])
-    expect finished(collect()) == [0]
-  }))
+  with Cores, Weather = Frost.new() {
+    with_workers(() => {
+      start([job_on(sketch.drawing(), question, 0)])
+      expect finished(collect()) == [0]
+    })
+  }
 }
 
 type Editors = Int where 1 <= it <= 12
@@ -111,7 +114,7 @@ test "a job of a few turns passes the long ones, however many its own editor and
   searches: Searches,
   rows: Rows,
 ) {
-  own = Desk.signals().jobs_changed.to_int() + 1
+  own = editor_number()
   with_workers(
     () => tasks.cancel_when(
       () => {

@@ -269,7 +269,7 @@ def check_that_editors_share_the_cores():
     check_that_a_crowd_holds_up_nobody(1, 5_000_000, "rocks q b 1000", "rocks")
 
     # Each question is at most a sixteenth of what one editor in the crowd asks for. The largest
-    # crowd's searches all end in their first turn.
+    # crowd's searches all end in a turn or two.
     for editor_count, budget in [(50, 80_000), (8, 500_000), (1, 5_000_000)]:
         for question in ["hint q b - 1000", f"solve q b {2 * budget}"]:
             check_that_a_crowd_holds_up_nobody(editor_count, budget, question, "undecided")
@@ -285,7 +285,7 @@ def check_that_short_searches_pass_their_editors_long_ones():
         editor.send(f"board b {trap()}")
         editor.send("\n".join(f"solve s{number} b {MAX_BUDGET}" for number in range(31)))
     for editor in crowd:
-        editor.read_until("depth s30 1 23")
+        editor.read_until("depth s30 1 19")
 
     def time_taken(editor, question, ending):
         started = time.monotonic()
@@ -300,7 +300,7 @@ def check_that_short_searches_pass_their_editors_long_ones():
         # The first limit is for 4 free cores, and the second for a machine that's slow or loaded.
         assert busy < max(0.1, 4 * alone), f"`{search[1]}` took {busy:.3f} s, and {alone:.3f} s alone"
 
-    crowd[0].read_until("depth s30 1 24")
+    crowd[0].read_until("depth")  # The long searches go on.
     for editor in crowd:
         editor.send("drop b")
         assert all(editor.read_until("done")[-1].endswith(" 1 canceled") for _ in range(31))
