@@ -112,6 +112,20 @@ A verdict is `shortest LENGTH MOVES`, `impossible`, or `undecided DEPTH` if the 
 | `canceled` | `cancel` or `drop` |
 | `failed` | A search that the server couldn't finish, as when it's out of memory |
 
+## Hard levels
+Nearly every level is settled on the default budget, even if it's impossible only because the ice
+wears. But some hard ones will always be `undecided`, on any budget. A search can plan for the wear on
+16 squares, and has to try routes one by one for the rest. So a level is hard if it has countless
+routes that fail in many different places, or that look as short as its shortest solution.
+
+That's rare on boards that are drawn at random. These could all be won if the ice didn't wear, and each
+hint came after up to 25 random moves.
+
+| 50,000 boards | Left undecided on the default budget |
+|-|-|
+| 10 to 32 squares a side, one in 50 of them 64, with up to 30% cracked ice (`test/drawn.py 50000`) | None, by any of the five searches |
+| 20 to 64 squares a side, with 30% to 70% cracked ice | 2 by `solve` or `solutions`, and 15 by `hint` |
+
 ## A stuck player
 If a hint's moves are legal but its position can't be won, it ends `back COUNT ADVICE`. `COUNT` is the
 fewest of the last moves to take back so that the level can be won again, with the ice as it was then.
@@ -214,6 +228,8 @@ that a search ever ends, that it won't end `undecided` or `failed`, or that noth
 - A job searches at most 100,000 new slides at a time, and then goes on from where it paused.
 - Those counts leave out playing a hint's moves, replaying the listed solutions in a trial, estimating
   distances to the goal, and retracing the route to where a job paused or found its last solution.
+- Once it has begun, a search estimates again at most 16 times. For each of those, it has spent four
+  slides of its budget for every square of the board.
 
 **A connection's boards and searches**
 - Editing a square changes only that square, and the start or the goal if that's what is drawn. A
@@ -234,13 +250,15 @@ that a search ever ends, that it won't end `undecided` or `failed`, or that noth
   searches is running, unless a shutdown or a failure ends the connection. Seeing it is only tested.
 
 ## What's checked as it runs
-Indexes, sums and conversions that the compiler couldn't prove safe, and that each square in the
-estimates' queue has an estimate. That only a hint takes moves back, and that the moves that it keeps
-are still legal. If such a check fails in a job, that search ends with `failed`.
+Indexes, sums and conversions that the compiler couldn't prove safe. That only a hint takes moves back,
+and that the moves that it keeps are still legal. If such a check fails in a job, that search ends with
+`failed`.
 
 ## What's only tested
 - That searches do reach an answer within their budget, that reported depths are as deep as they
-  could be, and that a rock isn't left `undecided` when its verdicts settle it.
+  could be, and that a rock isn't left `undecided` when its verdicts settle it. test/drawn.py asks all
+  five searches about 500 drawn levels.
+- That estimating takes limited time and memory, since a square keeps at most 16 ways to the goal.
 - That a hint sends no depths for earlier positions.
 - That a list sends the depths that `solve` would, and needs no more budget for its first solution.
   That a trial ends at the first difference, and that a prune's earlier passes go in order too.
@@ -263,7 +281,7 @@ are still legal. If such a check fails in a job, that search ends with `failed`.
 | In src/ | |
 |-|-|
 | board, skating | Boards and moves |
-| estimates, search, hints, rocks, solutions, pruning | The solver, which is IDA* that can pause, and what's built on it |
+| estimates, search, hints, rocks, solutions, pruning | The solver, which is IDA* that can pause and sharpen its estimates, and what's built on it |
 | rules, wear, routes | The rules as the proofs see them, and lemmas about them |
 | jobs, workers, rota | A search as a series of short turns, the tasks that run them, and whose turn is next |
 | session, protocol, talk, main | One connection's state, its lines, its loop, and the listener |
