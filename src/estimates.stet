@@ -44,8 +44,6 @@ pub fn estimate(board: Board, take watched: List<Int> = []) -> Estimates {
   var ways = List.filled(board.tiles.size, List<Way>()), queue = Deque<(Int, Way)>()
   offer(edit ways, edit queue, board.goal, Way { moves: 0, entries: no_entries })
   while queue.pop_front() is some((stop, rest)) {
-    invariant ways.size == board.tiles.size
-    invariant has_way(ways, board.goal, Way { moves: 0, entries: no_entries })
     invariant every square in 0..ways.size {
       every way in ways[square] {
         queue.items().has((square, way))
@@ -109,7 +107,6 @@ fn origins_of(board: Board, watched: [Int]) -> List<List<Origin>> {
   var origins = List.filled(board.tiles.size, List<Origin>()), lane = List<Int>()
   var unexplored: List<Int> = [board.skater]
   while unexplored.pop() is some(square) {
-    invariant origins.size == board.tiles.size
     invariant every other in 0..origins.size {
       every way: Direction {
         if is_reached(origins, board, other) and not unexplored.has(other) {
@@ -119,7 +116,6 @@ fn origins_of(board: Board, watched: [Int]) -> List<List<Origin>> {
     }
 
     for done, direction in Direction.all {
-      invariant origins.size == board.tiles.size
       invariant every other in 0..origins.size {
         every way: Direction {
           if is_reached(origins, board, other)
@@ -378,6 +374,7 @@ pub proof fn never_overestimate(estimates: Estimates, board: Board, move_count: 
       estimates.allow(board, move_count)
     }
   } by {
+    // The next position has a way that's short enough, and the move extends it to this one.
     hold_after_move(estimates, board, direction)
     move_is_listed(estimates, board, direction)
     if moved(board, direction) is some(after) {

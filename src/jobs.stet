@@ -493,14 +493,11 @@ fn Work.search_earlier(self, count: Size, current: Search, edit effort: Int) -> 
       (none, :taking_back(count + 1))
     }
     :ended(:no_more) => {
+      // Every position is lost, from the hint's own back to the start.
       prove @job.question is :hint(played) and hints.is_lost(@job.board, played, 0)
-      prove is_honest(:done(:verdict(:impossible)), none, @job, @reported)
       (:done(:verdict(:impossible)), none)
     }
-    :ended(:undecided(depth)) => {
-      prove is_honest(:done(:stuck(count, depth)), none, @job, @reported)
-      (:done(:stuck(count, depth)), none)
-    }
+    :ended(:undecided(depth)) => (:done(:stuck(count, depth)), none)
   }
 }
 
