@@ -20,6 +20,7 @@ fn receive(connection: Str) -> Text { send(connection, "") }
 
 // Its only solution is DRUL, which crosses the middle square twice.
 const spiral = "#S#/G../#.."
+const lake = "S.G#./....#"
 
 test "a board's revision goes up when it changes" with scenarios {
   with_server(() => {
@@ -38,6 +39,17 @@ test "each connection has its own boards, up to 256" with scenarios {
   })
 }
 
+test "names keep their case, and a tag may be the same as a board's name" with scenarios {
+  with_server(() => {
+    expect send("a", "board pond {spiral}\n") == "ok 1\n"
+    expect send("a", "show Pond\n") == "error unknown_board no board has that name\n"
+    expect send("a", "board Pond SG\n") == "ok 1\n"
+    expect last_line(send("a", "watch solve pond Pond\n")) == "done pond 1 shortest 1 R"
+    expect last_line(send("a", "solve Pond pond\n")) == "done Pond 1 shortest 4 DRUL"
+    expect send("a", "edit pond 1 2 #\n") == "ok 2\n"
+  })
+}
+
 test "a mistake in a command changes nothing, and the connection goes on" with scenarios {
   with_server(() => {
     expect send("a", "board pond S.G\n") == "ok 1\n"
@@ -46,6 +58,23 @@ test "a mistake in a command changes nothing, and the connection goes on" with s
     expect send("a", "board p/nd SG\n").starts_with("error bad_name ")
     expect send("a", "board {"p".repeat(65)} SG\n").starts_with("error bad_name ")
     expect send("a", "show pond\n") == "ok 1 S.G\n"
+  })
+}
+
+test "a command with several mistakes gets one error" with scenarios {
+  with_server(() => {
+    expect last_line(send("a", "board pond {spiral}\nwatch solve w pond\n"))
+      == "done w 1 shortest 4 DRUL"
+    for (command, code) in [
+      ("solve w nowhere", "tag_in_use"),
+      ("solve w nowhere 0", "bad_budget"),
+      ("hint w nowhere X 0", "bad_moves"),
+      ("edit nowhere 9 9 ?", "unknown_symbol"),
+      ("edit nowhere 9 9 .", "unknown_board"),
+    ] {
+      reply = send("a", "{command}\n")
+      expect reply.starts_with("error {code} ") and reply.lines().size == 1
+    }
   })
 }
 
@@ -254,6 +283,15 @@ fn hint_after(drawing: Str, moves: Str, budget: Str = "") -> Text {
   last_line(pipe_in("board a {drawing}\nhint h a {moves} {budget}\n")).trim_prefix("done h 1 ")
 }
 
+test "a player may leave the goal and still win" with scenarios {
+  with_server(() => {
+    expect hint_after(lake, "R") == "solved"
+    expect hint_after(lake, "RD") == "hint U 1"
+    expect hint_after(lake, "RDU") == "solved"
+    expect hint_after(lake, "RL") == "back 1 solved"
+  })
+}
+
 test "a hint goes back to the latest position that can be won" with scenarios {
   with_server(() => {
     expect hint_after("SG../..../..#.", "RDU") == "back 3 hint D 3"
@@ -306,6 +344,16 @@ test "after an edit, a watched hint works out afresh how far to go back" with sc
   })
 }
 
+test "a watched hint keeps its moves and its budget, however it last ended" with scenarios {
+  with_server(() => {
+    expect last_line(send("a", "board pond {spiral}\nwatch hint w pond DU 1\n"))
+      == "done w 1 stuck 1 undecided 2"
+    expect last_line(send("a", "edit pond 1 1 ,\n")) == "done w 2 illegal 2 water"
+    expect last_line(send("a", "edit pond 1 1 #\n")) == "done w 3 illegal 1 blocked"
+    expect last_line(send("a", "board pond S./.G\n")) == "done w 4 undecided 1"
+  })
+}
+
 test "a rocks search tests each rock against the whole board's verdict" with scenarios {
   with_server(() => {
     expect send("a", "board pond S.G#./#...#\n") == "ok 1\n"
@@ -331,6 +379,23 @@ test "the whole board and each rock get the full budget" with scenarios {
     expect send("a", "board pond S.G/~##\n") == "ok 1\n"
     expect last_line(send("a", "rocks r pond 4\n")) == "done r 1 rocks 0 2 0"
     expect last_line(send("a", "rocks r pond 3\n")) == "done r 1 rocks 0 0 2"
+  })
+}
+
+test "a rock can be known to matter though its own search is undecided" with scenarios {
+  with_server(() => {
+    expect send("a", "board a #../SG#\n") == "ok 1\n"
+    expect send("a", "rocks r a 4\n").lines() == [
+      "ok",
+      "started r 1",
+      "depth r 1 0",
+      "base r 1 shortest 1 R",
+      "rock r 1 0 0 spare shortest 1 R",
+      "rock r 1 2 1 matters undecided 3",
+      "done r 1 rocks 1 1 0",
+    ]
+
+    expect send("a", "rocks r a\n").lines().has("rock r 1 2 1 matters shortest 4 RULD")
   })
 }
 
@@ -447,6 +512,20 @@ test "a spare rock is needed if it keeps out a rival" with scenarios {
   with_server(() => {
     expect ask("rocks", "S#/.G").last() == "done rocks 0 1 0"
     expect ask("prune", "S#/.G") == ["solution DR", "trial 1 0 needed", "done pruned 0 1 0 S#/.G"]
+  })
+}
+
+test "an undecided trial keeps its rock" with scenarios {
+  with_server(() => {
+    expect send("a", "board a S#/.G\n") == "ok 1\n"
+    expect send("a", "prune p a 9\n").lines() == [
+      "ok",
+      "started p 1",
+      "depth p 1 1",
+      "solution p 1 DR",
+      "trial p 1 1 0 undecided",
+      "done p 1 pruned 0 0 1 S#/.G",
+    ]
   })
 }
 
