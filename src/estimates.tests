@@ -1,5 +1,5 @@
 import ./model { Place, Sketch }
-import ./samples
+import ./samples { pond, thin_pond }
 
 fn estimate_for(drawing: Str, watched: List<Int> = []) -> Size? {
   board = Board.parse(drawing)
@@ -14,21 +14,18 @@ test "an estimate counts moves, and a square that can't reach the goal has none"
   expect estimate_for(".~SG") == 1
 }
 
-// The only way is down, right, up and left, which crosses the cracked square twice.
-const thin = "#S#/G,./#.."
-
 test "an estimate ignores wear that's still to come, except on the watched squares" {
-  expect estimate_for(thin) == 4
-  expect estimate_for(thin, [5, 7, 8]) == 4
-  expect estimate_for(thin, [4]) is none
+  expect estimate_for(thin_pond) == 4
+  expect estimate_for(thin_pond, [5, 7, 8]) == 4
+  expect estimate_for(thin_pond, [4]) is none
 }
 
 test "sharper estimates watch a square that gives way, until the first route holds" {
-  board = Board.parse(thin)
+  board = Board.parse(thin_pond)
   expect estimate(board).sharpened(board)?.watched == [4]
   expect estimate(board, [4]).sharpened(board) is none
 
-  sound = Board.parse("#S#/G../#..")
+  sound = Board.parse(pond)
   expect estimate(sound).sharpened(sound) is none
 }
 

@@ -1,23 +1,13 @@
-import ./jobs { Ending, Job, JobId, Work }
+import ./helpers { SmallBudget, events_of, moves_in, plenty, run_search }
+import ./jobs { Ending }
 import ./model { Sketch }
 import ./protocol
-import ./search { Search, Verdict }
 import ./session { Notice }
-import ./skating
-
-const plenty = 1_000_000
-
-fn moves_in(played: Str) -> List<Direction> { skating.parse_moves(played) else panic("bad moves") }
 
 fn ask(drawing: Str, played: Str, budget: Size = plenty) -> Ending {
-  id = JobId { tag: "h", number: 0 }
-  job = Job { id, board: Board.parse(drawing), question: :hint(moves_in(played)), budget }
-  var work = Work.new(Frozen.of(job))
-  loop {
-    step = work.step()
-    if step.report?.event is some(:done(ending)) { return ending }
-    work = step.rest else panic("no done")
-  }
+  some(:done(ending)) =
+    events_of(drawing, :hint(moves_in(played)), budget).last() else panic("no done")
+  ending
 }
 
 // Every way to play up to six legal moves.
@@ -63,27 +53,16 @@ test "a player who takes the moves back and follows the hints wins as promised" 
   }
 }
 
-fn verdict_after(drawing: Str, played: Str, budget: Size) -> Verdict {
-  position = skating.play(Board.parse(drawing), moves_in(played))
-  var search = Search.new(position, budget), effort = 0
-  loop {
-    match take search.advance(plenty, edit effort) {
-      :paused(next) | :deeper(next) => search = next
-      :ended(finding) => return finding.verdict()
-    }
-  }
-}
-
-type Budget = Int where 1 <= it <= 40
-
 test "a small budget changes a hint only if one position's own search runs out" (
   sketch: Sketch,
-  budget: Budget,
+  budget: SmallBudget,
 ) {
   drawing = each_level(sketch)
   for played in games_on(drawing) {
-    verdicts =
-      List.filled_by(played.size + 1, kept => verdict_after(drawing, played[..kept], budget))
+    verdicts = List.filled_by(played.size + 1, kept => {
+      run_search(skating.play(Board.parse(drawing), moves_in(played[..kept])), budget).0
+    })
+
     count = verdicts.reversed().find_where(verdict => verdict is not :impossible) else played.size
     expect ask(drawing, played, budget) == match verdicts[played.size - count] {
       :undecided(depth) if count == 0 => Ending.verdict(:undecided(depth))

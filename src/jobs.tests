@@ -1,25 +1,22 @@
+import ./helpers { events_until, moves_in, work_on }
 import ./samples { dead_end, trap }
 
 // It has no solution, and the rock at 0 0 is walled in. A separate program counted 617,433 slides
 // to rule out 30 moves, of which the last round takes 210,420, so that round has to pause.
 const maze: Text = "#{trap[1..]}"
 
+fn verdicts_among(events: [Event]) -> List<Verdict> {
+  events.filter_map(event => match event {
+    :base(verdict) | :done(:verdict(verdict)) => verdict
+    :rock(found) => found.verdict
+    else => none
+  })
+}
+
 // The verdicts of a job's first `count` searches.
 fn first_verdicts(question: Question, budget: Size, count: Int) -> List<Verdict> {
-  id = JobId { tag: "j", number: 0 }
-  var work = Work.new(Frozen.of(Job { id, board: Board.parse(maze), question, budget }))
-  var verdicts = List<Verdict>()
-  while verdicts.size < count {
-    step = work.step()
-    if step.report?.event is some(:base(verdict) | :done(:verdict(verdict))) {
-      verdicts.push(verdict)
-    }
-
-    if step.report?.event is some(:rock(found)) { verdicts.push(found.verdict) }
-    work = step.rest else break
-  }
-
-  verdicts
+  work = work_on(maze, question, budget)
+  verdicts_among(events_until(work, events => verdicts_among(events).size == count))
 }
 
 test "a search that's longer than a step goes on until its whole budget is spent" {
@@ -30,9 +27,7 @@ test "a search that's longer than a step goes on until its whole budget is spent
 }
 
 fn count_turns(drawing: Str, question: Question, budget: Size) -> Int {
-  id = JobId { tag: "j", number: 0 }
-  var work = Work.new(Frozen.of(Job { id, board: Board.parse(drawing), question, budget }))
-  var count = 1
+  var work = work_on(drawing, question, budget), count = 1
   loop {
     :more(rest) = work.take_turn().next else return count
     work = rest
@@ -53,14 +48,7 @@ test "a turn is worth 100,000 to 200,000 slides, however they're split into roun
 test "a turn also ends when the work is in the estimates, and no slide is tried" {
   // The start is walled in. Each of the 4,094 rocks takes estimates for 4,096 squares.
   walled_in = "S{"#".repeat(62)}G" + "/{"#".repeat(64)}".repeat(63)
-  job = Job {
-    id: JobId { tag: "j", number: 0 },
-    board: Board.parse(walled_in),
-    question: :rocks,
-    budget: 1,
-  }
-
-  expect 2 <= Work.new(Frozen.of(job)).take_turn().reports.size <= 6
+  expect 2 <= work_on(walled_in, :rocks, 1).take_turn().reports.size <= 6
 }
 
 test "a hint's turn ends after a few positions of a large board" {
@@ -70,14 +58,12 @@ test "a hint's turn ends after a few positions of a large board" {
     row => "{"#".repeat(row)}{if row == 0 { "S." } else { ".." }}".pad_end(64, '#'),
   )
   drawing = stairs.join("/") + "/{"#".repeat(64)}".repeat(47) + "/G{"#".repeat(63)}"
-  played = skating.parse_moves("RD".repeat(15)) else panic("bad moves")
+  played = moves_in("RD".repeat(15))
   expect 6 <= count_turns(drawing, :hint(played), 1) <= 16
 }
 
 test "a prune's turn ends after a few trials of a large board" {
   drawing = "SG{"#".repeat(62)}" + "/{"#".repeat(64)}".repeat(63)
-  id = JobId { tag: "j", number: 0 }
-  job = Job { id, board: Board.parse(drawing), question: :prune, budget: 100 }
-  reports = Work.new(Frozen.of(job)).take_turn().reports
+  reports = work_on(drawing, :prune, 100).take_turn().reports
   expect 1 <= reports.count(report => report.event is :trial(_)) <= 5
 }

@@ -4,8 +4,11 @@ import sim
 import tasks
 import server/scenarios { checkpoint, close, send_sigterm, wait, write_bytes, write_bytes_until }
 import ./crowds { Frost, Weather }
+import ./helpers { SmallBudget }
 import ./model { Place, Sketch }
-import ./samples { dead_end, garden, ladder, trap, worn_out, wrong_turn }
+import ./samples {
+  dead_end, garden, ladder, lake, pond, quarry, thin_pond, trap, worn_out, wrong_turn,
+}
 
 fn with_server(scenario: fn()) {
   scenarios.run(main, settings: ["--listen", "127.0.0.1:8090"], scenario)
@@ -17,10 +20,6 @@ fn send(connection: Str, text: Str) -> Text {
 }
 
 fn receive(connection: Str) -> Text { send(connection, "") }
-
-// Its only solution is DRUL, which crosses the middle square twice.
-const spiral = "#S#/G../#.."
-const lake = "S.G#./....#"
 
 test "a board's revision goes up when it changes" with scenarios {
   with_server(() => {
@@ -41,7 +40,7 @@ test "each connection has its own boards, up to 256" with scenarios {
 
 test "names keep their case, and a tag may be the same as a board's name" with scenarios {
   with_server(() => {
-    expect send("a", "board pond {spiral}\n") == "ok 1\n"
+    expect send("a", "board pond {pond}\n") == "ok 1\n"
     expect send("a", "show Pond\n") == "error unknown_board no board has that name\n"
     expect send("a", "board Pond SG\n") == "ok 1\n"
     expect last_line(send("a", "watch solve pond Pond\n")) == "done pond 1 shortest 1 R"
@@ -63,7 +62,7 @@ test "a mistake in a command changes nothing, and the connection goes on" with s
 
 test "a command with several mistakes gets one error" with scenarios {
   with_server(() => {
-    expect last_line(send("a", "board pond {spiral}\nwatch solve w pond\n"))
+    expect last_line(send("a", "board pond {pond}\nwatch solve w pond\n"))
       == "done w 1 shortest 4 DRUL"
     for (command, code) in [
       ("solve w nowhere", "tag_in_use"),
@@ -97,7 +96,7 @@ test "a line that's too long closes the connection, whether or not it's the firs
 
 test "a later stray line costs only an error" with scenarios {
   with_server(() => {
-    expect last_line(send("a", "board pond {spiral}\nwatch solve w pond\n"))
+    expect last_line(send("a", "board pond {pond}\nwatch solve w pond\n"))
       == "done w 1 shortest 4 DRUL"
     for stray in ["", "slove s pond", "\r", " \t", "SHOW pond", "étang", "GET / HTTP/1.1"] {
       expect send("a", "{stray}\n") == not_a_command
@@ -110,9 +109,9 @@ test "a later stray line costs only an error" with scenarios {
 
 test "a stray line is forgiven even if the first command was refused" with scenarios {
   with_server(() => {
-    expect send("a", "show pond\nhello\nboard pond {spiral}\n")
+    expect send("a", "show pond\nhello\nboard pond {pond}\n")
       == "error unknown_board no board has that name\n{not_a_command}ok 1\n"
-    expect send("b", "show\nhello\nboard pond {spiral}\n").ends_with("\n{not_a_command}ok 1\n")
+    expect send("b", "show\nhello\nboard pond {pond}\n").ends_with("\n{not_a_command}ok 1\n")
   })
 }
 
@@ -181,7 +180,7 @@ test "a shutdown doesn't wait for an idle editor" with scenarios {
 
 test "a search reports its depth and then its verdict" with scenarios {
   with_server(() => {
-    expect send("a", "board pond {spiral}\nboard thin #S#/G,./#..\n") == "ok 1\nok 1\n"
+    expect send("a", "board pond {pond}\nboard thin {thin_pond}\n") == "ok 1\nok 1\n"
     expect send("a", "solve s pond\n") == "ok\nstarted s 1\ndepth s 1 3\ndone s 1 shortest 4 DRUL\n"
     expect send("a", "solve s thin\n").ends_with("\ndone s 1 impossible\n")
     expect send("a", "solve s thin 2\n") == "ok\nstarted s 1\ndepth s 1 3\ndone s 1 undecided 3\n"
@@ -190,7 +189,7 @@ test "a search reports its depth and then its verdict" with scenarios {
 
 test "a search needs a board, and a budget in range" with scenarios {
   with_server(() => {
-    expect send("a", "board pond {spiral}\n") == "ok 1\n"
+    expect send("a", "board pond {pond}\n") == "ok 1\n"
     expect send("a", "solve s lake\n").starts_with("error unknown_board ")
     expect send("a", "solve s pond 1 2\n").starts_with("error bad_arguments ")
     for budget in ["0", "-1", "1000000001", "99999999999999999999", "lots"] {
@@ -201,7 +200,7 @@ test "a search needs a board, and a budget in range" with scenarios {
 
 test "editors who use the same names at once each get their own answers" with scenarios {
   with_server(() => {
-    boards = ["SG", "GS", spiral]
+    boards = ["SG", "GS", pond]
     replies = simulate(only: [], () => tasks.map_index(3, i => {
       send("editor-{i}", "board pond {boards[i]}\nsolve s pond\nsolve t pond\n")
     }))
@@ -215,7 +214,7 @@ test "editors who use the same names at once each get their own answers" with sc
 
 test "an edit changes the board that later searches see" with scenarios {
   with_server(() => {
-    expect send("a", "board pond {spiral}\nedit pond 1 2 #\n") == "ok 1\nok 2\n"
+    expect send("a", "board pond {pond}\nedit pond 1 2 #\n") == "ok 1\nok 2\n"
     expect send("a", "show pond\n") == "ok 2 #S#/G../##.\n"
     expect send("a", "solve s pond\n") == "ok\nstarted s 2\ndepth s 2 1\ndone s 2 shortest 2 DL\n"
     expect send("a", "drop pond\n") == "ok\n"
@@ -225,7 +224,7 @@ test "an edit changes the board that later searches see" with scenarios {
 
 test "an edit that's refused, or changes nothing, keeps the revision" with scenarios {
   with_server(() => {
-    expect send("a", "board pond {spiral}\n") == "ok 1\n"
+    expect send("a", "board pond {pond}\n") == "ok 1\n"
     expect send("a", "edit pond 1 0 #\n").starts_with("error not_one_start ")
     expect send("a", "edit pond 3 0 #\n").starts_with("error off_board ")
     expect send("a", "edit pond x 0 #\n").starts_with("error off_board ")
@@ -239,7 +238,7 @@ fn last_line(text: Str) -> Text { text.lines().last() else "" }
 
 test "following the hints solves the level" with scenarios {
   with_server(() => {
-    expect send("a", "board pond {spiral}\n") == "ok 1\n"
+    expect send("a", "board pond {pond}\n") == "ok 1\n"
     expect last_line(send("a", "hint h pond -\n")) == "done h 1 hint D 4"
     expect last_line(send("a", "hint h pond D\n")) == "done h 1 hint R 3"
     expect last_line(send("a", "hint h pond DR\n")) == "done h 1 hint U 2"
@@ -250,7 +249,7 @@ test "following the hints solves the level" with scenarios {
 
 test "a hint knows about the ice that the player has broken" with scenarios {
   with_server(() => {
-    expect send("a", "board pond {spiral}\n") == "ok 1\n"
+    expect send("a", "board pond {pond}\n") == "ok 1\n"
     expect last_line(send("a", "hint h pond DU\n")) == "done h 1 back 1 hint R 3"
     expect last_line(send("a", "hint h pond DUD\n")) == "done h 1 illegal 3 water"
     expect last_line(send("a", "hint h pond L\n")) == "done h 1 illegal 1 blocked"
@@ -262,7 +261,7 @@ test "a hint knows about the ice that the player has broken" with scenarios {
 
 test "a stuck player is told how many moves to take back, in one search" with scenarios {
   with_server(() => {
-    commands = "board pond {spiral}\nhint h pond DU\n"
+    commands = "board pond {pond}\nhint h pond DU\n"
     expected = "ok 1\nok\nstarted h 1\ndone h 1 back 1 hint R 3\n"
     expect send("a", commands) == expected
     expect pipe_in(commands) == expected
@@ -271,10 +270,10 @@ test "a stuck player is told how many moves to take back, in one search" with sc
 
 test "taking moves back restores the ice, and leaves the editor's board alone" with scenarios {
   with_server(() => {
-    expect send("a", "board pond {spiral}\n") == "ok 1\n"
+    expect send("a", "board pond {pond}\n") == "ok 1\n"
     expect last_line(send("a", "hint h pond DRUDL\n")) == "done h 1 back 1 hint U 2"
     expect last_line(send("a", "hint h pond DRUDLU\n")) == "done h 1 back 2 hint U 2"
-    expect send("a", "show pond\n") == "ok 1 {spiral}\n"
+    expect send("a", "show pond\n") == "ok 1 {pond}\n"
   })
 }
 
@@ -295,16 +294,16 @@ test "a player may leave the goal and still win" with scenarios {
 test "a hint goes back to the latest position that can be won" with scenarios {
   with_server(() => {
     expect hint_after("SG../..../..#.", "RDU") == "back 3 hint D 3"
-    expect hint_after("S.G#./....#", "RLDR") == "back 3 solved"
-    expect hint_after("S.G#./....#", "RDLR") == "back 1 hint U 2"
+    expect hint_after(lake, "RLDR") == "back 3 solved"
+    expect hint_after(lake, "RDLR") == "back 1 hint U 2"
   })
 }
 
 test "a player who's known to be stuck is told so, even if the budget runs out" with scenarios {
   with_server(() => {
-    expect hint_after(spiral, "DU", "1") == "stuck 1 undecided 2"
-    expect hint_after(spiral, "DRUDLU", "1") == "stuck 2 undecided 1"
-    expect hint_after(spiral, "D", "1") == "undecided 2"
+    expect hint_after(pond, "DU", "1") == "stuck 1 undecided 2"
+    expect hint_after(pond, "DRUDLU", "1") == "stuck 2 undecided 1"
+    expect hint_after(pond, "D", "1") == "undecided 2"
   })
 }
 
@@ -337,7 +336,7 @@ test "a hint doesn't call a level broken until it has ruled out the start" with 
 
 test "after an edit, a watched hint works out afresh how far to go back" with scenarios {
   with_server(() => {
-    expect last_line(send("a", "board pond {spiral}\nwatch hint w pond DU\n"))
+    expect last_line(send("a", "board pond {pond}\nwatch hint w pond DU\n"))
       == "done w 1 back 1 hint R 3"
     expect last_line(send("a", "edit pond 0 2 .\n")) == "done w 2 back 1 hint L 2"
     expect last_line(send("a", "board pond .S#/G../#..\n")) == "done w 3 hint L 2"
@@ -346,7 +345,7 @@ test "after an edit, a watched hint works out afresh how far to go back" with sc
 
 test "a watched hint keeps its moves and its budget, however it last ended" with scenarios {
   with_server(() => {
-    expect last_line(send("a", "board pond {spiral}\nwatch hint w pond DU 1\n"))
+    expect last_line(send("a", "board pond {pond}\nwatch hint w pond DU 1\n"))
       == "done w 1 stuck 1 undecided 2"
     expect last_line(send("a", "edit pond 1 1 ,\n")) == "done w 2 illegal 2 water"
     expect last_line(send("a", "edit pond 1 1 #\n")) == "done w 3 illegal 1 blocked"
@@ -462,9 +461,7 @@ test "one budget covers a list, which ends as solve does if it's empty" with sce
   })
 }
 
-type Budget = Int where 1 <= it <= 60
-
-test "a list begins as solve does, on the same budget" (sketch: Sketch, budget: Budget)
+test "a list begins as solve does, on the same budget" (sketch: Sketch, budget: SmallBudget)
     with scenarios {
   with_server(() => {
     board = "board a {each(sketch.drawing(), "#,G./.S,./.#,.")}\n"
@@ -554,7 +551,7 @@ test "clearing one rock can free another, and that depends on the ice" with scen
 
 test "a prune only suggests, and its watch runs again once that's accepted" with scenarios {
   with_server(() => {
-    expect findings(send("a", "board lake S.G#./....#\nwatch prune w lake\n"), "w 1") == [
+    expect findings(send("a", "board lake {lake}\nwatch prune w lake\n"), "w 1") == [
       "solution R",
       "trial 3 0 needed",
       "trial 4 1 cleared",
@@ -562,7 +559,7 @@ test "a prune only suggests, and its watch runs again once that's accepted" with
       "done pruned 1 1 0 S.G#./.....",
     ]
 
-    expect send("a", "show lake\n") == "ok 1 S.G#./....#\n"
+    expect send("a", "show lake\n") == "ok 1 {lake}\n"
     accepted = send("a", "board lake S.G#./.....\n")
     expect accepted.starts_with("ok 2\n")
     expect findings(accepted, "w 2")
@@ -596,7 +593,7 @@ test "a watch checks the level again after each edit, until it's canceled" with 
 test "a connection may have 256 searches, and a watch at rest keeps its place" with scenarios {
   with_server(() => {
     watches = List.filled_by(256, i => "watch solve w{i} pond\n").join("")
-    reply = send("a", "board pond {spiral}\n{watches}")
+    reply = send("a", "board pond {pond}\n{watches}")
     expect reply.lines().count(line => line == "ok") == 256
     expect send("a", "solve s pond\n")
       == "error too_many_searches a connection has at most 256 searches\n"
@@ -612,7 +609,7 @@ test "a connection may have 256 searches, and a watch at rest keeps its place" w
 test "a search that an edit restarts keeps its budget" with scenarios {
   with_server(() => {
     // Both boards take ten slides to solve.
-    expect send("a", "board pond {spiral}\n") == "ok 1\n"
+    expect send("a", "board pond {pond}\n") == "ok 1\n"
     expect last_line(send("a", "watch solve w pond 9\n")) == "done w 1 undecided 3"
     expect last_line(send("a", "edit pond 2 2 ,\n")) == "done w 2 undecided 3"
     expect send("a", "cancel w\n") == "ok\n"
@@ -623,8 +620,7 @@ test "a search that an edit restarts keeps its budget" with scenarios {
 
 test "after an edit, a hint's moves are played again on the new board" with scenarios {
   with_server(() => {
-    expect last_line(send("a", "board pond {spiral}\nwatch hint h pond DR\n"))
-      == "done h 1 hint U 2"
+    expect last_line(send("a", "board pond {pond}\nwatch hint h pond DR\n")) == "done h 1 hint U 2"
     expect send("a", "edit pond 2 2 ~\n") == "ok 2\nstarted h 2\ndone h 2 illegal 2 water\n"
   })
 }
@@ -683,9 +679,8 @@ test "as a level is edited, its watches say just what the model does" (
   })
 }
 
-// Work takes no time in a scene, so a search may end between any two commands. But testing these
-// 300 rocks takes several batches of reports, and the server reads a command after each batch.
-const quarry = "S........G" + "/##########".repeat(30)
+// Work takes no time in a scene, so a search may end between any two commands. But testing the
+// quarry's rocks takes several batches of reports, and the server reads a command after each batch.
 
 // Sends commands, and returns the lines that arrive until one starts with `last`.
 fn send_until(connection: Str, text: Str, last: Str) -> List<Text> {
@@ -748,7 +743,7 @@ test "a prune holds up no other search, and canceling it leaves the board as it 
 
 test "however an edit races with a verdict, the last word is about the new board" with scenarios {
   with_server(() => {
-    commands = "board pond {spiral}\nwatch solve s pond\nedit pond 1 2 #\n"
+    commands = "board pond {pond}\nwatch solve s pond\nedit pond 1 2 #\n"
     lines = simulate(only: [], () => send_until("a", commands, "done s 2"))
     expect lines.count(line => line.starts_with("done s 1 ")) == 1
     expect lines.last_items(3) == ["started s 2", "depth s 2 1", "done s 2 shortest 2 DL"]
@@ -862,7 +857,7 @@ fn pipe_in(text: Str) -> Text { read_to_end(send_and_finish(text)) }
 test "an editor that has finished sending gets its verdict, and then the close" with scenarios {
   with_server(() => {
     cut_short = each("", "solve t pond")
-    reply = simulate(only: [], () => pipe_in("board pond {spiral}\nsolve s pond\n{cut_short}"))
+    reply = simulate(only: [], () => pipe_in("board pond {pond}\nsolve s pond\n{cut_short}"))
     expect reply == "ok 1\nok\nstarted s 1\ndepth s 1 3\ndone s 1 shortest 4 DRUL\n"
   })
 }
@@ -883,7 +878,7 @@ test "with nothing running, it gets its replies and the server closes at once" w
 
 test "a running watch finishes its run on the last revision" with scenarios {
   with_server(() => {
-    commands = "board pond {spiral}\nwatch solve w pond\nedit pond 1 2 #\n"
+    commands = "board pond {pond}\nwatch solve w pond\nedit pond 1 2 #\n"
     reply = simulate(only: [], () => pipe_in(commands))
     endings = reply.lines().filter(line => line.starts_with("done w 1 "))
     expect endings == ["done w 1 outdated"] or endings == ["done w 1 shortest 4 DRUL"]
@@ -906,7 +901,7 @@ test "a script's 256 prunes are all answered" with scenarios {
 test "a watch at rest sends nothing, and a last line with no end is ignored" with scenarios {
   with_server(() => {
     connection = net.connect("127.0.0.1", 8090)
-    connection.add("board pond {spiral}\nwatch solve w pond\n")
+    connection.add("board pond {pond}\nwatch solve w pond\n")
     expect last_line(read_so_far(connection)) == "done w 1 shortest 4 DRUL"
 
     connection.add("solve s pond 10")
@@ -925,7 +920,7 @@ test "closing the sending side changes no line of a long test of rocks" with sce
 test "editors that finish sending at once each get what the model says" (sketch: Sketch)
     with scenarios {
   with_server(() => {
-    drawings = [sketch.drawing(), spiral]
+    drawings = [sketch.drawing(), pond]
     lists = "solutions l b\nprune p b\n"
     replies = tasks.map(drawings, drawing => {
       pipe_in("board b {drawing}\nsolve s b\nwatch hint h b -\nslove\nrocks r b\n{lists}")
@@ -1002,7 +997,7 @@ test "a hint that's taking moves back holds up nobody, and can be canceled or ou
     connection.add("board b {dead_end}\nhint h b L\n")
     expect read_so_far(connection) == "ok 1\nok\nstarted h 1\n"
 
-    connection.add("board pond {spiral}\nhint q pond DU\n")
+    connection.add("board pond {pond}\nhint q pond DU\n")
     expect last_line(read_so_far(connection)) == "done q 1 back 1 hint R 3"
 
     (command, reply) = each(
@@ -1042,7 +1037,7 @@ test "a search that runs out of memory ends with one failed, and the others go o
   sim.allow_panics(1)
   scenarios.run(cramped_main, () => {
     since = checkpoint()
-    expect send("a", "board rink {rink}\nboard pond {spiral}\n") == "ok 1\nok 1\n"
+    expect send("a", "board rink {rink}\nboard pond {pond}\n") == "ok 1\nok 1\n"
     lines = simulate(only: [], () => send("a", "solve s rink\nsolve t pond\n")).lines()
     expect lines.filter(line => line.contains(" s 1")) == ["started s 1", "done s 1 failed"]
     expect lines.has("done t 1 shortest 4 DRUL")

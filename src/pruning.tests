@@ -1,32 +1,22 @@
-import ./jobs { Event, Job, JobId, Question, Work }
+import ./helpers { events_of }
+import ./jobs { Event }
 import ./model { Sketch }
 import ./samples
 import ./solutions
-
-fn events_of(question: Question, drawing: Str, budget: Size) -> List<Event> {
-  id = JobId { tag: "p", number: 0 }
-  var work = Work.new(Frozen.of(Job { id, board: Board.parse(drawing), question, budget }))
-  var events = List<Event>()
-  loop {
-    step = work.step()
-    if step.report is some(report) { events.push(report.event) }
-    work = step.rest else return events
-  }
-}
 
 fn trials_among(events: [Event]) -> List<Trial> {
   events.filter_map(event => if event is :trial(trial) { trial } else { none })
 }
 
 fn outcomes_of(drawing: Str, budget: Size) -> List<Outcome> {
-  trials_among(events_of(:prune, drawing, budget)).map(trial => trial.outcome)
+  trials_among(events_of(drawing, :prune, budget)).map(trial => trial.outcome)
 }
 
 test "a rock is needed as soon as its trial finds a rival, and undecided until then" {
   // The list takes 8 slides. Without the rock, the 10th finds RD, and the list would take 12.
   expect outcomes_of("S#/.G", each(8, 9)) == [:undecided]
   expect outcomes_of("S#/.G", 10) == [:needed]
-  expect events_of(:prune, "S#/.G", 9).last()
+  expect events_of("S#/.G", :prune, 9).last()
     == :done(:pruned(Pruned { board: Board.parse("S#/.G"), undecided: 1 }))
 }
 
@@ -36,15 +26,16 @@ test "each trial has the full budget, and a later pass tries an undecided rock a
 
 test "a rock that a listed solution needs is needed whatever the budget" {
   // Without the first rock, R drowns the skater, and the way round takes more than 4 slides.
-  expect events_of(:solve, "S.G.~/...#~", 4).last() is some(:done(:verdict(:undecided(_))))
+  expect events_of("S.G.~/...#~", :solve, 4).last() is some(:done(:verdict(:undecided(_))))
   expect outcomes_of("S.G#~/...#~", 4).first() == :needed
 }
 
-// What the ticket says of a trial, given the lines of `solutions` on the board without the rock.
+// A rock is needed if a listed solution fails without it. Otherwise its trial has to agree with
+// what `solutions` finds on the board without it, on the same budget.
 fn expected_outcome(listed: [Text], without: Str, budget: Size) -> Outcome {
   game = model.start(without)
   if not listed.all(moves => game.after(moves) is some(last) and last.is_won()) { return :needed }
-  for event in events_of(:solutions, without, budget) {
+  for event in events_of(without, :solutions, budget) {
     match event {
       :solution(moves) if not listed.has(skating.moves_text(moves)) => return :needed
       :done(:listed(list)) if list.extent is :all => return :cleared
@@ -57,7 +48,7 @@ fn expected_outcome(listed: [Text], without: Str, budget: Size) -> Outcome {
 }
 
 fn expect_an_honest_prune(drawing: Str, budget: Size) {
-  (listing, events) = (events_of(:solutions, drawing, budget), events_of(:prune, drawing, budget))
+  (listing, events) = (events_of(drawing, :solutions, budget), events_of(drawing, :prune, budget))
   if not (listing.last() is some(:done(:listed(list))) and list.extent is :all) {
     expect events == listing
     return
@@ -94,7 +85,7 @@ test "with little more budget than its list takes, a prune still agrees with the
 ) {
   drawing = sketch.drawing()
   var budget = 1
-  while events_of(:solutions, drawing, budget).last() is some(:done(ending))
+  while events_of(drawing, :solutions, budget).last() is some(:done(ending))
       and ending is :verdict(:undecided(_))
         | :listed(solutions.Summary { extent: :undecided, .. }) {
     budget += 1
@@ -112,14 +103,14 @@ test "a prune agrees with the model on each small budget" {
 test "a list of 32 is pruned, and a rock that keeps out a 33rd is needed" {
   // The rock at 0 2 closes the first rung's second way, whose solutions come after the other 32.
   var pruned = model.redrawn(samples.ladder(6), 0, 2, "#")
-  listing = events_of(:solutions, pruned, 1_000_000)
+  listing = events_of(pruned, :solutions)
   expect listing.last() == :done(:listed(solutions.Summary { length: 24, count: 32, extent: :all }))
 
-  trials = trials_among(events_of(:prune, pruned, 1_000_000))
+  trials = trials_among(events_of(pruned, :prune))
   expect trials.first_where(trial => (trial.column, trial.row) == (0, 2))?.outcome == :needed
   expect trials.any(trial => trial.outcome is :cleared)
   for trial in trials.filter(trial => trial.outcome is :cleared) {
     pruned = model.redrawn(pruned, trial.column, trial.row, ".")
-    expect events_of(:solutions, pruned, 1_000_000).last_items(33) == listing.last_items(33)
+    expect events_of(pruned, :solutions).last_items(33) == listing.last_items(33)
   }
 }

@@ -1,4 +1,4 @@
-import ./jobs { Job, JobId, Work }
+import ./helpers { SmallBudget, events_of, plenty, run_search }
 import ./model { Sketch }
 
 test "a search that's undecided shows that a rock matters only if it looked deep enough" {
@@ -12,20 +12,14 @@ test "a search that's undecided shows that a rock matters only if it looked deep
 }
 
 fn test_each_rock(drawing: Str, budget: Size) -> List<RockTest> {
-  id = JobId { tag: "r", number: 0 }
-  var work = Work.new(Frozen.of(Job { id, board: Board.parse(drawing), question: :rocks, budget }))
-  var tests = List<RockTest>()
-  loop {
-    step = work.step()
-    if step.report?.event is some(:rock(found)) { tests.push(found) }
-    work = step.rest else return tests
-  }
+  events = events_of(drawing, :rocks, budget)
+  events.filter_map(event => if event is :rock(found) { found } else { none })
 }
 
 test "each rock's effect agrees with the model" (sketch: Sketch, small_budget: u8) {
   drawing = sketch.drawing()
   fewest = model.start(drawing).fewest_moves()
-  tests = test_each_rock(drawing, 1_000_000)
+  tests = test_each_rock(drawing, plenty)
   hurried = test_each_rock(drawing, small_budget)
   expect Set.of(tests.map(found => (found.column, found.row))).size == drawing.count("#")
   expect tests.size == drawing.count("#") and hurried.size == tests.size
@@ -39,24 +33,13 @@ test "each rock's effect agrees with the model" (sketch: Sketch, small_budget: u
   }
 }
 
-fn solve(board: Board, budget: Size) -> Verdict {
-  var current = search.Search.new(board, budget), effort = 0
-  loop {
-    match take current.advance(budget, edit effort) {
-      :paused(next) | :deeper(next) => current = next
-      :ended(finding) => return finding.verdict()
-    }
-  }
-}
-
-type Budget = Int where 1 <= it <= 40
-
 test "a rock's verdict is what the budget buys on a board drawn without it" (
   sketch: Sketch,
-  budget: Budget,
+  budget: SmallBudget,
 ) {
   board = Board.parse(sketch.drawing())
   for found in test_each_rock(sketch.drawing(), budget) {
-    expect found.verdict == solve(board.with_symbol(found.column, found.row, :tile(:ice)), budget)
+    without = board.with_symbol(found.column, found.row, :tile(:ice))
+    expect found.verdict == run_search(without, budget, max_slides: budget).0
   }
 }

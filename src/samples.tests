@@ -1,5 +1,17 @@
 // Boards that several files' tests use.
 
+// README.md's pond. Its only solution is DRUL, which crosses the middle square twice.
+pub const pond = "#S#/G../#.."
+
+// The pond with that square cracked, which makes it impossible.
+pub const thin_pond = "#S#/G,./#.."
+
+// README.md's lake. R solves it, and only the first of its two rocks matters.
+pub const lake = "S.G#./....#"
+
+// R solves it. Testing its 300 rocks takes several turns, and gives 303 reports.
+pub const quarry = "S........G" + "/##########".repeat(30)
+
 // It has countless routes, each of which crosses the cracked row and then has to slide along it.
 // They cross at more squares than a search can watch, so it spends its whole budget, even if that's
 // 30 million slides.

@@ -1,30 +1,14 @@
+import ./helpers { plenty, run_search }
 import ./model { Sketch }
-import ./samples { worn_out }
-
-const plenty = 1_000_000
-
-// Returns the verdict, and the depths that were reached on the way.
-fn run(board: Board, budget: Size, max_slides: Size) -> (Verdict, List<Int>) {
-  var search = Search.new(board, budget), depths = List<Int>(), effort = 0
-  loop {
-    match take search.advance(max_slides, edit effort) {
-      :paused(next) => search = next
-      :deeper(next) => {
-        depths.push(next.depth())
-        search = next
-      }
-      :ended(finding) => return (finding.verdict(), depths)
-    }
-  }
-}
+import ./samples { pond, thin_pond, worn_out }
 
 fn verdict_of(drawing: Str, budget: Size = plenty) -> Verdict {
-  run(Board.parse(drawing), budget, plenty).0
+  run_search(Board.parse(drawing), budget).0
 }
 
 test "it finds a shortest solution" {
   expect verdict_of("S.G") == :shortest([:right])
-  expect verdict_of("#S#/G../#..") == :shortest([:down, :right, :up, :left])
+  expect verdict_of(pond) == :shortest([:down, :right, :up, :left])
 }
 
 test "of several shortest solutions, it finds the first in the order U, D, L, R" {
@@ -42,45 +26,45 @@ test "of several shortest solutions, it finds the first in the order U, D, L, R"
 test "a level is impossible if the skater can't stop on the goal, or the ice gives out first" {
   expect verdict_of("SG.") == :impossible
   expect verdict_of("S~G") == :impossible
-  expect verdict_of("#S#/G,./#..") == :impossible
+  expect verdict_of(thin_pond) == :impossible
 }
 
 test "a skater who's on the goal needs no moves, and no budget" {
-  expect run(skating.play(Board.parse("SG"), [:right]), 0, 1).0 == :shortest([])
+  expect run_search(skating.play(Board.parse("SG"), [:right]), 0, 1).0 == :shortest([])
 }
 
 test "a search that runs out of budget is undecided, and says how deep it looked" {
-  expect verdict_of("#S#/G../#..", 1) == :undecided(3)
-  expect verdict_of("#S#/G,./#..", 1) == :undecided(3)
+  expect verdict_of(pond, 1) == :undecided(3)
+  expect verdict_of(thin_pond, 1) == :undecided(3)
 }
 
 test "a budget buys exactly that many slides, counting the illegal ones" {
   // It tries U and D, then U, D, L and R, then U, and then U, D and L.
-  expect verdict_of("#S#/G../#..", 9) == :undecided(3)
-  expect verdict_of("#S#/G../#..", 10) == :shortest([:down, :right, :up, :left])
+  expect verdict_of(pond, 9) == :undecided(3)
+  expect verdict_of(pond, 10) == :shortest([:down, :right, :up, :left])
 }
 
 test "all of a search's rounds share one budget" {
   // Ruling out four moves takes 16 slides, and then finding five takes 11.
   board = Board.parse("#,G./.S,./.#,.")
   max_slides = each(1, 5, 16, plenty)
-  expect run(board, 15, max_slides) == (:undecided(3), [3])
-  expect run(board, each(16, 26), max_slides) == (:undecided(4), [3, 4])
-  expect run(board, 27, max_slides) == (:shortest([:up, :right, :down, :left, :up]), [3, 4])
+  expect run_search(board, 15, max_slides) == (:undecided(3), [3])
+  expect run_search(board, each(16, 26), max_slides) == (:undecided(4), [3, 4])
+  expect run_search(board, 27, max_slides) == (:shortest([:up, :right, :down, :left, :up]), [3, 4])
 }
 
 test "pauses change neither the verdict nor what the budget buys" (sketch: Sketch, budget: u8) {
   board = Board.parse(each(sketch.drawing(), "S...#./.#..../....#./#.#.../##G,.#/###..#"))
-  expect run(board, budget, each(1, 2, 7)) == run(board, budget, plenty)
+  expect run_search(board, budget, each(1, 2, 7)) == run_search(board, budget, plenty)
 }
 
 test "a search sharpens its bounds after the same slides however it pauses, and not before" {
   // The board has 400 squares, and is seen to be impossible once a square is watched.
   board = Board.parse(worn_out)
   max_slides = each(7, 1600, plenty)
-  expect run(board, 1600, max_slides).0 is :undecided(_)
-  expect run(board, 1601, max_slides).0 == :impossible
-  expect run(board, plenty, max_slides) == run(board, plenty, plenty)
+  expect run_search(board, 1600, max_slides).0 is :undecided(_)
+  expect run_search(board, 1601, max_slides).0 == :impossible
+  expect run_search(board, plenty, max_slides) == run_search(board, plenty, plenty)
 }
 
 fn expect_to_match_the_model(drawing: Str, budget: Size) {

@@ -1,8 +1,7 @@
+import ./helpers { moves_in }
 import ./model { Sketch }
 
-fn after(drawing: Str, moves: Str) -> Text {
-  play(Board.parse(drawing), parse_moves(moves) else panic("bad moves")).drawing()
-}
+fn after(drawing: Str, moves: Str) -> Text { play(Board.parse(drawing), moves_in(moves)).drawing() }
 
 test "the skater slides until a rock or the edge blocks them, and cracks the ice behind" {
   expect after("S..#G", "R") == ",,S#G"

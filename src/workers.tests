@@ -1,17 +1,13 @@
-import ./board { Board }
 import ./crowds { Frost, Weather }
+import ./helpers { job_on }
 import ./jobs { Question }
 import ./model { Sketch }
 import ./rota { Cores, Rota }
+import ./samples { pond, quarry }
 
 with Desk = Trays.new(), Cores = Rota.new(cores.count())
 
-// Testing its rocks takes several turns, and gives 303 reports.
-const quarry = "S........G" + "/##########".repeat(30)
-
-fn job_on(drawing: Str, question: Question, number: Int) -> Job {
-  Job { id: JobId { tag: "j{number}", number }, board: Board.parse(drawing), question, budget: 100 }
-}
+const budget = 100
 
 fn with_workers(test_body: fn()) { tasks.cancel_when(test_body, () => run_jobs(job_limits)) }
 
@@ -33,7 +29,7 @@ fn finished(reports: [Report]) -> List<Int> {
 
 test "jobs wait while 64 reports are unread, however long that is, and lose none" {
   with_workers(() => {
-    start([job_on(quarry, :rocks, 0), job_on(quarry, :rocks, 1)])
+    start([job_on(quarry, :rocks, budget), job_on(quarry, :rocks, budget, number: 1)])
     _ = tasks.sleep(24h)
     first = Desk.take_reports()
     expect first.size == 64
@@ -45,8 +41,8 @@ test "jobs wait while 64 reports are unread, however long that is, and lose none
 
 test "a job that's no longer wanted stops, and the others go on" {
   with_workers(() => {
-    kept = job_on(quarry, :rocks, 1)
-    start([job_on(quarry, :rocks, 0), kept])
+    kept = job_on(quarry, :rocks, budget, number: 1)
+    start([job_on(quarry, :rocks, budget), kept])
     _ = tasks.sleep(1s)
     Desk.assign([], [kept.id])
     _ = tasks.sleep(1s)
@@ -58,7 +54,7 @@ test "a job that's no longer wanted stops, and the others go on" {
 }
 
 test "a job that's canceled while it waits never starts" {
-  start([job_on("SG", :solve, 0)])
+  start([job_on("SG", :solve, budget)])
   Desk.assign([], [])
   expect Desk.next_job() is none
 }
@@ -66,7 +62,7 @@ test "a job that's canceled while it waits never starts" {
 test "while later turns get no core, a job that needs them waits and a short one doesn't" {
   with Cores, Weather = Frost.new() {
     with_workers(() => {
-      start([job_on(quarry, :rocks, 0), job_on("#S#/G../#..", :hint([:down]), 1)])
+      start([job_on(quarry, :rocks, budget), job_on(pond, :hint([:down]), budget, number: 1)])
       expect finished(collect()) == [1]
       Weather.thaw()
       expect finished(collect()) == [0]
@@ -80,7 +76,7 @@ test "a long job doesn't wait while any core is free" {
     () => tasks.cancel_when(
       () => {
         _ = tasks.sleep(1s)
-        start([job_on(quarry, :rocks, 0)])
+        start([job_on(quarry, :rocks, budget)])
         expect finished(collect()) == [0]
       },
       () => {
@@ -99,7 +95,7 @@ test "a job on a small board takes one turn, however many rocks or rounds it has
 ) {
   with Cores, Weather = Frost.new() {
     with_workers(() => {
-      start([job_on(sketch.drawing(), question, 0)])
+      start([job_on(sketch.drawing(), question, budget)])
       expect finished(collect()) == [0]
     })
   }
@@ -121,7 +117,7 @@ test "a job of a few turns passes the long ones, however many its own editor and
         _ = tasks.sleep(50ms)
 
         // It takes up to seven turns, and a core comes free at least every 3 ms.
-        job = job_on(quarry[..10 + 11 * each(rows, 30)], :rocks, 0)
+        job = job_on(quarry[..10 + 11 * each(rows, 30)], :rocks, budget)
         started = Clock.monotonic()
         start([job])
         while finished(Desk.take_reports()).is_empty() {
