@@ -9,6 +9,7 @@ import ./model { Place, Sketch }
 import ./samples {
   dead_end, garden, ladder, lake, pond, quarry, thin_pond, trap, worn_out, wrong_turn,
 }
+import ./workers
 
 fn with_server(scenario: fn()) {
   scenarios.run(main, settings: ["--listen", "127.0.0.1:8090"], scenario)
@@ -277,38 +278,35 @@ test "taking moves back restores the ice, and leaves the editor's board alone" w
   })
 }
 
-// How a hint ends on a new connection.
-fn hint_after(drawing: Str, moves: Str, budget: Str = "") -> Text {
-  last_line(pipe_in("board a {drawing}\nhint h a {moves} {budget}\n")).trim_prefix("done h 1 ")
-}
-
 test "a player may leave the goal and still win" with scenarios {
   with_server(() => {
-    expect hint_after(lake, "R") == "solved"
-    expect hint_after(lake, "RD") == "hint U 1"
-    expect hint_after(lake, "RDU") == "solved"
-    expect hint_after(lake, "RL") == "back 1 solved"
+    expect ask("hint", lake, "R") == ["done solved"]
+    expect ask("hint", lake, "RD") == ["done hint U 1"]
+    expect ask("hint", lake, "RDU") == ["done solved"]
+    expect ask("hint", lake, "RL") == ["done back 1 solved"]
   })
 }
 
 test "a hint goes back to the latest position that can be won" with scenarios {
   with_server(() => {
-    expect hint_after("SG../..../..#.", "RDU") == "back 3 hint D 3"
-    expect hint_after(lake, "RLDR") == "back 3 solved"
-    expect hint_after(lake, "RDLR") == "back 1 hint U 2"
+    expect ask("hint", "SG../..../..#.", "RDU") == ["done back 3 hint D 3"]
+    expect ask("hint", lake, "RLDR") == ["done back 3 solved"]
+    expect ask("hint", lake, "RDLR") == ["done back 1 hint U 2"]
   })
 }
 
 test "a player who's known to be stuck is told so, even if the budget runs out" with scenarios {
   with_server(() => {
-    expect hint_after(pond, "DU", "1") == "stuck 1 undecided 2"
-    expect hint_after(pond, "DRUDLU", "1") == "stuck 2 undecided 1"
-    expect hint_after(pond, "D", "1") == "undecided 2"
+    expect ask("hint", pond, "DU 1") == ["done stuck 1 undecided 2"]
+    expect ask("hint", pond, "DRUDLU 1") == ["done stuck 2 undecided 1"]
+    expect ask("hint", pond, "D 1") == ["done undecided 2"]
   })
 }
 
 test "a hint says impossible if taking back every move wouldn't help" with scenarios {
-  with_server(() => { expect hint_after("S.G.", each("RL", "-")) == "impossible" })
+  with_server(() => {
+    expect ask("hint", "S.G.", each("RL", "-")) == ["done impossible"]
+  })
 }
 
 test "each position gets the full budget, and only the player's own sends depths" with scenarios {
@@ -329,8 +327,8 @@ test "each position gets the full budget, and only the player's own sends depths
 test "a hint doesn't call a level broken until it has ruled out the start" with scenarios {
   with_server(() => {
     // After D, it takes no slide to see that the skater is stuck.
-    expect hint_after("#S#/G,./#,.", "D", "1") == "stuck 1 undecided 3"
-    expect hint_after("#S#/G,./#,.", "D") == "impossible"
+    expect ask("hint", "#S#/G,./#,.", "D 1") == ["done stuck 1 undecided 3"]
+    expect ask("hint", "#S#/G,./#,.", "D") == ["done impossible"]
   })
 }
 
@@ -416,9 +414,11 @@ fn findings(reply: Str, about: Str = "s 1") -> List<Text> {
   lines.map(line => line.replace(" {about} ", " "))
 }
 
-// What a search finds on a new connection.
-fn ask(command: Str, drawing: Str, budget: Str = "") -> List<Text> {
-  findings(pipe_in("board a {drawing}\n{command} s a {budget}\n"))
+// What a search finds on a new connection. `rest` is the command's moves or budget.
+fn ask(command: Str, drawing: Str, rest: Str = "") -> List<Text> {
+  reply = pipe_in("board a {drawing}\n{command} s a {rest}\n")
+  expect last_line(reply).starts_with("done s 1 ")
+  findings(reply)
 }
 
 test "a level that's impossible only because the ice wears is called so" with scenarios {
@@ -427,7 +427,7 @@ test "a level that's impossible only because the ice wears is called so" with sc
       expect ask(command, worn_out) == ["done impossible"]
     }
 
-    expect hint_after(worn_out, "-") == "impossible"
+    expect ask("hint", worn_out, "-") == ["done impossible"]
   })
 }
 
@@ -446,9 +446,9 @@ test "each rock of such a level is settled too" with scenarios {
 
 test "a player who's stuck only because the ice wears is told how far to go back" with scenarios {
   with_server(() => {
-    expect hint_after(wrong_turn, "LRDRL") == "back 2 hint L 8"
-    expect hint_after(wrong_turn, "LRDR") == "back 1 hint L 8"
-    expect hint_after(wrong_turn, "LRD") == "hint L 8"
+    expect ask("hint", wrong_turn, "LRDRL") == ["done back 2 hint L 8"]
+    expect ask("hint", wrong_turn, "LRDR") == ["done back 1 hint L 8"]
+    expect ask("hint", wrong_turn, "LRD") == ["done hint L 8"]
   })
 }
 
@@ -799,10 +799,13 @@ test "a quick test of rocks doesn't wait for a long search" with scenarios {
   })
 }
 
+// With such long tags, these eight searches send more than a connection holds unread.
+const flood: Text =
+  "board pit {quarry}\n" + List.filled_by(8, i => "rocks {"r".repeat(60)}{i} pit\n").join("")
+
 test "an editor who stops reading holds up nobody, and loses no report" with scenarios {
   with_server(() => {
-    searches = List.filled_by(8, i => "rocks {"r".repeat(60)}{i} pit\n").join("")
-    first = write_bytes("a", "board pit {quarry}\n" + searches, 0s).bytes().utf8_lossy()
+    first = write_bytes("a", flood, 0s).bytes().utf8_lossy()
     wait(10s)
     expect last_line(send("b", "board pit SG\nsolve r pit\n")) == "done r 1 shortest 1 R"
 
@@ -816,8 +819,7 @@ test "an editor who stops reading holds up nobody, and loses no report" with sce
 
 test "an editor who reads nothing for over 60 s is cut off" with scenarios {
   with_server(() => {
-    searches = List.filled_by(8, i => "rocks {"r".repeat(60)}{i} pit\n").join("")
-    _ = write_bytes("a", "board pit {quarry}\n" + searches, 0s)
+    _ = write_bytes("a", flood, 0s)
     wait(65s)
     expect write_bytes_until("a", "", 10s, so_far => so_far.is_closed()).is_closed()
   })
@@ -932,9 +934,8 @@ test "editors that finish sending at once each get what the model says" (sketch:
 
 test "an editor that has finished sending has 60 s to read on" with scenarios {
   with_server(() => {
-    searches = List.filled_by(8, i => "rocks {"r".repeat(60)}{i} pit\n").join("")
-    slow = send_and_finish("board pit {quarry}\n" + searches)
-    stuck = send_and_finish("board pit {quarry}\n" + searches)
+    slow = send_and_finish(flood)
+    stuck = send_and_finish(flood)
     wait(55s)
     reply = read_to_end(slow)
     expect reply.count(" spare shortest 1 R\n") == 8 * 300 and reply.count(" rocks 0 300 0\n") == 8
@@ -944,23 +945,30 @@ test "an editor that has finished sending has 60 s to read on" with scenarios {
   })
 }
 
-// The same server, but only a job's first turn gets a core in the first five minutes.
-fn crowded_main() -> u8 {
-  with Cores, Weather = Frost.new() {
-    _ = listener.serve(
-      "127.0.0.1",
-      8090,
-      talk.options,
-      _ => {},
-      connection => talk.handle_connection(edit connection),
-      talk.send_goodbye,
-      background: () => {
-        if tasks.sleep(5m) is :woke { Weather.thaw() }
-      },
-    )
-  }
-
+// What main does, apart from reading its options and providing the cores.
+fn serve(job_limits: tasks.Limits, background: concurrent fn()) -> u8 {
+  _ = listener.serve(
+    "127.0.0.1",
+    8090,
+    talk.options,
+    _ => {},
+    connection => talk.handle_connection(edit connection, job_limits),
+    talk.send_goodbye,
+    background: background,
+  )
   0
+}
+
+// The same server, but only a job's first turn gets a core in the first five minutes.
+fn with_crowded_server(scenario: fn()) {
+  scenarios.run(
+    () => with Cores, Weather = Frost.new() {
+      serve(workers.job_limits, () => {
+        if tasks.sleep(5m) is :woke { Weather.thaw() }
+      })
+    },
+    scenario,
+  )
 }
 
 // Starts a search that has to wait for those cores, finishes sending, and reads what comes first.
@@ -972,7 +980,7 @@ fn leave_a_search_waiting(cut_short: Str) -> net.Conn {
 }
 
 test "a search may go on for minutes after its editor has finished sending" with scenarios {
-  scenarios.run(crowded_main, () => {
+  with_crowded_server(() => {
     connection = leave_a_search_waiting(each("", "show"))
     wait(5m)
     expect last_line(read_to_end(connection)) == "done r 1 rocks 0 300 0"
@@ -980,7 +988,7 @@ test "a search may go on for minutes after its editor has finished sending" with
 }
 
 test "a shutdown doesn't wait for an editor that has finished sending" with scenarios {
-  scenarios.run(crowded_main, () => {
+  with_crowded_server(() => {
     connection = leave_a_search_waiting(each("", "show"))
     since = checkpoint()
     send_sigterm()
@@ -992,7 +1000,7 @@ test "a shutdown doesn't wait for an editor that has finished sending" with scen
 
 test "a hint that's taking moves back holds up nobody, and can be canceled or outdated"
     with scenarios {
-  scenarios.run(crowded_main, () => {
+  with_crowded_server(() => {
     connection = net.connect("127.0.0.1", 8090)
     connection.add("board b {dead_end}\nhint h b L\n")
     expect read_so_far(connection) == "ok 1\nok\nstarted h 1\n"
@@ -1016,26 +1024,20 @@ test "a hint that's taking moves back holds up nobody, and can be canceled or ou
 }
 
 // The same server, but its jobs have too little memory for a large board.
-fn cramped_main() -> u8 {
-  with Cores = Rota.new(cores.count()) {
-    _ = listener.serve(
-      "127.0.0.1",
-      8090,
-      talk.options,
-      _ => {},
-      connection => talk.handle_connection(edit connection, tasks.Limits { memory: 64 << 10 }),
-      talk.send_goodbye,
-    )
-  }
-
-  0
+fn with_cramped_server(scenario: fn()) {
+  sim.allow_panics(1)
+  scenarios.run(
+    () => with Cores = Rota.new(cores.count()) {
+      serve(tasks.Limits { memory: 64 << 10 }, () => {})
+    },
+    scenario,
+  )
 }
 
 const rink = "S{".".repeat(62)}G" + "/{".".repeat(64)}".repeat(63)
 
 test "a search that runs out of memory ends with one failed, and the others go on" with scenarios {
-  sim.allow_panics(1)
-  scenarios.run(cramped_main, () => {
+  with_cramped_server(() => {
     since = checkpoint()
     expect send("a", "board rink {rink}\nboard pond {pond}\n") == "ok 1\nok 1\n"
     lines = simulate(only: [], () => send("a", "solve s rink\nsolve t pond\n")).lines()
@@ -1049,8 +1051,7 @@ test "a search that runs out of memory ends with one failed, and the others go o
 }
 
 test "a watch that failed runs again after the next edit" with scenarios {
-  sim.allow_panics(1)
-  scenarios.run(cramped_main, () => {
+  with_cramped_server(() => {
     expect send("a", "board pond {rink}\nwatch solve w pond\n")
       == "ok 1\nok\nstarted w 1\ndone w 1 failed\n"
     expect send("a", "board pond SG\n") == "ok 2\nstarted w 2\ndepth w 2 0\ndone w 2 shortest 1 R\n"
@@ -1058,8 +1059,7 @@ test "a watch that failed runs again after the next edit" with scenarios {
 }
 
 test "however a cancel races with a failure, the search ends once" with scenarios {
-  sim.allow_panics(1)
-  scenarios.run(cramped_main, () => {
+  with_cramped_server(() => {
     expect send("a", "board rink {rink}\n") == "ok 1\n"
     lines = simulate(only: [], () => send("a", "watch solve w rink\ncancel w\n")).lines()
     expect lines == ["ok", "started w 1", "ok", "done w 1 canceled"]
@@ -1068,8 +1068,7 @@ test "however a cancel races with a failure, the search ends once" with scenario
 }
 
 test "a search that fails after its editor has finished sending still ends" with scenarios {
-  sim.allow_panics(1)
-  scenarios.run(cramped_main, () => {
+  with_cramped_server(() => {
     expect pipe_in("board rink {rink}\nsolve s rink\n")
       == "ok 1\nok\nstarted s 1\ndone s 1 failed\n"
   })
