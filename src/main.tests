@@ -9,18 +9,52 @@ import ./model { Place, Sketch }
 import ./samples {
   dead_end, garden, ladder, lake, pond, quarry, thin_pond, trap, worn_out, wrong_turn,
 }
+import ./scenes/editor {
+  ask, expect_the_models_answers, findings, flood, last_line, not_a_command, pipe_in, read_so_far,
+  read_to_end, receive, send, send_and_finish, send_until, without_progress,
+}
 import ./workers
 
 fn with_server(scenario: fn()) {
   scenarios.run(main, settings: ["--listen", "127.0.0.1:8090"], scenario)
 }
 
-// Sends text on the named connection, which stays open, and returns what arrives within a second.
-fn send(connection: Str, text: Str) -> Text {
-  write_bytes(connection, text, 1s).bytes().utf8_lossy()
+// What main does, apart from reading its options and providing the cores.
+fn serve(job_limits: tasks.Limits, background: concurrent fn()) -> u8 {
+  _ = listener.serve(
+    "127.0.0.1",
+    8090,
+    talk.options,
+    _ => {},
+    connection => talk.handle_connection(edit connection, job_limits),
+    talk.send_goodbye,
+    background: background,
+  )
+  0
 }
 
-fn receive(connection: Str) -> Text { send(connection, "") }
+// The same server, but only a job's first turn gets a core in the first five minutes.
+fn with_crowded_server(scenario: fn()) {
+  scenarios.run(
+    () => with Cores, Weather = Frost.new() {
+      serve(workers.job_limits, () => {
+        if tasks.sleep(5m) is :woke { Weather.thaw() }
+      })
+    },
+    scenario,
+  )
+}
+
+// The same server, but its jobs have too little memory for a large board.
+fn with_cramped_server(scenario: fn()) {
+  sim.allow_panics(1)
+  scenarios.run(
+    () => with Cores = Rota.new(cores.count()) {
+      serve(tasks.Limits { memory: 64 << 10 }, () => {})
+    },
+    scenario,
+  )
+}
 
 test "a board's revision goes up when it changes" with scenarios {
   with_server(() => {
@@ -77,8 +111,6 @@ test "a command with several mistakes gets one error" with scenarios {
     }
   })
 }
-
-const not_a_command = "error not_a_command that isn't a command\n"
 
 test "a first line that isn't a command closes the connection" with scenarios {
   with_server(() => {
@@ -234,8 +266,6 @@ test "an edit that's refused, or changes nothing, keeps the revision" with scena
     expect send("a", "edit pond 0 0 #\n") == "ok 1\n"
   })
 }
-
-fn last_line(text: Str) -> Text { text.lines().last() else "" }
 
 test "following the hints solves the level" with scenarios {
   with_server(() => {
@@ -404,21 +434,6 @@ test "a list gives each shortest solution, after the depths that solve gives" wi
     expect send("a", commands) == expected
     expect pipe_in(commands) == expected
   })
-}
-
-// One search's lines, apart from its start and its depths. `about` is its tag and its revision,
-// which are left out too.
-fn findings(reply: Str, about: Str = "s 1") -> List<Text> {
-  lines =
-    reply.lines().filter(line => line.contains(" {about} ") and not line.starts_with("depth "))
-  lines.map(line => line.replace(" {about} ", " "))
-}
-
-// What a search finds on a new connection. `rest` is the command's moves or budget.
-fn ask(command: Str, drawing: Str, rest: Str = "") -> List<Text> {
-  reply = pipe_in("board a {drawing}\n{command} s a {rest}\n")
-  expect last_line(reply).starts_with("done s 1 ")
-  findings(reply)
 }
 
 test "a level that's impossible only because the ice wears is called so" with scenarios {
@@ -630,22 +645,6 @@ data Stroke { column: Place, row: Place, brush: Brush }
 type Strokes = List<Stroke> where it.size <= 4
 type Played = List<u8> where it.size <= 3
 
-// Checks what the watches s, h, r, l and p say about one revision.
-fn expect_the_models_answers(reply: Str, drawing: Str, played: Str, revision: Int) {
-  lines: List<Text> =
-    reply.lines().filter(line => not line.starts_with("depth ")).map(line => "{line}")
-  expect lines[0] == "ok {revision}"
-  for (tag, answers) in [
-    ("s", ["done s {revision} {model.verdict(drawing)}"]),
-    ("h", ["done h {revision} {model.hint(drawing, played)}"]),
-    ("r", model.rock_lines(drawing, "r {revision}")),
-    ("l", model.solution_lines(drawing, "l {revision}")),
-    ("p", model.prune_lines(drawing, "p {revision}")),
-  ] {
-    expect lines.filter(line => line.contains(" {tag} ")) == ["started {tag} {revision}"] + answers
-  }
-}
-
 test "as a level is edited, its watches say just what the model does" (
   sketch: Sketch,
   moves: Played,
@@ -681,21 +680,6 @@ test "as a level is edited, its watches say just what the model does" (
 
 // Work takes no time in a scene, so a search may end between any two commands. But testing the
 // quarry's rocks takes several batches of reports, and the server reads a command after each batch.
-
-// Sends commands, and returns the lines that arrive until one starts with `last`.
-fn send_until(connection: Str, text: Str, last: Str) -> List<Text> {
-  reply = write_bytes_until(connection, text, 60s, so_far => {
-    so_far.bytes().ends_with("\n") and so_far.bytes().contains("\n{last}")
-  })
-
-  reply.bytes().utf8_lossy().lines().map(line => "{line}")
-}
-
-fn without_progress(lines: [Text]) -> List<Text> {
-  lines.filter(
-    line => not ["depth ", "base ", "rock ", "trial "].any(start => line.starts_with(start))
-  )
-}
 
 test "an edit cancels a running search, and nothing more is heard of the old board" with scenarios {
   with_server(() => {
@@ -799,10 +783,6 @@ test "a quick test of rocks doesn't wait for a long search" with scenarios {
   })
 }
 
-// With such long tags, these eight searches send more than a connection holds unread.
-const flood: Text =
-  "board pit {quarry}\n" + List.filled_by(8, i => "rocks {"r".repeat(60)}{i} pit\n").join("")
-
 test "an editor who stops reading holds up nobody, and loses no report" with scenarios {
   with_server(() => {
     first = write_bytes("a", flood, 0s).bytes().utf8_lossy()
@@ -832,29 +812,6 @@ test "an editor who leaves in the middle of a search disturbs nobody" with scena
     expect last_line(send("b", "board pit SG\nsolve r pit\n")) == "done r 1 shortest 1 R"
   })
 }
-
-// Sends text on a new connection, and closes its sending side.
-fn send_and_finish(text: Str) -> net.Conn {
-  connection = net.connect("127.0.0.1", 8090)
-  connection.add(text)
-  Net.shutdown(connection)
-  connection
-}
-
-// Fails unless the server closes the connection cleanly.
-fn read_to_end(connection: net.Conn) -> Text {
-  var bytes = List<u8>()
-  while connection.next() is some(more) { bytes += more }
-  bytes.utf8_lossy()
-}
-
-// Returns what arrives within a second.
-fn read_so_far(connection: net.Conn) -> Text {
-  wait(1s)
-  (connection.next() else []).utf8_lossy()
-}
-
-fn pipe_in(text: Str) -> Text { read_to_end(send_and_finish(text)) }
 
 test "an editor that has finished sending gets its verdict, and then the close" with scenarios {
   with_server(() => {
@@ -945,32 +902,6 @@ test "an editor that has finished sending has 60 s to read on" with scenarios {
   })
 }
 
-// What main does, apart from reading its options and providing the cores.
-fn serve(job_limits: tasks.Limits, background: concurrent fn()) -> u8 {
-  _ = listener.serve(
-    "127.0.0.1",
-    8090,
-    talk.options,
-    _ => {},
-    connection => talk.handle_connection(edit connection, job_limits),
-    talk.send_goodbye,
-    background: background,
-  )
-  0
-}
-
-// The same server, but only a job's first turn gets a core in the first five minutes.
-fn with_crowded_server(scenario: fn()) {
-  scenarios.run(
-    () => with Cores, Weather = Frost.new() {
-      serve(workers.job_limits, () => {
-        if tasks.sleep(5m) is :woke { Weather.thaw() }
-      })
-    },
-    scenario,
-  )
-}
-
 // Starts a search that has to wait for those cores, finishes sending, and reads what comes first.
 fn leave_a_search_waiting(cut_short: Str) -> net.Conn {
   connection = send_and_finish("board pit {quarry}\nrocks r pit\n{cut_short}")
@@ -1021,17 +952,6 @@ test "a hint that's taking moves back holds up nobody, and can be canceled or ou
     Net.shutdown(connection)
     expect read_to_end(connection) == ""
   })
-}
-
-// The same server, but its jobs have too little memory for a large board.
-fn with_cramped_server(scenario: fn()) {
-  sim.allow_panics(1)
-  scenarios.run(
-    () => with Cores = Rota.new(cores.count()) {
-      serve(tasks.Limits { memory: 64 << 10 }, () => {})
-    },
-    scenario,
-  )
 }
 
 const rink = "S{".".repeat(62)}G" + "/{".".repeat(64)}".repeat(63)
