@@ -15,7 +15,7 @@ import ./scenes/editor {
 }
 import ./workers
 
-fn with_server(scenario: fn()) {
+pub fn with_server(scenario: fn()) {
   scenarios.run(main, settings: ["--listen", "127.0.0.1:8090"], scenario)
 }
 
@@ -56,150 +56,6 @@ fn with_cramped_server(scenario: fn()) {
   )
 }
 
-test "a board's revision goes up when it changes" with scenarios {
-  with_server(() => {
-    expect send("a", "board pond S.G\nboard pond S.G\r\nboard pond S,G\n") == "ok 1\nok 1\nok 2\n"
-    expect send("a", "show pond\n") == "ok 2 S,G\n"
-  })
-}
-
-test "each connection has its own boards, up to 256" with scenarios {
-  with_server(() => {
-    expect send("a", List.filled_by(256, i => "board b{i} SG\n").join("")) == "ok 1\n".repeat(256)
-    expect send("a", "board more SG\n").starts_with("error too_many_boards ")
-    expect send("a", "board b0 GS\n") == "ok 2\n"
-    expect send("b", "show b0\n") == "error unknown_board no board has that name\n"
-    expect send("b", "board more SG\n") == "ok 1\n"
-  })
-}
-
-test "names keep their case, and a tag may be the same as a board's name" with scenarios {
-  with_server(() => {
-    expect send("a", "board pond {pond}\n") == "ok 1\n"
-    expect send("a", "show Pond\n") == "error unknown_board no board has that name\n"
-    expect send("a", "board Pond SG\n") == "ok 1\n"
-    expect last_line(send("a", "watch solve pond Pond\n")) == "done pond 1 shortest 1 R"
-    expect last_line(send("a", "solve Pond pond\n")) == "done Pond 1 shortest 4 DRUL"
-    expect send("a", "edit pond 1 2 #\n") == "ok 2\n"
-  })
-}
-
-test "a mistake in a command changes nothing, and the connection goes on" with scenarios {
-  with_server(() => {
-    expect send("a", "board pond S.G\n") == "ok 1\n"
-    expect send("a", "board pond S.G/.\n") == "error ragged the rows differ in length\n"
-    expect send("a", "board pond\n").starts_with("error bad_arguments ")
-    expect send("a", "board p/nd SG\n").starts_with("error bad_name ")
-    expect send("a", "board {"p".repeat(65)} SG\n").starts_with("error bad_name ")
-    expect send("a", "show pond\n") == "ok 1 S.G\n"
-  })
-}
-
-test "a command with several mistakes gets one error" with scenarios {
-  with_server(() => {
-    expect last_line(send("a", "board pond {pond}\nwatch solve w pond\n"))
-      == "done w 1 shortest 4 DRUL"
-    for (command, code) in [
-      ("solve w nowhere", "tag_in_use"),
-      ("solve w nowhere 0", "bad_budget"),
-      ("hint w nowhere X 0", "bad_moves"),
-      ("edit nowhere 9 9 ?", "unknown_symbol"),
-      ("edit nowhere 9 9 .", "unknown_board"),
-    ] {
-      reply = send("a", "{command}\n")
-      expect reply.starts_with("error {code} ") and reply.lines().size == 1
-    }
-  })
-}
-
-test "a first line that isn't a command closes the connection" with scenarios {
-  with_server(() => {
-    unknown = write_bytes("a", "{each("hello", "")}\nboard pond SG\n", 1s)
-    expect unknown.bytes() == not_a_command and unknown.is_closed()
-  })
-}
-
-test "a line that's too long closes the connection, whether or not it's the first" with scenarios {
-  with_server(() => {
-    (before, reply) = each(("", ""), ("board pond SG\n", "ok 1\n"))
-    long = write_bytes("a", "{before}board pond {".".repeat(16 << 10)}\n", 1s)
-    expect long.bytes() == "{reply}bye line_too_long\n" and long.is_closed()
-  })
-}
-
-test "a later stray line costs only an error" with scenarios {
-  with_server(() => {
-    expect last_line(send("a", "board pond {pond}\nwatch solve w pond\n"))
-      == "done w 1 shortest 4 DRUL"
-    for stray in ["", "slove s pond", "\r", " \t", "SHOW pond", "étang", "GET / HTTP/1.1"] {
-      expect send("a", "{stray}\n") == not_a_command
-    }
-
-    expect send("a", "edit pond 1 2 #\n")
-      == "ok 2\nstarted w 2\ndepth w 2 1\ndone w 2 shortest 2 DL\n"
-  })
-}
-
-test "a stray line is forgiven even if the first command was refused" with scenarios {
-  with_server(() => {
-    expect send("a", "show pond\nhello\nboard pond {pond}\n")
-      == "error unknown_board no board has that name\n{not_a_command}ok 1\n"
-    expect send("b", "show\nhello\nboard pond {pond}\n").ends_with("\n{not_a_command}ok 1\n")
-  })
-}
-
-test "an editor may be silent for hours, but not partway through a line" with scenarios {
-  with_server(() => {
-    expect send("a", "board pond SG\n") == "ok 1\n"
-    expect send("b", "board pond SG\nshow") == "ok 1\n"
-    wait(2h)
-    expect send("a", "show pond\n") == "ok 1 SG\n"
-    expect receive("b") == "bye idle\n"
-  })
-}
-
-test "a line may have 16 KB" with scenarios {
-  with_server(() => {
-    expect send("a", "board pond SG".pad_end(16 << 10) + "\n") == "ok 1\n"
-    expect send("a", "board pond SG".pad_end((16 << 10) + 1) + "\n") == "bye line_too_long\n"
-  })
-}
-
-test "an editor has 60 s for its first command, and to finish a line" with scenarios {
-  with_server(() => {
-    start = each("", "board pond SG\nshow")
-    _ = send("a", start)
-    wait(55s)
-    expect receive("a") == ""
-    wait(5s)
-    expect receive("a") == "bye idle\n"
-  })
-}
-
-test "each line has its own 60 s, however long the editor was silent before it" with scenarios {
-  with_server(() => {
-    expect send("a", "board pond SG\n") == "ok 1\n"
-    wait(1h)
-    expect send("a", "show") == ""
-    for _ in 0..3 {
-      wait(50s)
-      expect send("a", " pond\nshow") == "ok 1 SG\n"
-    }
-  })
-}
-
-test "sending a line a byte at a time buys no more than 60 s" with scenarios {
-  with_server(() => {
-    expect send("a", "board pond SG\n") == "ok 1\n"
-    for letter in ["s", "h", "o"] {
-      expect send("a", letter) == ""
-      wait(20s)
-    }
-
-    expect receive("a") == "bye idle\n"
-  })
-}
-
 test "a shutdown doesn't wait for an idle editor" with scenarios {
   with_server(() => {
     expect send("a", "board pond SG\n") == "ok 1\n"
@@ -220,17 +76,6 @@ test "a search reports its depth and then its verdict" with scenarios {
   })
 }
 
-test "a search needs a board, and a budget in range" with scenarios {
-  with_server(() => {
-    expect send("a", "board pond {pond}\n") == "ok 1\n"
-    expect send("a", "solve s lake\n").starts_with("error unknown_board ")
-    expect send("a", "solve s pond 1 2\n").starts_with("error bad_arguments ")
-    for budget in ["0", "-1", "1000000001", "99999999999999999999", "lots"] {
-      expect send("a", "solve s pond {budget}\n").starts_with("error bad_budget ")
-    }
-  })
-}
-
 test "editors who use the same names at once each get their own answers" with scenarios {
   with_server(() => {
     boards = ["SG", "GS", pond]
@@ -242,28 +87,6 @@ test "editors who use the same names at once each get their own answers" with sc
       endings = replies[i].lines().filter(line => line.starts_with("done ")).sorted()
       expect endings == ["done s 1 shortest {solution}", "done t 1 shortest {solution}"]
     }
-  })
-}
-
-test "an edit changes the board that later searches see" with scenarios {
-  with_server(() => {
-    expect send("a", "board pond {pond}\nedit pond 1 2 #\n") == "ok 1\nok 2\n"
-    expect send("a", "show pond\n") == "ok 2 #S#/G../##.\n"
-    expect send("a", "solve s pond\n") == "ok\nstarted s 2\ndepth s 2 1\ndone s 2 shortest 2 DL\n"
-    expect send("a", "drop pond\n") == "ok\n"
-    expect send("a", "drop pond\n").starts_with("error unknown_board ")
-  })
-}
-
-test "an edit that's refused, or changes nothing, keeps the revision" with scenarios {
-  with_server(() => {
-    expect send("a", "board pond {pond}\n") == "ok 1\n"
-    expect send("a", "edit pond 1 0 #\n").starts_with("error not_one_start ")
-    expect send("a", "edit pond 3 0 #\n").starts_with("error off_board ")
-    expect send("a", "edit pond x 0 #\n").starts_with("error off_board ")
-    expect send("a", "edit pond 1 1 ##\n").starts_with("error unknown_symbol ")
-    expect send("a", "edit pond 1 1 ?\n").starts_with("error unknown_symbol ")
-    expect send("a", "edit pond 0 0 #\n") == "ok 1\n"
   })
 }
 
@@ -582,16 +405,6 @@ test "a prune only suggests, and its watch runs again once that's accepted" with
   })
 }
 
-test "lists and prunes are refused as solve is, and the connection stays open" with scenarios {
-  with_server(() => {
-    command = each("solutions", "prune")
-    expect send("a", "{command} p nowhere\n") == "error unknown_board no board has that name\n"
-    expect send("a", "board a S./.G\n") == "ok 1\n"
-    expect send("a", "{command} s\n").starts_with("error bad_arguments ")
-    expect send("a", "{command} p a 0\n").starts_with("error bad_budget ")
-  })
-}
-
 test "a watch checks the level again after each edit, until it's canceled" with scenarios {
   with_server(() => {
     expect send("a", "board pond S.G\n") == "ok 1\n"
@@ -602,22 +415,6 @@ test "a watch checks the level again after each edit, until it's canceled" with 
     expect send("a", "cancel w\n") == "ok\n"
     expect send("a", "board pond SG\n") == "ok 4\n"
     expect send("a", "watch show w pond\n").starts_with("error bad_arguments ")
-  })
-}
-
-test "a connection may have 256 searches, and a watch at rest keeps its place" with scenarios {
-  with_server(() => {
-    watches = List.filled_by(256, i => "watch solve w{i} pond\n").join("")
-    reply = send("a", "board pond {pond}\n{watches}")
-    expect reply.lines().count(line => line == "ok") == 256
-    expect send("a", "solve s pond\n")
-      == "error too_many_searches a connection has at most 256 searches\n"
-    expect send("a", "cancel w255\nsolve s pond\n")
-      == "ok\nok\nstarted s 1\ndepth s 1 3\ndone s 1 shortest 4 DRUL\n"
-
-    endings = send("a", "edit pond 1 2 #\n").lines().filter(line => line.starts_with("done "))
-    expect endings.size == 255
-    for i in 0..255 { expect endings.has("done w{i} 2 shortest 2 DL") }
   })
 }
 
@@ -755,15 +552,6 @@ test "dropping a board ends its running search, and its watch at rest" with scen
   })
 }
 
-test "stray lines don't disturb a running search" with scenarios {
-  with_server(() => {
-    lines = send_until("a", "board pit {quarry}\nrocks r pit\n\nslove s pit\n", "done r 1")
-    refusal = not_a_command.trim()
-    expect without_progress(lines)
-      == ["ok 1", "ok", "started r 1", refusal, refusal, "done r 1 rocks 0 300 0"]
-  })
-}
-
 test "a hint doesn't wait for a long search on the same connection" with scenarios {
   with_server(() => {
     lines = send_until("a", "board pit {quarry}\nrocks r pit\nhint h pit -\n", "done r 1")
@@ -794,14 +582,6 @@ test "an editor who stops reading holds up nobody, and loses no report" with sce
     })
 
     expect (first + rest.bytes().utf8_lossy()).count(" spare shortest 1 R\n") == 8 * 300
-  })
-}
-
-test "an editor who reads nothing for over 60 s is cut off" with scenarios {
-  with_server(() => {
-    _ = write_bytes("a", flood, 0s)
-    wait(65s)
-    expect write_bytes_until("a", "", 10s, so_far => so_far.is_closed()).is_closed()
   })
 }
 
@@ -886,19 +666,6 @@ test "editors that finish sending at once each get what the model says" (sketch:
     })
 
     for i, reply in replies { expect_the_models_answers(reply, drawings[i], "", 1) }
-  })
-}
-
-test "an editor that has finished sending has 60 s to read on" with scenarios {
-  with_server(() => {
-    slow = send_and_finish(flood)
-    stuck = send_and_finish(flood)
-    wait(55s)
-    reply = read_to_end(slow)
-    expect reply.count(" spare shortest 1 R\n") == 8 * 300 and reply.count(" rocks 0 300 0\n") == 8
-
-    wait(10s)
-    expect read_to_end(stuck) fails e and e.cause is :gone
   })
 }
 
