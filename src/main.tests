@@ -4,13 +4,10 @@ import sim
 import tasks
 import server/scenarios { checkpoint, close, send_sigterm, wait, write_bytes, write_bytes_until }
 import ./crowds { Frost, Weather }
-import ./helpers { SmallBudget }
 import ./model { Place, Sketch }
-import ./samples {
-  dead_end, garden, ladder, lake, pond, quarry, thin_pond, trap, worn_out, wrong_turn,
-}
+import ./samples { garden, pond, quarry, trap }
 import ./scenes/editor {
-  ask, expect_the_models_answers, findings, flood, last_line, not_a_command, pipe_in, read_so_far,
+  ask, expect_the_models_answers, flood, last_line, not_a_command, pipe_in, read_so_far,
   read_to_end, receive, send, send_and_finish, send_until, without_progress,
 }
 import ./workers
@@ -34,7 +31,7 @@ fn serve(job_limits: tasks.Limits, background: concurrent fn()) -> u8 {
 }
 
 // The same server, but only a job's first turn gets a core in the first five minutes.
-fn with_crowded_server(scenario: fn()) {
+pub fn with_crowded_server(scenario: fn()) {
   scenarios.run(
     () => with Cores, Weather = Frost.new() {
       serve(workers.job_limits, () => {
@@ -67,15 +64,6 @@ test "a shutdown doesn't wait for an idle editor" with scenarios {
   })
 }
 
-test "a search reports its depth and then its verdict" with scenarios {
-  with_server(() => {
-    expect send("a", "board pond {pond}\nboard thin {thin_pond}\n") == "ok 1\nok 1\n"
-    expect send("a", "solve s pond\n") == "ok\nstarted s 1\ndepth s 1 3\ndone s 1 shortest 4 DRUL\n"
-    expect send("a", "solve s thin\n").ends_with("\ndone s 1 impossible\n")
-    expect send("a", "solve s thin 2\n") == "ok\nstarted s 1\ndepth s 1 3\ndone s 1 undecided 3\n"
-  })
-}
-
 test "editors who use the same names at once each get their own answers" with scenarios {
   with_server(() => {
     boards = ["SG", "GS", pond]
@@ -87,321 +75,6 @@ test "editors who use the same names at once each get their own answers" with sc
       endings = replies[i].lines().filter(line => line.starts_with("done ")).sorted()
       expect endings == ["done s 1 shortest {solution}", "done t 1 shortest {solution}"]
     }
-  })
-}
-
-test "following the hints solves the level" with scenarios {
-  with_server(() => {
-    expect send("a", "board pond {pond}\n") == "ok 1\n"
-    expect last_line(send("a", "hint h pond -\n")) == "done h 1 hint D 4"
-    expect last_line(send("a", "hint h pond D\n")) == "done h 1 hint R 3"
-    expect last_line(send("a", "hint h pond DR\n")) == "done h 1 hint U 2"
-    expect last_line(send("a", "hint h pond DRU\n")) == "done h 1 hint L 1"
-    expect last_line(send("a", "hint h pond DRUL\n")) == "done h 1 solved"
-  })
-}
-
-test "a hint knows about the ice that the player has broken" with scenarios {
-  with_server(() => {
-    expect send("a", "board pond {pond}\n") == "ok 1\n"
-    expect last_line(send("a", "hint h pond DU\n")) == "done h 1 back 1 hint R 3"
-    expect last_line(send("a", "hint h pond DUD\n")) == "done h 1 illegal 3 water"
-    expect last_line(send("a", "hint h pond L\n")) == "done h 1 illegal 1 blocked"
-    expect last_line(send("a", "hint h pond D 1\n")) == "done h 1 undecided 2"
-    expect send("a", "hint h pond down\n").starts_with("error bad_moves ")
-    expect send("a", "hint h pond\n").starts_with("error bad_arguments ")
-  })
-}
-
-test "a stuck player is told how many moves to take back, in one search" with scenarios {
-  with_server(() => {
-    commands = "board pond {pond}\nhint h pond DU\n"
-    expected = "ok 1\nok\nstarted h 1\ndone h 1 back 1 hint R 3\n"
-    expect send("a", commands) == expected
-    expect pipe_in(commands) == expected
-  })
-}
-
-test "taking moves back restores the ice, and leaves the editor's board alone" with scenarios {
-  with_server(() => {
-    expect send("a", "board pond {pond}\n") == "ok 1\n"
-    expect last_line(send("a", "hint h pond DRUDL\n")) == "done h 1 back 1 hint U 2"
-    expect last_line(send("a", "hint h pond DRUDLU\n")) == "done h 1 back 2 hint U 2"
-    expect send("a", "show pond\n") == "ok 1 {pond}\n"
-  })
-}
-
-test "a player may leave the goal and still win" with scenarios {
-  with_server(() => {
-    expect ask("hint", lake, "R") == ["done solved"]
-    expect ask("hint", lake, "RD") == ["done hint U 1"]
-    expect ask("hint", lake, "RDU") == ["done solved"]
-    expect ask("hint", lake, "RL") == ["done back 1 solved"]
-  })
-}
-
-test "a hint goes back to the latest position that can be won" with scenarios {
-  with_server(() => {
-    expect ask("hint", "SG../..../..#.", "RDU") == ["done back 3 hint D 3"]
-    expect ask("hint", lake, "RLDR") == ["done back 3 solved"]
-    expect ask("hint", lake, "RDLR") == ["done back 1 hint U 2"]
-  })
-}
-
-test "a player who's known to be stuck is told so, even if the budget runs out" with scenarios {
-  with_server(() => {
-    expect ask("hint", pond, "DU 1") == ["done stuck 1 undecided 2"]
-    expect ask("hint", pond, "DRUDLU 1") == ["done stuck 2 undecided 1"]
-    expect ask("hint", pond, "D 1") == ["done undecided 2"]
-  })
-}
-
-test "a hint says impossible if taking back every move wouldn't help" with scenarios {
-  with_server(() => {
-    expect ask("hint", "S.G.", each("RL", "-")) == ["done impossible"]
-  })
-}
-
-test "each position gets the full budget, and only the player's own sends depths" with scenarios {
-  with_server(() => {
-    // From the last position back, the searches take 16, 20, 36 and 6 slides.
-    (budget, ending) = each(
-      (36, "back 3 hint U 3"),
-      (35, "stuck 2 undecided 5"),
-      (19, "stuck 1 undecided 4"),
-      (15, "undecided 3"),
-    )
-
-    expect pipe_in("board a .#.S/..../..G.\nhint h a DLUD {budget}\n")
-      == "ok 1\nok\nstarted h 1\ndepth h 1 3\ndone h 1 {ending}\n"
-  })
-}
-
-test "a hint doesn't call a level broken until it has ruled out the start" with scenarios {
-  with_server(() => {
-    // After D, it takes no slide to see that the skater is stuck.
-    expect ask("hint", "#S#/G,./#,.", "D 1") == ["done stuck 1 undecided 3"]
-    expect ask("hint", "#S#/G,./#,.", "D") == ["done impossible"]
-  })
-}
-
-test "after an edit, a watched hint works out afresh how far to go back" with scenarios {
-  with_server(() => {
-    expect last_line(send("a", "board pond {pond}\nwatch hint w pond DU\n"))
-      == "done w 1 back 1 hint R 3"
-    expect last_line(send("a", "edit pond 0 2 .\n")) == "done w 2 back 1 hint L 2"
-    expect last_line(send("a", "board pond .S#/G../#..\n")) == "done w 3 hint L 2"
-  })
-}
-
-test "a watched hint keeps its moves and its budget, however it last ended" with scenarios {
-  with_server(() => {
-    expect last_line(send("a", "board pond {pond}\nwatch hint w pond DU 1\n"))
-      == "done w 1 stuck 1 undecided 2"
-    expect last_line(send("a", "edit pond 1 1 ,\n")) == "done w 2 illegal 2 water"
-    expect last_line(send("a", "edit pond 1 1 #\n")) == "done w 3 illegal 1 blocked"
-    expect last_line(send("a", "board pond S./.G\n")) == "done w 4 undecided 1"
-  })
-}
-
-test "a rocks search tests each rock against the whole board's verdict" with scenarios {
-  with_server(() => {
-    expect send("a", "board pond S.G#./#...#\n") == "ok 1\n"
-    expect send("a", "rocks r pond\n").lines() == [
-      "ok",
-      "started r 1",
-      "depth r 1 0",
-      "base r 1 shortest 1 R",
-      "rock r 1 3 0 matters impossible",
-      "rock r 1 0 1 spare shortest 1 R",
-      "rock r 1 4 1 spare shortest 1 R",
-      "done r 1 rocks 1 2 0",
-    ]
-
-    expect last_line(send("a", "rocks r pond 1\n")) == "done r 1 rocks 0 0 3"
-    expect last_line(send("a", "board bare SG\nrocks r bare\n")) == "done r 1 rocks 0 0 0"
-  })
-}
-
-test "the whole board and each rock get the full budget" with scenarios {
-  with_server(() => {
-    // With or without a rock in the second row, it tries U, D, L and then R.
-    expect send("a", "board pond S.G/~##\n") == "ok 1\n"
-    expect last_line(send("a", "rocks r pond 4\n")) == "done r 1 rocks 0 2 0"
-    expect last_line(send("a", "rocks r pond 3\n")) == "done r 1 rocks 0 0 2"
-  })
-}
-
-test "a rock can be known to matter though its own search is undecided" with scenarios {
-  with_server(() => {
-    expect send("a", "board a #../SG#\n") == "ok 1\n"
-    expect send("a", "rocks r a 4\n").lines() == [
-      "ok",
-      "started r 1",
-      "depth r 1 0",
-      "base r 1 shortest 1 R",
-      "rock r 1 0 0 spare shortest 1 R",
-      "rock r 1 2 1 matters undecided 3",
-      "done r 1 rocks 1 1 0",
-    ]
-
-    expect send("a", "rocks r a\n").lines().has("rock r 1 2 1 matters shortest 4 RULD")
-  })
-}
-
-test "a list gives each shortest solution, after the depths that solve gives" with scenarios {
-  with_server(() => {
-    commands = "board a S./.G\nsolutions s a\n"
-    expected = "ok 1\nok\nstarted s 1\ndepth s 1 1\nsolution s 1 DR\nsolution s 1 RD\n"
-      + "done s 1 solutions 2 2 all\n"
-    expect send("a", commands) == expected
-    expect pipe_in(commands) == expected
-  })
-}
-
-test "a level that's impossible only because the ice wears is called so" with scenarios {
-  with_server(() => {
-    for command in ["solve", "solutions", "prune"] {
-      expect ask(command, worn_out) == ["done impossible"]
-    }
-
-    expect ask("hint", worn_out, "-") == ["done impossible"]
-  })
-}
-
-test "each rock of such a level is settled too" with scenarios {
-  with_server(() => {
-    expect ask("rocks", worn_out).filter(line => not line.ends_with(" spare impossible")) == [
-      "base impossible",
-      "rock 13 4 matters shortest 13 DLDRURURDLDRU",
-      "rock 13 5 matters shortest 9 DRURDLDRU",
-      "rock 10 7 matters shortest 9 DLDRDRURU",
-      "rock 15 10 matters shortest 20 LURDLDLDRDLURURULDRU",
-      "done rocks 4 75 0",
-    ]
-  })
-}
-
-test "a player who's stuck only because the ice wears is told how far to go back" with scenarios {
-  with_server(() => {
-    expect ask("hint", wrong_turn, "LRDRL") == ["done back 2 hint L 8"]
-    expect ask("hint", wrong_turn, "LRDR") == ["done back 1 hint L 8"]
-    expect ask("hint", wrong_turn, "LRD") == ["done hint L 8"]
-  })
-}
-
-test "one budget covers a list, which ends as solve does if it's empty" with scenarios {
-  with_server(() => {
-    command = each("solutions", "prune")
-    expect ask(command, "S./.G", "5") == ["done undecided 1"]
-    expect ask(command, "S./.G", "6") == ["solution DR", "done solutions 2 1 undecided"]
-    expect ask(command, "S.G.") == ["done impossible"]
-  })
-}
-
-test "a list begins as solve does, on the same budget" (sketch: Sketch, budget: SmallBudget)
-    with scenarios {
-  with_server(() => {
-    board = "board a {each(sketch.drawing(), "#,G./.S,./.#,.")}\n"
-    solved = pipe_in("{board}solve s a {budget}\n")
-    listed = pipe_in("{board}solutions s a {budget}\n")
-    (depths, solution) = solved.cut_text("done s 1 shortest ")
-    if solution is some(rest) {
-      expect listed.starts_with("{depths}solution s 1 {rest.cut(' ').1 else panic("no moves")}")
-      expect not listed[depths.size..].contains("depth")
-    } else {
-      expect listed == solved
-    }
-  })
-}
-
-// The lines for each way up five rungs, after the moves in `first`.
-fn ladder_solutions(first: Str) -> List<Text> {
-  List.filled_by(32, number => {
-    "solution {first}{number.to_radix(2, 5).replace("0", "URDR").replace("1", "DRUR")}"
-  })
-}
-
-test "a list has up to 32 solutions, and says whether there's a 33rd" with scenarios {
-  with_server(() => {
-    expect ask("solutions", ladder(5)) == ladder_solutions("") + ["done solutions 20 32 all"]
-    expect ask(each("solutions", "prune"), ladder(6))
-      == ladder_solutions("URDR") + ["done solutions 24 32 more"]
-  })
-}
-
-test "of two spare rocks that can't both go, a prune clears the first" with scenarios {
-  with_server(() => {
-    expect ask("rocks", "S##G/....").last() == "done rocks 0 2 0"
-    expect ask("prune", "S##G/....") == [
-      "solution DRU",
-      "trial 1 0 cleared",
-      "trial 2 0 needed",
-      "trial 2 0 needed",
-      "done pruned 1 1 0 S.#G/....",
-    ]
-  })
-}
-
-test "a spare rock is needed if it keeps out a rival" with scenarios {
-  with_server(() => {
-    expect ask("rocks", "S#/.G").last() == "done rocks 0 1 0"
-    expect ask("prune", "S#/.G") == ["solution DR", "trial 1 0 needed", "done pruned 0 1 0 S#/.G"]
-  })
-}
-
-test "an undecided trial keeps its rock" with scenarios {
-  with_server(() => {
-    expect send("a", "board a S#/.G\n") == "ok 1\n"
-    expect send("a", "prune p a 9\n").lines() == [
-      "ok",
-      "started p 1",
-      "depth p 1 1",
-      "solution p 1 DR",
-      "trial p 1 1 0 undecided",
-      "done p 1 pruned 0 0 1 S#/.G",
-    ]
-  })
-}
-
-test "clearing one rock can free another, and that depends on the ice" with scenarios {
-  with_server(() => {
-    expect ask("prune", ".G.#./S,.../#..#.") == [
-      "solution URDLU",
-      "trial 3 0 needed",
-      "trial 0 2 needed",
-      "trial 3 2 cleared",
-      "trial 3 0 cleared",
-      "trial 0 2 needed",
-      "trial 0 2 needed",
-      "done pruned 2 1 0 .G.../S,.../#....",
-    ]
-
-    expect ask("prune", ".G.#./S..../#..#.") == [
-      "solution URDLU",
-      "trial 3 0 needed",
-      "trial 0 2 needed",
-      "trial 3 2 needed",
-      "done pruned 0 3 0 .G.#./S..../#..#.",
-    ]
-  })
-}
-
-test "a prune only suggests, and its watch runs again once that's accepted" with scenarios {
-  with_server(() => {
-    expect findings(send("a", "board lake {lake}\nwatch prune w lake\n"), "w 1") == [
-      "solution R",
-      "trial 3 0 needed",
-      "trial 4 1 cleared",
-      "trial 3 0 needed",
-      "done pruned 1 1 0 S.G#./.....",
-    ]
-
-    expect send("a", "show lake\n") == "ok 1 {lake}\n"
-    accepted = send("a", "board lake S.G#./.....\n")
-    expect accepted.starts_with("ok 2\n")
-    expect findings(accepted, "w 2")
-      == ["solution R", "trial 3 0 needed", "done pruned 0 1 0 S.G#./....."]
   })
 }
 
@@ -427,13 +100,6 @@ test "a search that an edit restarts keeps its budget" with scenarios {
     expect send("a", "cancel w\n") == "ok\n"
     expect last_line(send("a", "watch solve w pond 10\n")) == "done w 2 shortest 4 DRUL"
     expect last_line(send("a", "edit pond 2 2 .\n")) == "done w 3 shortest 4 DRUL"
-  })
-}
-
-test "after an edit, a hint's moves are played again on the new board" with scenarios {
-  with_server(() => {
-    expect last_line(send("a", "board pond {pond}\nwatch hint h pond DR\n")) == "done h 1 hint U 2"
-    expect send("a", "edit pond 2 2 ~\n") == "ok 2\nstarted h 2\ndone h 2 illegal 2 water\n"
   })
 }
 
@@ -693,31 +359,6 @@ test "a shutdown doesn't wait for an editor that has finished sending" with scen
     expect since.exit_codes() == [0]
     expect checkpoint().at - since.at < 1000
     expect read_to_end(connection) == "bye shutting_down\n"
-  })
-}
-
-test "a hint that's taking moves back holds up nobody, and can be canceled or outdated"
-    with scenarios {
-  with_crowded_server(() => {
-    connection = net.connect("127.0.0.1", 8090)
-    connection.add("board b {dead_end}\nhint h b L\n")
-    expect read_so_far(connection) == "ok 1\nok\nstarted h 1\n"
-
-    connection.add("board pond {pond}\nhint q pond DU\n")
-    expect last_line(read_so_far(connection)) == "done q 1 back 1 hint R 3"
-
-    (command, reply) = each(
-      ("cancel h", "ok\ndone h 1 canceled\n"),
-      ("board b ..S/##G", "ok 2\ndone h 1 outdated\nstarted h 2\ndepth h 2 1\ndone h 2 hint R 2\n"),
-      ("board b .,S/##G", "ok 2\ndone h 1 outdated\nstarted h 2\ndone h 2 back 1 hint D 1\n"),
-    )
-
-    connection.add("{command}\n")
-    expect read_so_far(connection) == reply
-
-    wait(5m)
-    Net.shutdown(connection)
-    expect read_to_end(connection) == ""
   })
 }
 
