@@ -153,12 +153,12 @@ pub fn Search.advance(self, max_slides: Size, edit effort: Int) -> Progress {
 
   reserve = @budget - fuel
   var board = copy @board, footprints = List<Footprint>()
-  outcome =
+  probed =
     probe(edit board, @least_moves, @bookmarks, @bounds, edit visited, edit footprints, edit fuel)
   spent = @budget - reserve - fuel
   effort += spent
   patience: Size? = @patience.map(slides => slides - spent)
-  match take outcome {
+  match take probed {
     :found(moves, bookmarks) => {
       proof routes.direct_route_solves(@board, visited, moves)
       prove every rival: List<Direction> {
@@ -200,7 +200,7 @@ spec fn has_tried_at_most(count: Int, bookmarks: [Bookmark]) -> Bool {
   skating.slide.calls.size <= count + max(bookmarks.size - 1, 0)
 }
 
-type Outcome =
+type ProbeResult =
   | found(List<Direction>, List<Bookmark>)
   // Any other route from here takes at least this many moves. With none, there's no other route.
   | needs(Size?)
@@ -213,7 +213,7 @@ data Bookmark { tried: Int, least: Size? } where 0 <= tried < 4
 
 // Looks for the next route of at most `moves_left` moves that never rests on a square twice, or on
 // one that's `visited`. Coming back would only put the skater on worse ice. It plays on one
-// board and takes each move back, since a copy for each move of a long route would take megabytes.
+// board and undoes each move, since a copy for each move of a long route would take megabytes.
 // allow(deep-input): each level marks another square, and a board has at most 4,096.
 fn probe(
   edit board: Board,
@@ -223,7 +223,7 @@ fn probe(
   edit visited: [Bool],
   edit footprints: List<Footprint>,
   edit fuel: Size,
-) -> Outcome {
+) -> ProbeResult {
   proved require are_lower_bounds(bounds, board), visited.size == board.tiles.size
   proved require are_honest(bookmarks, board, visited, moves_left)
   decreases moves_left
@@ -284,7 +284,9 @@ fn probe(
   spec marked = visited
   steps_so_far = footprints.size
   resume = bookmarks.last() else Bookmark { tried: 0, least: none }
-  var least = resume.least, inner = bookmarks[..max(bookmarks.size - 1, 0)], ending: Outcome? = none
+  var least = resume.least
+  var inner = bookmarks[..max(bookmarks.size - 1, 0)]
+  var ending: ProbeResult? = none
   for tried in resume.tried..4 {
     invariant board == old board and footprints == old footprints
     invariant visited == marked and ending is none
@@ -315,10 +317,10 @@ fn probe(
     direction = Direction.all[tried]
     proof estimates.hold_after_move(bounds, board, direction)
     skating.slide(edit board, direction, edit footprints) catch _ { continue }
-    outcome =
+    probed =
       probe(edit board, moves_left - 1, deeper, bounds, edit visited, edit footprints, edit fuel)
-    skating.take_back(edit board, edit footprints, steps_so_far)
-    match take outcome {
+    skating.undo(edit board, edit footprints, steps_so_far)
+    match take probed {
       :found(rest, marks) =>
         ending = :found([direction] + rest, marks + [Bookmark { tried, least }])
       :paused(marks) => ending = :paused(marks + [Bookmark { tried, least }])

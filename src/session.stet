@@ -17,17 +17,18 @@ pub data Level { board: Board, revision: Int }
 // A watch is a background check: it stays open once it's answered, and runs again after each edit.
 pub data Request { level: Name, question: Question, budget: Size, is_watch: Bool = false }
 
-// A request that's still open, with its latest job.
-type Search { request: Request, revision: Int, job: Job, is_running: Bool = true }
+// A request that still holds its tag, with its latest job. The protocol calls this a search, though
+// one job may run the solver's `Search` many times.
+type OpenRequest { request: Request, revision: Int, job: Job, is_running: Bool = true }
 
-fn Search.new(id: JobId, take request: Request, level: Level) -> Search {
+fn OpenRequest.new(id: JobId, take request: Request, level: Level) -> OpenRequest {
   job = Job { id, board: level.board, question: request.question, budget: request.budget }
-  Search { request, revision: level.revision, job }
+  OpenRequest { request, revision: level.revision, job }
 }
 
 // What to tell the editor when a search is cut short. A watch that's at rest has already had its
 // `done`.
-fn Search.last_words(self, ending: Ending) -> List<Notice> {
+fn OpenRequest.last_words(self, ending: Ending) -> List<Notice> {
   if not @is_running { return [] }
   [Notice { tag: @job.id.tag, revision: @revision, event: :done(ending) }]
 }
@@ -37,37 +38,35 @@ pub data Notice { tag: Text, revision: Int, event: Event }
 
 pub type Session {
   levels: Map<Text, Level> = Map(),
-  searches: Map<Text, Search> = Map(),
+  requests: Map<Text, OpenRequest> = Map(),
   pub readonly jobs_started: Int = 0,
 }
   claim @levels.size <= 256
   // Each job asks just what was requested, and is never on an outdated board.
-  claim every tag, search in @searches {
-    search.job.id.tag == tag and is_up_to_date(search, @levels)
-  }
+  claim every tag, open in @requests { open.job.id.tag == tag and is_up_to_date(open, @levels) }
   // Only a watch stays open once it's answered.
-  claim every _, search in @searches { search.is_running or search.request.is_watch }
+  claim every _, open in @requests { open.is_running or open.request.is_watch }
   // A new job's number has never been used, so an earlier job's report can't pass for one of its
   // own.
-  claim every _, search in @searches { search.job.id.number < @jobs_started }
+  claim every _, open in @requests { open.job.id.number < @jobs_started }
   claim every method { @jobs_started >= old @jobs_started }
 
-spec fn is_up_to_date(search: Search, levels: Map<Text, Level>) -> Bool {
-  levels.get(search.request.level) is some(level)
-    and search.job.board == level.board
-    and search.revision == level.revision
-    and search.job.question == search.request.question
-    and search.job.budget == search.request.budget
+spec fn is_up_to_date(open: OpenRequest, levels: Map<Text, Level>) -> Bool {
+  levels.get(open.request.level) is some(level)
+    and open.job.board == level.board
+    and open.revision == level.revision
+    and open.job.question == open.request.question
+    and open.job.budget == open.request.budget
 }
 
 // The search is running a job that started after the first `jobs_before`.
-spec fn is_fresh(search: Search, request: Request, jobs_before: Int) -> Bool {
-  search.request == request and search.is_running and search.job.id.number >= jobs_before
+spec fn is_fresh(open: OpenRequest, request: Request, jobs_before: Int) -> Bool {
+  open.request == request and open.is_running and open.job.id.number >= jobs_before
 }
 
 spec fn changes_only(tag: Str, before: Session, after: Session) -> Bool {
   identical(after.levels, before.levels) and every other: Text {
-    other == tag or after.searches.get(other) == before.searches.get(other)
+    other == tag or after.requests.get(other) == before.requests.get(other)
   }
 }
 
@@ -79,13 +78,13 @@ spec fn notices_for(tag: Str, notices: [Notice]) -> [Notice] {
   notices.filter(notice => notice.tag == tag)
 }
 
-spec fn farewell(search: Search, ending: Ending) -> [Notice] {
-  done = Notice { tag: search.job.id.tag, revision: search.revision, event: :done(ending) }
-  if search.is_running { [done] } else { [] }
+spec fn farewell(open: OpenRequest, ending: Ending) -> [Notice] {
+  done = Notice { tag: open.job.id.tag, revision: open.revision, event: :done(ending) }
+  if open.is_running { [done] } else { [] }
 }
 
-spec fn restart_notices(search: Search, revision: Int) -> [Notice] {
-  farewell(search, :outdated) + [Notice { tag: search.job.id.tag, revision, event: :started }]
+spec fn restart_notices(open: OpenRequest, revision: Int) -> [Notice] {
+  farewell(open, :outdated) + [Notice { tag: open.job.id.tag, revision, event: :started }]
 }
 
 // An editor who knew what was running `before`, and reads these notices, knows what's running
@@ -101,11 +100,7 @@ spec fn keeps_editor_informed(before: Session, notices: [Notice], after: Session
 }
 
 spec fn running_revision(session: Session, tag: Str) -> Int? {
-  if session.searches.get(tag) is some(search) and search.is_running {
-    search.revision
-  } else {
-    none
-  }
+  if session.requests.get(tag) is some(open) and open.is_running { open.revision } else { none }
 }
 
 // `from` and `to` are the revision that one tag's search is running on, if it is.
@@ -149,12 +144,12 @@ pub fn Session.put_board(edit self, name: Str, board: Board) -> List<Notice> {
   }
 
   claim keeps_other_levels(name, old @levels, @levels)
-  claim every tag, _ in @searches { (old @searches).has(tag) }
-  claim every tag, before in old @searches {
+  claim every tag, _ in @requests { (old @requests).has(tag) }
+  claim every tag, before in old @requests {
     if before.request.level == name and before.job.board != board {
-      @searches.get(tag) is some(after) and is_fresh(after, before.request, old @jobs_started)
+      @requests.get(tag) is some(after) and is_fresh(after, before.request, old @jobs_started)
     } else {
-      @searches.get(tag) == before
+      @requests.get(tag) == before
     }
   }
 
@@ -162,7 +157,7 @@ pub fn Session.put_board(edit self, name: Str, board: Board) -> List<Notice> {
   claim every tag: Text {
     if succeeds {
       notices_for(tag, result)
-        == if (old @searches).get(tag) is some(before)
+        == if (old @requests).get(tag) is some(before)
             and before.request.level == name
             and before.job.board != board {
               restart_notices(before, @levels[name].revision)
@@ -178,11 +173,11 @@ pub fn Session.put_board(edit self, name: Str, board: Board) -> List<Notice> {
   @levels[name] = level
 
   var notices = List<Notice>()
-  for tag, edit search in @searches {
+  for tag, edit open in @requests {
     invariant @jobs_started >= old @jobs_started
-    invariant every _, after in @searches { after.job.id.number < @jobs_started }
-    invariant every key, after in @searches {
-      (old @searches).get(key) is some(before)
+    invariant every _, after in @requests { after.job.id.number < @jobs_started }
+    invariant every key, after in @requests {
+      (old @requests).get(key) is some(before)
         and if _rest.has(key) or before.request.level != name {
           after == before
         } else {
@@ -194,7 +189,7 @@ pub fn Session.put_board(edit self, name: Str, board: Board) -> List<Notice> {
 
     invariant every key: Text {
       notices_for(key, notices)
-        == if (old @searches).get(key) is some(before)
+        == if (old @requests).get(key) is some(before)
             and before.request.level == name
             and not _rest.has(key) {
               restart_notices(before, level.revision)
@@ -203,9 +198,9 @@ pub fn Session.put_board(edit self, name: Str, board: Board) -> List<Notice> {
             }
     }
 
-    if search.request.level != name { continue }
-    notices += search.last_words(:outdated)
-    search = Search.new(JobId { tag, number: @jobs_started }, search.request, level)
+    if open.request.level != name { continue }
+    notices += open.last_words(:outdated)
+    open = OpenRequest.new(JobId { tag, number: @jobs_started }, open.request, level)
     @jobs_started += 1
     notices.push(Notice { tag, revision: level.revision, event: :started })
   }
@@ -219,22 +214,22 @@ pub fn Session.drop_board(edit self, name: Str) -> List<Notice> {
   claim succeeds == (old @levels).has(name)
   claim not @levels.has(name) and keeps_other_levels(name, old @levels, @levels)
   claim every tag: Text {
-    if (old @searches).get(tag) is some(before) and before.request.level == name {
-      not @searches.has(tag)
+    if (old @requests).get(tag) is some(before) and before.request.level == name {
+      not @requests.has(tag)
         and succeeds
         and notices_for(tag, result) == farewell(before, :canceled)
     } else {
-      @searches.get(tag) == (old @searches).get(tag)
+      @requests.get(tag) == (old @requests).get(tag)
         and (fails or notices_for(tag, result).is_empty())
     }
   }
 
   if not @levels.has(name) { fail SessionError.unknown_board }
   var notices = List<Notice>()
-  for _, search in @searches {
+  for _, open in @requests {
     invariant every tag: Text {
       notices_for(tag, notices)
-        == if @searches.get(tag) is some(before)
+        == if @requests.get(tag) is some(before)
             and before.request.level == name
             and not _rest.has(tag) {
               farewell(before, :canceled)
@@ -243,10 +238,10 @@ pub fn Session.drop_board(edit self, name: Str) -> List<Notice> {
             }
     }
 
-    if search.request.level == name { notices += search.last_words(:canceled) }
+    if open.request.level == name { notices += open.last_words(:canceled) }
   }
 
-  @searches.retain((_, search) => search.request.level != name)
+  @requests.retain((_, open) => open.request.level != name)
   @levels.swap_remove(name)
   notices
 }
@@ -254,39 +249,39 @@ pub fn Session.drop_board(edit self, name: Str) -> List<Notice> {
 pub fn Session.start(edit self, tag: Str, request: Request) -> List<Notice> {
   claim keeps_editor_informed(old self, if succeeds { result } else { [] }, self)
   claim succeeds
-    == (not (old @searches).has(tag) and old @searches.size < 256 and @levels.has(request.level))
+    == (not (old @requests).has(tag) and old @requests.size < 256 and @levels.has(request.level))
 
   // However slow the searches are, there's room to check every board at once.
-  claim if old @searches.size < @levels.size { never fails :too_many_searches }
+  claim if old @requests.size < @levels.size { never fails :too_many_searches }
   claim if fails { identical(self, old self) }
   claim if succeeds {
-    @searches.get(tag) is some(search)
-      and is_fresh(search, request, old @jobs_started)
-      and result == [Notice { tag, revision: search.revision, event: :started }]
+    @requests.get(tag) is some(open)
+      and is_fresh(open, request, old @jobs_started)
+      and result == [Notice { tag, revision: open.revision, event: :started }]
   }
 
   claim changes_only(tag, old self, self)
 
-  if @searches.has(tag) { fail SessionError.tag_in_use }
-  if @searches.size >= max_searches { fail SessionError.too_many_searches }
+  if @requests.has(tag) { fail SessionError.tag_in_use }
+  if @requests.size >= max_searches { fail SessionError.too_many_searches }
   level = copy @level(request.level)
-  @searches[tag] = Search.new(JobId { tag, number: @jobs_started }, request, level)
+  @requests[tag] = OpenRequest.new(JobId { tag, number: @jobs_started }, request, level)
   @jobs_started += 1
   [Notice { tag, revision: level.revision, event: :started }]
 }
 
 pub fn Session.cancel(edit self, tag: Str) -> List<Notice> {
   claim keeps_editor_informed(old self, if succeeds { result } else { [] }, self)
-  claim if (old @searches).get(tag) is some(search) {
-    succeeds and result == farewell(search, :canceled)
+  claim if (old @requests).get(tag) is some(open) {
+    succeeds and result == farewell(open, :canceled)
   } else {
     fails :unknown_search
   }
 
-  claim not @searches.has(tag) and changes_only(tag, old self, self)
+  claim not @requests.has(tag) and changes_only(tag, old self, self)
 
-  search = @searches.swap_remove(tag) else fail SessionError.unknown_search
-  search.last_words(:canceled)
+  open = @requests.swap_remove(tag) else fail SessionError.unknown_search
+  open.last_words(:canceled)
 }
 
 // Takes in a job's report. It may have been on its way when the job was canceled, and is then
@@ -296,63 +291,63 @@ pub fn Session.hear(edit self, report: Report) -> Notice? {
 
   // The editor only hears of a search's current board, and hears all that its job reports.
   claim (result is not none)
-    == ((old @searches).get(report.job.id.tag) is some(search)
-      and search.is_running
-      and search.job == report.job.value)
+    == ((old @requests).get(report.job.id.tag) is some(open)
+      and open.is_running
+      and open.job == report.job.value)
   claim if result is some(notice) {
     notice.event == report.event
       and notice.tag == report.job.id.tag
-      and (old @searches).get(notice.tag) is some(search)
-      and search.request.question == report.job.question
-      and search.request.budget == report.job.budget
-      and @levels.get(search.request.level)
+      and (old @requests).get(notice.tag) is some(open)
+      and open.request.question == report.job.question
+      and open.request.budget == report.job.budget
+      and @levels.get(open.request.level)
         == Level { board: report.job.board, revision: notice.revision }
   }
 
   // A `done` frees the tag, or puts a watch to rest, and no other report changes anything.
   claim if result?.event is some(:done(_))
-      and (old @searches).get(report.job.id.tag) is some(search) {
-    @searches.get(report.job.id.tag)
-      == if search.request.is_watch { Search { ..search, is_running: false } } else { none }
+      and (old @requests).get(report.job.id.tag) is some(open) {
+    @requests.get(report.job.id.tag)
+      == if open.request.is_watch { OpenRequest { ..open, is_running: false } } else { none }
   } else {
-    @searches.get(report.job.id.tag) == (old @searches).get(report.job.id.tag)
+    @requests.get(report.job.id.tag) == (old @requests).get(report.job.id.tag)
   }
 
   claim changes_only(report.job.id.tag, old self, self)
 
   Report { job, event } = report
-  edit search = @searches.get(job.id.tag) else return none
-  if search.job != job.value or not search.is_running { return none }
-  notice = Notice { tag: job.id.tag, revision: search.revision, event }
+  edit open = @requests.get(job.id.tag) else return none
+  if open.job != job.value or not open.is_running { return none }
+  notice = Notice { tag: job.id.tag, revision: open.revision, event }
   if event is :done(_) {
-    search.is_running = false
-    if not search.request.is_watch { @searches.swap_remove(job.id.tag) }
+    open.is_running = false
+    if not open.request.is_watch { @requests.swap_remove(job.id.tag) }
   }
 
   notice
 }
 
 pub fn Session.running_jobs(self) -> List<JobId> {
-  claim every _, search in @searches {
-    if search.is_running { result.has(search.job.id) }
+  claim every _, open in @requests {
+    if open.is_running { result.has(open.job.id) }
   }
 
   claim every id in result {
-    @searches.get(id.tag) is some(search) and search.is_running and search.job.id == id
+    @requests.get(id.tag) is some(open) and open.is_running and open.job.id == id
   }
 
-  @searches.filter_map((_, search) => if search.is_running { search.job.id } else { none })
+  @requests.filter_map((_, open) => if open.is_running { open.job.id } else { none })
 }
 
 // The open searches' jobs that have started since `jobs_started` was `count`.
 pub fn Session.jobs_since(self, count: Int) -> List<Job> {
-  claim every _, search in @searches {
-    if search.job.id.number >= count { result.has(search.job) }
+  claim every _, open in @requests {
+    if open.job.id.number >= count { result.has(open.job) }
   }
 
   claim every job in result {
-    job.id.number >= count and @searches.get(job.id.tag)?.job == job
+    job.id.number >= count and @requests.get(job.id.tag)?.job == job
   }
 
-  @searches.filter_map((_, search) => if search.job.id.number >= count { search.job } else { none })
+  @requests.filter_map((_, open) => if open.job.id.number >= count { open.job } else { none })
 }

@@ -99,7 +99,7 @@ fn take_step(edit session: Session, step: Step, started: [Job]) -> List<Notice> 
       expect (notice is not none) == before.running_jobs().has(job.id)
 
       heard = notice else return []
-      level = before.level(before.searches[heard.tag].request.level)
+      level = before.level(before.requests[heard.tag].request.level)
       expect level == Level { board: job.board, revision: heard.revision }
       [heard]
     }

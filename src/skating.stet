@@ -15,7 +15,7 @@ pub type Mishap = blocked | water
 // A square that the skater has left, and what it was like before.
 pub data Footprint { square: Int, tile: Tile }
 
-// Makes one move, and adds the footprints that `take_back` needs to undo it. An illegal move
+// Makes one move, and adds the footprints that `undo` needs. An illegal move
 // changes nothing.
 pub fn slide(edit board: Board, direction: Direction, edit footprints: List<Footprint>)
     fails Mishap {
@@ -35,7 +35,7 @@ pub fn slide(edit board: Board, direction: Direction, edit footprints: List<Foot
     invariant retraced(board, footprints[earlier..]) == old board
 
     if board.tiles[square] is :water {
-      take_back(edit board, edit footprints, earlier)
+      undo(edit board, edit footprints, earlier)
       fail Mishap.water
     }
 
@@ -46,7 +46,7 @@ pub fn slide(edit board: Board, direction: Direction, edit footprints: List<Foot
 }
 
 // Undoes all but the first `kept` footprints.
-pub fn take_back(edit board: Board, edit footprints: List<Footprint>, kept: Size) {
+pub fn undo(edit board: Board, edit footprints: List<Footprint>, kept: Size) {
   require kept <= footprints.size
   claim footprints == (old footprints)[..kept]
   claim board == retraced(old board, (old footprints)[kept..])

@@ -45,6 +45,6 @@ test "each move agrees with the model, and all can be taken back" (
     expect board.skater == game.y * sketch.width + game.x
   }
 
-  take_back(edit board, edit footprints, 0)
+  undo(edit board, edit footprints, 0)
   expect board == Board.parse(sketch.drawing())
 }
