@@ -1,9 +1,9 @@
 import ./model { Place, Sketch }
 import ./samples { pond, thin_pond }
 
-fn estimate_for(drawing: Str, watched: List<Int> = []) -> Size? {
+fn estimate_for(drawing: Str, tracked: List<Int> = []) -> Size? {
   board = Board.parse(drawing)
-  estimate(board, watched).moves_left(board)
+  estimate(board, tracked).moves_left(board)
 }
 
 test "an estimate counts moves, and a square that can't reach the goal has none" {
@@ -14,26 +14,26 @@ test "an estimate counts moves, and a square that can't reach the goal has none"
   expect estimate_for(".~SG") == 1
 }
 
-test "an estimate ignores wear that's still to come, except on the watched squares" {
+test "an estimate ignores wear that's still to come, except on the tracked squares" {
   expect estimate_for(thin_pond) == 4
   expect estimate_for(thin_pond, [5, 7, 8]) == 4
   expect estimate_for(thin_pond, [4]) is none
 }
 
-test "sharper estimates watch a square that gives way, until the first route holds" {
+test "sharper estimates track a square that gives way, until the first route holds" {
   board = Board.parse(thin_pond)
-  expect estimate(board).sharpened(board)?.watched == [4]
+  expect estimate(board).sharpened(board)?.tracked == [4]
   expect estimate(board, [4]).sharpened(board) is none
 
   sound = Board.parse(pond)
   expect estimate(sound).sharpened(sound) is none
 }
 
-type Watched = List<Place> where it.size <= 16
+type Tracked = List<Place> where it.size <= 16
 
-test "whichever squares are watched, no position's estimate is more than the model's count" (
+test "whichever squares are tracked, no position's estimate is more than the model's count" (
   sketch: Sketch,
-  places: Watched,
+  places: Tracked,
   moves: [Direction; 3],
 ) {
   var position = Board.parse(sketch.drawing()), game = model.start(sketch.drawing())
@@ -56,22 +56,22 @@ test "on a small board, estimates that can't be sharpened are exact" (sketch: Sk
   expect estimates.moves_left(board) == model.start(drawing).fewest_moves()
 }
 
-test "estimates watch at most 16 squares" {
+test "estimates track at most 16 squares" {
   board = Board.parse(samples.trap)
   var estimates = estimate(board)
   while estimates.sharpened(board) is some(sharper) { estimates = sharper }
-  expect estimates.watched.size == 16
+  expect estimates.tracked.size == 16
 }
 
 test "a square keeps at most 16 ways, and still has an estimate for those that it doesn't keep" {
-  // Each of the 256 ways up the ladder enters one of the two watched squares on each rung.
+  // Each of the 256 ways up the ladder enters one of the two tracked squares on each rung.
   board = Board.parse(samples.ladder(8))
-  watched = List.filled_by(16, at => at / 2 * 5 + 1 + at % 2 * 3 * board.width)
-  estimates = estimate(board, watched)
+  tracked = List.filled_by(16, at => at / 2 * 5 + 1 + at % 2 * 3 * board.width)
+  estimates = estimate(board, tracked)
   expect estimates.ways.map(ways => ways.size).max() == 16
 
   var position = copy board
   side = each(0, 1)
-  for rung in 0..8 { position.tiles[watched[2 * rung + side]] = :water }
+  for rung in 0..8 { position.tiles[tracked[2 * rung + side]] = :water }
   expect estimates.moves_left(position) == 32
 }

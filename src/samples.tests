@@ -13,7 +13,7 @@ pub const lake = "S.G#./....#"
 pub const quarry = "S........G" + "/##########".repeat(30)
 
 // It has countless routes, each of which crosses the cracked row and then has to slide along it.
-// They cross at more squares than a search can watch, so it spends its whole budget, even if that's
+// They cross at more squares than a search can track, so it spends its whole budget, even if that's
 // 30 million slides.
 pub const trap: Text = [
   "....##....#.#.....#...#.........................",

@@ -2,7 +2,9 @@
 // some length, so a search holds just one route in memory, and can say how deep it has looked.
 // While it goes on, it sharpens the estimates that tell it which routes to skip.
 import ./board { Board }
-import ./estimates { Estimates, are_lower_bounds, estimate, is_at_most }
+import ./estimates {
+  Estimates, are_lower_bounds, estimate, hold_after_move, is_at_most, never_overestimate,
+}
 import ./routes { is_direct_route }
 import ./rules
 import ./skating { Direction, Footprint }
@@ -27,8 +29,8 @@ pub spec fn is_true_of(verdict: Verdict, board: Board) -> Bool {
 // `budget` is the number of slides that the search may still try, of those that it was `granted`.
 pub type Search {
   pub readonly board: Board,
-  bounds: Frozen<Estimates>,
-  patience: Size?,  // The slides to try before it sharpens the bounds, if it still can.
+  estimates: Frozen<Estimates>,
+  patience: Size?,  // The slides to try before it sharpens the estimates, if it still can.
   least_moves: Size,
   pub readonly granted: ProofOnly<Size>,
   budget: Size,
@@ -36,11 +38,11 @@ pub type Search {
   pub readonly found: List<List<Direction>> = [],  // In the order U, D, L, R.
 }
   claim @budget <= @granted
-  claim are_lower_bounds(@bounds, @board)
-  // Each sharpening watches one more square, and has to be earned by slides out of the budget.
-  claim 4 * @board.tiles.size * @bounds.watched.size <= @granted - @budget
+  claim are_lower_bounds(@estimates, @board)
+  // Each sharpening tracks one more square, and has to be earned by slides out of the budget.
+  claim 4 * @board.tiles.size * @estimates.tracked.size <= @granted - @budget
   claim if @patience is some(slides) {
-    4 * @board.tiles.size * (@bounds.watched.size + 1) <= @granted - @budget + slides
+    4 * @board.tiles.size * (@estimates.tracked.size + 1) <= @granted - @budget + slides
   }
   claim rules.has_no_solution_within(@board, @least_moves - 1)
   claim are_honest(@bookmarks, @board, List.filled(@board.tiles.size, false), @least_moves)
@@ -58,12 +60,12 @@ pub fn Search.new(board: Board, budget: Size) -> Search {
   claim result.board == board and result.granted == budget and result.budget == budget
   claim result.found.is_empty()
 
-  bounds = Frozen.of(estimate(board))
+  estimates = Frozen.of(estimate(board))
   patience = slides_per_sharpening(board)
-  Search { board, bounds, patience, least_moves: 0, granted: proof_only(budget), budget }
+  Search { board, estimates, patience, least_moves: 0, granted: proof_only(budget), budget }
 }
 
-// These take about as long as estimating does, so a quick search never waits for sharper bounds,
+// These take about as long as estimating does, so a quick search never waits for sharper estimates,
 // and the budget limits the time that's spent on them.
 fn slides_per_sharpening(board: Board) -> Size { 4 * board.tiles.size }
 
@@ -91,7 +93,7 @@ pub fn Finding.verdict(self) -> Verdict {
 }
 
 // Searches to the next solution or the end of the round, or pauses after `max_slides` so that
-// others can have a turn. It also pauses once it has sharpened its bounds. It adds its work to
+// others can have a turn. It also pauses once it has sharpened its estimates. It adds its work to
 // `effort`, in slides.
 pub fn Search.advance(self, max_slides: Size, edit effort: Int) -> Progress {
   claim if result is :ended(finding) and @found.is_empty() { is_true_of(finding.verdict(), @board) }
@@ -132,7 +134,7 @@ pub fn Search.advance(self, max_slides: Size, edit effort: Int) -> Progress {
   // It estimates at most once, and only when it has tried the slides that earn that.
   claim estimate.calls.size <= 1
   claim if estimate called {
-    result is :paused(next) and next.bounds.watched.size == @bounds.watched.size + 1
+    result is :paused(next) and next.estimates.tracked.size == @estimates.tracked.size + 1
   }
 
   var visited = List.filled(@board.tiles.size, false), fuel: Size = min(@budget, max_slides)
@@ -153,8 +155,15 @@ pub fn Search.advance(self, max_slides: Size, edit effort: Int) -> Progress {
 
   reserve = @budget - fuel
   var board = copy @board, footprints = List<Footprint>()
-  probed =
-    probe(edit board, @least_moves, @bookmarks, @bounds, edit visited, edit footprints, edit fuel)
+  probed = probe(
+    edit board,
+    @least_moves,
+    @bookmarks,
+    @estimates,
+    edit visited,
+    edit footprints,
+    edit fuel,
+  )
   spent = @budget - reserve - fuel
   effort += spent
   patience: Size? = @patience.map(slides => slides - spent)
@@ -182,13 +191,13 @@ pub fn Search.advance(self, max_slides: Size, edit effort: Int) -> Progress {
   }
 }
 
-// The bookmarks don't depend on the bounds, so the round goes on from where it is.
+// The bookmarks don't depend on the estimates, so the round goes on from where it is.
 fn Search.sharpened(self, edit effort: Int) -> Search {
   proved require @patience == 0
 
-  sharper = @bounds.sharpened(@board) else return Search { ..self, patience: none }
+  sharper = @estimates.sharpened(@board) else return Search { ..self, patience: none }
   effort += sharper.effort()
-  Search { ..self, bounds: Frozen.of(sharper), patience: slides_per_sharpening(@board) }
+  Search { ..self, estimates: Frozen.of(sharper), patience: slides_per_sharpening(@board) }
 }
 
 // `slide` has been called `count` times, apart from any slides that led back to the bookmarks.
@@ -219,12 +228,12 @@ fn probe(
   edit board: Board,
   moves_left: Int,
   bookmarks: [Bookmark],
-  bounds: Estimates,
+  estimates: Estimates,
   edit visited: [Bool],
   edit footprints: List<Footprint>,
   edit fuel: Size,
 ) -> ProbeResult {
-  proved require are_lower_bounds(bounds, board), visited.size == board.tiles.size
+  proved require are_lower_bounds(estimates, board), visited.size == board.tiles.size
   proved require are_honest(bookmarks, board, visited, moves_left)
   decreases moves_left
   claim board == old board and visited == old visited and footprints == old footprints
@@ -266,15 +275,15 @@ fn probe(
   }
 
   prove every route: List<Direction> {
-    if is_direct_route(board, visited, route) { bounds.allow(board, route.size) }
+    if is_direct_route(board, visited, route) { estimates.allow(board, route.size) }
   } by {
     routes.direct_route_solves(board, visited, route)
-    estimates.never_overestimate(bounds, board, route.size)
+    never_overestimate(estimates, board, route.size)
   }
 
   if visited[board.skater] { return :needs(none) }
-  bound = bounds.moves_left(board) else return :needs(none)
-  if bound > moves_left { return :needs(bound) }
+  fewest = estimates.moves_left(board) else return :needs(none)
+  if fewest > moves_left { return :needs(fewest) }
   if board.skater == board.goal {
     if not bookmarks.is_empty() { return :needs(none) }
     return :found([], [Bookmark { tried: 0, least: none }])
@@ -315,10 +324,10 @@ fn probe(
     if inner.is_empty() { fuel -= 1 }
     deeper = replace(edit inner, [])
     direction = Direction.all[tried]
-    proof estimates.hold_after_move(bounds, board, direction)
+    proof hold_after_move(estimates, board, direction)
     skating.slide(edit board, direction, edit footprints) catch _ { continue }
     probed =
-      probe(edit board, moves_left - 1, deeper, bounds, edit visited, edit footprints, edit fuel)
+      probe(edit board, moves_left - 1, deeper, estimates, edit visited, edit footprints, edit fuel)
     skating.undo(edit board, edit footprints, steps_so_far)
     match take probed {
       :found(rest, marks) =>

@@ -58,8 +58,8 @@ test "pauses change neither the verdict nor what the budget buys" (sketch: Sketc
   expect run_search(board, budget, each(1, 2, 7)) == run_search(board, budget, plenty)
 }
 
-test "a search sharpens its bounds after the same slides however it pauses, and not before" {
-  // The board has 400 squares, and is seen to be impossible once a square is watched.
+test "a search sharpens its estimates after the same slides however it pauses, and not before" {
+  // The board has 400 squares, and is seen to be impossible once a square is tracked.
   board = Board.parse(worn_out)
   max_slides = each(7, 1600, plenty)
   expect run_search(board, 1600, max_slides).0 is :undecided(_)
