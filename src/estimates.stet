@@ -11,6 +11,10 @@ import ./wear { placed }
 const max_tracked = 16
 const max_ways = 16
 
+// Estimating takes about as long as this many slides for each way that it keeps, or for each square
+// that has none.
+const slides_per_way = 4
+
 // For each tracked square, how often some moves enter it, or how often they may.
 type Entries = [u8; max_tracked]
 const no_entries: Entries = [0; max_tracked]
@@ -230,7 +234,10 @@ fn Estimates.weak_square(self, board: Board) -> Int? {
 }
 
 // About how many slides take as long as making these did.
-pub fn Estimates.effort(self) -> Int { 4 * @ways.sum(ways => max(ways.size, 1)) }
+pub fn Estimates.effort(self) -> Int { slides_per_way * @ways.sum(ways => max(ways.size, 1)) }
+
+// The same for a board's first estimates. They track nothing, so a square has one way at most.
+pub fn effort_to_estimate(board: Board) -> Size { slides_per_way * board.tiles.size }
 
 pub spec fn is_at_most(estimate: Size?, move_count: Int) -> Bool {
   estimate is some(least) and least <= move_count

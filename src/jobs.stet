@@ -1,6 +1,7 @@
 // A job answers one question about one revision of a board. It goes in short steps, which never
 // wait, and takes as many of them as fit in its turn at a core.
 import ./board { Board }
+import ./estimates { effort_to_estimate }
 import ./hints { Hint }
 import ./pruning { Outcome, Pruned, Pruning, Trial }
 import ./rocks { RockTest, Tally }
@@ -9,9 +10,13 @@ import ./search { Finding, Progress, Search, Verdict }
 import ./skating { Direction, IllegalMove }
 import ./solutions { Extent, Summary }
 
-// A few milliseconds. A helper thread finishes one turn before it takes another, so with long
-// turns, a few hard levels would hold up every other search.
-const slides_per_turn = 100_000
+// A step searches at most this many slides, which take a few milliseconds.
+const max_slides_per_step = 100_000
+
+// A turn takes no further step once it has done this much, so with its last step it may do about
+// twice that. A helper thread finishes one turn before it takes another, so with long turns, a few
+// hard levels would hold up every other search.
+const effort_to_end_turn = 100_000
 
 pub type Question = solve | hint(played: List<Direction>) | rocks | solutions | prune
 
@@ -291,7 +296,7 @@ pub fn Work.take_turn(self) -> Turn {
   claim if result.next is :done(last) { follows(last.event, reported, @job.board) }
 
   var work = self, reports = List<Report>(), effort = 0
-  while effort < slides_per_turn {
+  while effort < effort_to_end_turn {
     invariant work.job == @job
     invariant work.reported == @reported + events_in(reports)
 
@@ -321,9 +326,10 @@ pub fn Work.step(self) -> Step {
 
   claim is_one_advance(@stage, @job, result.report?.event, result.rest?.stage)
 
-  // Each step copies the board, and a new search's estimates take four slides from each square.
+  // Each step copies the board, which is worth a slide for each square.
+  var effort: Int = @job.board.tiles.size
   begins_a_search = @stage is :fresh | :taking_back(_) | :between_rocks(_, _) | :between_trials(_)
-  var effort = (if begins_a_search { 5 } else { 1 }) * @job.board.tiles.size
+  if begins_a_search { effort += effort_to_estimate(@job.board) }
   (news, next) = match @stage {
     :fresh => @begin(edit effort)
     :searching(current) => @search_on(current, edit effort)
@@ -438,7 +444,7 @@ fn Work.search_on(self, current: Search, edit effort: Int) -> (Event?, Stage?) {
   proved require @can_be_at(:searching(current))
   claim @is_sound_step(:searching(current), result)
 
-  match (current.advance(slides_per_turn, edit effort), @job.question) {
+  match (current.advance(max_slides_per_step, edit effort), @job.question) {
     (:paused(next), _) => (none, :searching(next))
     (:deeper(next), _) => (:depth(next.depth()), :searching(next))
     (:ended(finding), :rocks) => {
@@ -486,7 +492,7 @@ fn Work.search_earlier(self, count: Size, current: Search, edit effort: Int) -> 
   proved require @can_be_at(:searching_earlier(count, current))
   claim @is_sound_step(:searching_earlier(count, current), result)
 
-  match current.advance(slides_per_turn, edit effort) {
+  match current.advance(max_slides_per_step, edit effort) {
     :paused(next) | :deeper(next) => (none, :searching_earlier(count, next))
     :ended(:solution(moves, _)) => (:done(:back(count, hints.from_solution(moves))), none)
     :ended(:no_more) if @job.question is :hint(played) and count < played.size => {
@@ -529,7 +535,7 @@ fn Work.test_rock(
   proved require @can_be_at(:testing_rock(survey, square, current))
   claim @is_sound_step(:testing_rock(survey, square, current), result)
 
-  match current.advance(slides_per_turn, edit effort) {
+  match current.advance(max_slides_per_step, edit effort) {
     :paused(next) | :deeper(next) => (none, :testing_rock(survey, square, next))
     :ended(finding) => {
       found = rocks.judge(@job.board, survey.base, square, finding.verdict())
@@ -577,7 +583,7 @@ fn Work.go_on_with_trial(
   proved require @can_be_at(:in_trial(prune, square, current))
   claim @is_sound_step(:in_trial(prune, square, current), result)
 
-  match current.advance(slides_per_turn, edit effort) {
+  match current.advance(max_slides_per_step, edit effort) {
     :paused(next) | :deeper(next) => (none, :in_trial(prune, square, next))
     :ended(:solution(moves, next)) if prune.listed.has(moves) => {
       (none, :in_trial(prune, square, next))

@@ -3,7 +3,8 @@
 // While it goes on, it sharpens the estimates that tell it which routes to skip.
 import ./board { Board }
 import ./estimates {
-  Estimates, are_lower_bounds, estimate, hold_after_move, is_at_most, never_overestimate,
+  Estimates, are_lower_bounds, effort_to_estimate, estimate, hold_after_move, is_at_most,
+  never_overestimate,
 }
 import ./routes { is_direct_route }
 import ./rules
@@ -67,7 +68,7 @@ pub fn Search.new(board: Board, budget: Size) -> Search {
 
 // These take about as long as estimating does, so a quick search never waits for sharper estimates,
 // and the budget limits the time that's spent on them.
-fn slides_per_sharpening(board: Board) -> Size { 4 * board.tiles.size }
+fn slides_per_sharpening(board: Board) -> Size { effort_to_estimate(board) }
 
 // No solution has this many moves or fewer.
 pub fn Search.depth(self) -> Int {

@@ -117,7 +117,8 @@ fn take_turn(work: Work, edit ticket: Ticket) -> Turn? {
   try rota.with_core(edit ticket, () => cores.compute(() => work.take_turn()))
 }
 
-// No two desks have the same one.
+// The rota needs a number for each connection that no other has. Every waker is already unique in
+// the process, so the desk lends it one, and connections needn't share a counter.
 fn editor_number() -> Int { Desk.signals().jobs_changed.to_int() }
 
 // A canceled job sends nothing.
