@@ -4,7 +4,7 @@ import ./board { Board }
 import ./estimates { effort_to_estimate }
 import ./hints { Hint }
 import ./pruning { Outcome, Pruned, Pruning, Trial }
-import ./rocks { RockTest, Tally }
+import ./rocks { RockTest, Survey, Tally }
 import ./rules
 import ./search { Finding, Progress, Search, Verdict }
 import ./skating { Direction, IllegalMove }
@@ -166,13 +166,10 @@ type Stage =
   | searching(Search)
   | taking_back(count: Size)  // Taking back fewer of a hint's moves doesn't help.
   | searching_earlier(count: Size, search: Search)
-  | between_rocks(survey: Survey, from: Size)
+  | between_rocks(Survey)
   | testing_rock(survey: Survey, square: Size, search: Search)
   | between_trials(Pruning)
   | in_trial(prune: Pruning, square: Size, search: Search)
-
-// The verdict on the whole board, and the effects of the rocks so far.
-data Survey { base: Verdict, tally: Tally = Tally {} }
 
 // Each search is on the right board, and was granted the job's whole budget.
 spec fn fits(stage: Stage, job: Job) -> Bool {
@@ -193,10 +190,10 @@ spec fn fits(stage: Stage, job: Job) -> Bool {
         and current.granted == job.budget
         and current.found.is_empty()
     }
-    :between_rocks(survey, _) => search.is_true_of(survey.base, job.board)
+    :between_rocks(survey) => survey.board.value == job.board
     :testing_rock(survey, square, current) => {
-      search.is_true_of(survey.base, job.board)
-        and job.board.tiles.get(square) == :rock
+      survey.board.value == job.board
+        and survey.next_rock() == square
         and current.board == rocks.cleared(job.board, square)
         and current.granted == job.budget
         and current.found.is_empty()
@@ -222,32 +219,27 @@ spec fn is_trial_of(current: Search, prune: Pruning, square: Size) -> Bool {
 spec fn agrees_with(stage: Stage, job: Job, reported: [Event]) -> Bool {
   opaque
 
-  has_counted(stage, job.board, tests_in(reported))
+  has_counted(stage, tests_in(reported))
     and has_listed(stage, solutions_in(reported), trials_in(reported))
     and match stage {
       :fresh | :searching(_) => true
       :taking_back(_) | :searching_earlier(_, _) => job.question is :hint(_)
-      :between_rocks(_, _) | :testing_rock(_, _, _) => job.question is :rocks
+      :between_rocks(_) | :testing_rock(_, _, _) => job.question is :rocks
       :between_trials(_) | :in_trial(_, _, _) => job.question is :prune
     }
 }
 
-spec fn has_counted(stage: Stage, board: Board, reported: [RockTest]) -> Bool {
+spec fn has_counted(stage: Stage, reported: [RockTest]) -> Bool {
   match stage {
     :fresh | :searching(_) | :between_trials(_) | :in_trial(_, _, _) => reported.is_empty()
     :taking_back(_) | :searching_earlier(_, _) => reported.is_empty()
-    :between_rocks(survey, square) | :testing_rock(survey, square, _) => {
-      square <= board.tiles.size
-        and rocks.covers(reported, board, square)
-        and rocks.is_tally_of(survey.tally, reported)
-    }
+    :between_rocks(survey) | :testing_rock(survey, _, _) => reported == survey.tests
   }
 }
 
 spec fn has_listed(stage: Stage, listed: [List<Direction>], trials: [Trial]) -> Bool {
   match stage {
-    :fresh | :between_rocks(_, _) | :testing_rock(_, _, _) =>
-      listed.is_empty() and trials.is_empty()
+    :fresh | :between_rocks(_) | :testing_rock(_, _, _) => listed.is_empty() and trials.is_empty()
     :taking_back(_) | :searching_earlier(_, _) => listed.is_empty() and trials.is_empty()
     :searching(current) => listed == current.found and trials.is_empty()
     :between_trials(prune) | :in_trial(prune, _, _) =>
@@ -328,14 +320,14 @@ pub fn Work.step(self) -> Step {
 
   // Each step copies the board, which is worth a slide for each square.
   var effort: Int = @job.board.tiles.size
-  begins_a_search = @stage is :fresh | :taking_back(_) | :between_rocks(_, _) | :between_trials(_)
+  begins_a_search = @stage is :fresh | :taking_back(_) | :between_rocks(_) | :between_trials(_)
   if begins_a_search { effort += effort_to_estimate(@job.board) }
   (news, next) = match @stage {
     :fresh => @begin(edit effort)
     :searching(current) => @search_on(current, edit effort)
     :taking_back(count) => @take_back(count, edit effort)
     :searching_earlier(count, current) => @search_earlier(count, current, edit effort)
-    :between_rocks(survey, from) => @pick_rock(survey, from)
+    :between_rocks(survey) => @pick_rock(survey)
     :testing_rock(survey, square, current) => @test_rock(survey, square, current, edit effort)
     :between_trials(prune) => @begin_trial(prune, edit effort)
     :in_trial(prune, square, current) => @go_on_with_trial(prune, square, current, edit effort)
@@ -449,7 +441,7 @@ fn Work.search_on(self, current: Search, edit effort: Int) -> (Event?, Stage?) {
     (:deeper(next), _) => (:depth(next.depth()), :searching(next))
     (:ended(finding), :rocks) => {
       base = finding.verdict()
-      (:base(base), :between_rocks(Survey { base }, 0))
+      (:base(base), :between_rocks(Survey.new(@job.board, base)))
     }
     (:ended(:solution(moves, _)), :hint(_)) => (:done(:hint(hints.from_solution(moves))), none)
     (:ended(:no_more), :hint(played)) if not played.is_empty() => (none, :taking_back(1))
@@ -508,17 +500,11 @@ fn Work.search_earlier(self, count: Size, current: Search, edit effort: Int) -> 
 }
 
 // Each rock's search has the whole budget, so that one hard rock doesn't leave the rest undecided.
-fn Work.pick_rock(self, survey: Survey, from: Size) -> (Event?, Stage?) {
-  proved require @can_be_at(:between_rocks(survey, from))
-  claim @is_sound_step(:between_rocks(survey, from), result)
+fn Work.pick_rock(self, survey: Survey) -> (Event?, Stage?) {
+  proved require @can_be_at(:between_rocks(survey))
+  claim @is_sound_step(:between_rocks(survey), result)
 
-  offset = @job.board.tiles[from..].find(:rock) else {
-    proof rocks.skipping_misses_no_rock(@job.board, from, @job.board.tiles.size)
-    return (:done(:tally(survey.tally)), none)
-  }
-
-  square = from + offset
-  proof rocks.skipping_misses_no_rock(@job.board, from, square)
+  square = survey.next_rock() else return (:done(:tally(survey.final_tally())), none)
   (
     none,
     :testing_rock(survey, square, Search.new(rocks.without_rock(@job.board, square), @job.budget)),
@@ -538,18 +524,8 @@ fn Work.test_rock(
   match current.advance(max_slides_per_step, edit effort) {
     :paused(next) | :deeper(next) => (none, :testing_rock(survey, square, next))
     :ended(finding) => {
-      found = rocks.judge(@job.board, survey.base, square, finding.verdict())
-      tally = survey.tally.plus(found.effect)
-      spec tests = tests_in(@reported)
-      prove tests_in(@reported + [:rock(found)]) == tests + [found]
-      prove rocks.covers(tests + [found], @job.board, square + 1)
-      prove rocks.is_tally_of(tally, tests + [found])
-      prove agrees_with(
-        :between_rocks(Survey { ..survey, tally }, square + 1),
-        @job,
-        @reported + [:rock(found)],
-      )
-      (:rock(found), :between_rocks(Survey { ..survey, tally }, square + 1))
+      (found, next) = survey.settle(square, finding.verdict())
+      (:rock(found), :between_rocks(next))
     }
   }
 }

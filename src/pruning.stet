@@ -104,7 +104,7 @@ pub fn Pruning.new(board: Board, take listed: List<List<Direction>>) -> Pruning 
 }
 
 // The square of this pass's next rock.
-pub fn Pruning.next_rock(self) -> Size? { @from + try @so_far.board.tiles[@from..].find(:rock) }
+pub fn Pruning.next_rock(self) -> Size? { rocks.first_from(@so_far.board, @from) }
 
 // Returns none once a whole pass has cleared nothing.
 pub fn Pruning.next_pass(self) -> Pruning? {

@@ -34,6 +34,9 @@ pub spec fn rock_squares(board: Board, end: Int) -> [Int] {
   range_list(0, end).filter(square => board.tiles.get(square) == :rock)
 }
 
+// The square of the first rock that isn't before the square `from`.
+pub fn first_from(board: Board, from: Size) -> Size? { from + try board.tiles[from..].find(:rock) }
+
 pub proof fn skipping_misses_no_rock(board: Board, from: Int, to: Int) {
   require 0 <= from <= to <= board.tiles.size
   require every square in from..to { board.tiles[square] is not :rock }
@@ -73,7 +76,7 @@ pub fn without_rock(board: Board, square: Int) -> Board {
 }
 
 // `base` is the verdict on the whole board, and `verdict` is the one without this rock.
-pub fn judge(board: Board, base: Verdict, square: Int, take verdict: Verdict) -> RockTest {
+fn judge(board: Board, base: Verdict, square: Int, take verdict: Verdict) -> RockTest {
   proved require board.tiles.get(square) == :rock
   proved require search.is_true_of(base, board), search.is_true_of(verdict, cleared(board, square))
   claim is_true_of(result, board)
@@ -110,4 +113,44 @@ proof fn comparing_is_right(a: Verdict, board_a: Board, b: Verdict, board_b: Boa
 
   prove if a is :shortest(moves) { not has_no_solution_within(board_a, moves.size) }
   prove if b is :shortest(moves) { not has_no_solution_within(board_b, moves.size) }
+}
+
+// `base` is the verdict on the whole board. The rocks before the square `from` have been tested.
+pub type Survey {
+  pub readonly board: Frozen<Board>,
+  base: Verdict,
+  tally: Tally = Tally {},
+  from: Size = 0,
+  pub readonly tests: ProofOnly<List<RockTest>>,
+}
+  claim search.is_true_of(@base, @board) and @from <= @board.tiles.size
+  claim covers(@tests, @board, @from) and is_tally_of(@tally, @tests)
+
+pub fn Survey.new(board: Board, take base: Verdict) -> Survey {
+  proved require search.is_true_of(base, board)
+  claim result.board.value == board and result.tests.is_empty()
+
+  Survey { board: Frozen.of(board), base, tests: proof_only([]) }
+}
+
+pub fn Survey.next_rock(self) -> Size? { first_from(@board, @from) }
+
+pub fn Survey.final_tally(self) -> Tally {
+  proved require @next_rock() is none
+  claim covers(@tests, @board, @board.tiles.size) and is_tally_of(result, @tests)
+
+  proof skipping_misses_no_rock(@board, @from, @board.tiles.size)
+  @tally
+}
+
+// Ends the test of the rock on `square`, given the verdict without it.
+pub fn Survey.settle(self, square: Size, take verdict: Verdict) -> (RockTest, Survey) {
+  proved require @next_rock() == square, search.is_true_of(verdict, cleared(@board, square))
+  claim is_true_of(result.0, @board) and result.0.verdict == verdict
+  claim result.1.board == @board and result.1.tests == @tests + [result.0]
+
+  proof skipping_misses_no_rock(@board, @from, square)
+  found = judge(@board, @base, square, verdict)
+  tests: ProofOnly<List<RockTest>> = proof_only(@tests + [found])
+  (found, Survey { ..self, tally: @tally.plus(found.effect), from: square + 1, tests })
 }
