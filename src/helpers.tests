@@ -1,8 +1,9 @@
 // Runs jobs and searches to their ends, with no server, for the tests of several files.
 import ./board { Board }
-import ./jobs { Event, Job, JobId, Question, Work }
+import ./jobs { Event, Job, JobId, Question }
 import ./search { Search, Verdict }
 import ./skating { Direction }
+import ./turns { Work }
 
 // No search of a small board runs out of this budget, and many run out of a SmallBudget.
 pub const plenty = 1_000_000

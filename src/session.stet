@@ -1,6 +1,7 @@
 // What the server knows about one connection. Nothing here waits, and no other connection sees it.
 import ./board { Board }
-import ./jobs { Ending, Event, Job, JobId, Question, Report }
+import ./jobs { Ending, Event, Job, JobId, Question }
+import ./turns { Report }
 
 const max_levels = 256
 const max_searches = max_levels  // So that a script can check all of its boards at once.

@@ -1,5 +1,5 @@
-import ./jobs { Work }
 import ./protocol
+import ./turns { Work }
 
 fn solving(level: Name) -> Request { Request { level, question: :solve, budget: 100 } }
 

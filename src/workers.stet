@@ -2,8 +2,9 @@
 // collects their reports, so only that task touches the session or the socket.
 import cores
 import tasks
-import ./jobs { Job, JobId, Report, Turn, Work }
+import ./jobs { Job, JobId }
 import ./rota { Ticket }
+import ./turns { Report, Turn, Work }
 
 // Beyond this, jobs wait for the editor to read, so a slow one can't fill the server's memory.
 const max_unread_reports = 64

@@ -1,4 +1,5 @@
 import ./helpers { events_until, moves_in, work_on }
+import ./jobs { Question }
 import ./samples { dead_end, trap }
 
 // It has no solution, and the rock at 0 0 is walled in. A separate program counted 617,433 slides
