@@ -103,15 +103,25 @@ pub spec fn follows(event: Event, earlier: [Event], board: Board) -> Bool {
   }
 }
 
-pub spec fn tests_in(events: [Event]) -> [RockTest] {
+// These are all of the rock tests, solutions and trials among the events.
+pub spec fn has_reported(
+  events: [Event],
+  tests: [RockTest],
+  listed: [List<Direction>],
+  trials: [Trial],
+) -> Bool {
+  tests_in(events) == tests and solutions_in(events) == listed and trials_in(events) == trials
+}
+
+spec fn tests_in(events: [Event]) -> [RockTest] {
   events.flat_map(event => if event is :rock(found) { [found] } else { [] })
 }
 
-pub spec fn solutions_in(events: [Event]) -> [List<Direction>] {
+spec fn solutions_in(events: [Event]) -> [List<Direction>] {
   events.flat_map(event => if event is :solution(moves) { [moves] } else { [] })
 }
 
-pub spec fn trials_in(events: [Event]) -> [Trial] {
+spec fn trials_in(events: [Event]) -> [Trial] {
   events.flat_map(event => if event is :trial(trial) { [trial] } else { [] })
 }
 

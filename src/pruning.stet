@@ -1,9 +1,14 @@
 // Pruning clears, one at a time, the rocks that a level's shortest solutions don't need. Clearing
 // one can free another, so it goes over them in passes.
 import ./board { Board }
+import ./jobs { Event, Job, has_reported }
 import ./rocks { rock_squares }
+import ./routes
 import ./rules { are_the_shortest, have_the_same_shortest, is_shortest, is_solution }
+import ./search { Finding, Search }
 import ./skating { Direction }
+import ./solutions
+import ./steps { Stage }
 
 pub type Outcome = cleared | needed | undecided
 
@@ -78,19 +83,19 @@ pub spec fn is_result_of(pruned: Pruned, trials: [Trial], board: Board) -> Bool 
 // `listed` is all of the shortest solutions. This pass has tried the rocks before the square
 // `from`.
 pub type Pruning {
-  pub readonly listed: List<List<Direction>>,
-  pub readonly so_far: Pruned,
+  listed: List<List<Direction>>,
+  so_far: Pruned,
   from: Size = 0,
   has_pass_cleared: Bool = false,
-  pub readonly original: ProofOnly<Board>,
-  pub readonly trials: ProofOnly<List<Trial>>,
+  original: ProofOnly<Board>,
+  trials: ProofOnly<List<Trial>>,
   pass: ProofOnly<List<Trial>>,
 }
   claim not @listed.is_empty() and are_the_shortest(@original, @listed)
   claim sums_up(@so_far, @trials, @pass, @original) and @from <= @so_far.board.tiles.size
   claim @has_pass_cleared or is_quiet_pass(@pass, @so_far.board, @from)
 
-pub fn Pruning.new(board: Board, take listed: List<List<Direction>>) -> Pruning {
+fn Pruning.new(board: Board, take listed: List<List<Direction>>) -> Pruning {
   proved require not listed.is_empty(), are_the_shortest(board, listed)
   claim result.original == board and result.trials.is_empty()
 
@@ -104,10 +109,10 @@ pub fn Pruning.new(board: Board, take listed: List<List<Direction>>) -> Pruning 
 }
 
 // The square of this pass's next rock.
-pub fn Pruning.next_rock(self) -> Size? { rocks.first_from(@so_far.board, @from) }
+fn Pruning.next_rock(self) -> Size? { rocks.first_from(@so_far.board, @from) }
 
 // Returns none once a whole pass has cleared nothing.
-pub fn Pruning.next_pass(self) -> Pruning? {
+fn Pruning.next_pass(self) -> Pruning? {
   proved require @next_rock() is none
   claim if result is some(next) { next.original == @original and next.trials == @trials }
   claim if result is none { is_result_of(@so_far, @trials, @original) }
@@ -119,7 +124,7 @@ pub fn Pruning.next_pass(self) -> Pruning? {
 }
 
 // Ends the trial of the rock on `square`.
-pub fn Pruning.settle(self, square: Size, outcome: Outcome) -> (Trial, Pruning) {
+fn Pruning.settle(self, square: Size, outcome: Outcome) -> (Trial, Pruning) {
   proved require @next_rock() == square
   proved require is_outcome(outcome, @original, rocks.cleared(@so_far.board, square))
   claim is_true_of(result.0, @trials, @original) and result.0.outcome == outcome
@@ -145,7 +150,7 @@ pub fn Pruning.settle(self, square: Size, outcome: Outcome) -> (Trial, Pruning) 
 }
 
 // Replays each of `listed`, and adds its slides to `effort`.
-pub fn all_still_work(listed: [List<Direction>], board: Board, edit effort: Int) -> Bool {
+fn all_still_work(listed: [List<Direction>], board: Board, edit effort: Int) -> Bool {
   claim result == every moves in listed { is_solution(board, moves) }
 
   for moves in listed {
@@ -155,4 +160,97 @@ pub fn all_still_work(listed: [List<Direction>], board: Board, edit effort: Int)
   }
 
   true
+}
+
+// The list and the trials are what the job has reported, and any search is the next rock's trial.
+pub spec fn Pruning.can_be_at(self, running: Search?, job: Job, reported: [Event]) -> Bool {
+  job.question is :prune
+    and @original == job.board
+    and has_reported(reported, tests: [], listed: @listed, trials: @trials)
+    and if running is some(current) { @is_trial(current) }
+}
+
+// Without the next rock, each listed solution works, and the search has found no other so far.
+spec fn Pruning.is_trial(self, current: Search) -> Bool {
+  @next_rock() is some(square)
+    and current.board == rocks.cleared(@so_far.board, square)
+    and @listed.all(moves => is_solution(current.board, moves))
+    and current.found.all(moves => @listed.has(moves))
+}
+
+// A prune begins as a list does, and goes on to its trials if that's whole.
+pub fn after_first_search(
+  job: Job,
+  listed: [List<Direction>],
+  finding: Finding,
+) -> (Event?, Stage?) {
+  proved require finding is not :no_more or are_the_shortest(job.board, listed)
+
+  if finding is not :no_more or listed.is_empty() { return solutions.after_search(listed, finding) }
+  (none, :between_searches(:prune(Pruning.new(job.board, listed))))
+}
+
+// The replays come before the search, so a rock that they show to be needed takes no budget.
+pub fn Pruning.next_search(self, budget: Size, edit effort: Int) -> (Event?, Stage?) {
+  square = @next_rock() else {
+    next = @next_pass() else return (:done(:pruned(@so_far)), none)
+    return (none, :between_searches(:prune(next)))
+  }
+
+  without = rocks.without_rock(@so_far.board, square)
+  if not all_still_work(@listed, without, edit effort) { return @end_trial(square, :needed) }
+  (none, :later_search(:prune(self), Search.new(without, budget)))
+}
+
+// Each listed solution still works, so any difference shows as a solution that isn't listed.
+pub fn Pruning.after_search(self, current: Search, finding: Finding) -> (Event?, Stage?) {
+  proved require @is_trial(current)
+  proved require if finding is :solution(moves, _) { is_shortest(current.board, moves) }
+  proved require finding is not :no_more or are_the_shortest(current.board, current.found)
+
+  square = @next_rock() else never
+  match finding {
+    :solution(moves, rest) if @listed.has(moves) => (none, :later_search(:prune(self), rest))
+    :solution(_, _) => @end_trial(square, :needed)
+    :no_more => {
+      proof no_rival_means_no_change(@listed, @listed[0], @original, current.board)
+      @end_trial(square, :cleared)
+    }
+    :undecided(_) => @end_trial(square, :undecided)
+  }
+}
+
+fn Pruning.end_trial(self, square: Size, outcome: Outcome) -> (Event?, Stage?) {
+  proved require @next_rock() == square
+  proved require is_outcome(outcome, @original, rocks.cleared(@so_far.board, square))
+
+  (trial, next) = @settle(square, outcome)
+  (:trial(trial), :between_searches(:prune(next)))
+}
+
+// Some solution is the shortest without the rock, and it's listed, so the length hasn't changed.
+proof fn no_rival_means_no_change(
+  listed: [List<Direction>],
+  first: List<Direction>,
+  board: Board,
+  without: Board,
+) {
+  require listed.has(first), are_the_shortest(board, listed)
+  require every moves in listed { is_solution(without, moves) }
+  require every moves: List<Direction> {
+    if is_shortest(without, moves) { listed.has(moves) }
+  }
+
+  claim have_the_same_shortest(board, without)
+
+  prove is_shortest(board, first) and is_solution(without, first)
+
+  routes.some_solution_is_shortest(without, first)
+  prove every best: List<Direction> {
+    if is_shortest(without, best) { best.size == first.size }
+  } by {
+    prove is_shortest(board, best)
+  }
+
+  prove is_shortest(without, first)
 }

@@ -1,8 +1,6 @@
 import ./helpers { events_of }
-import ./jobs { Event }
 import ./model { Sketch }
 import ./samples
-import ./solutions
 
 fn trials_among(events: [Event]) -> List<Trial> {
   events.filter_map(event => if event is :trial(trial) { trial } else { none })

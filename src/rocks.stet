@@ -1,8 +1,10 @@
 // A rock matters if turning it into ice changes whether the level can be solved, or in how few
 // moves.
 import ./board { Board }
+import ./jobs { Event, Job, has_reported }
 import ./rules { are_equally_hard, has_no_solution_within }
-import ./search { Verdict }
+import ./search { Finding, Search, Verdict }
+import ./steps { Stage }
 
 pub type Effect = matters | spare | undecided
 
@@ -117,25 +119,25 @@ proof fn comparing_is_right(a: Verdict, board_a: Board, b: Verdict, board_b: Boa
 
 // `base` is the verdict on the whole board. The rocks before the square `from` have been tested.
 pub type Survey {
-  pub readonly board: Frozen<Board>,
+  board: Frozen<Board>,
   base: Verdict,
   tally: Tally = Tally {},
   from: Size = 0,
-  pub readonly tests: ProofOnly<List<RockTest>>,
+  tests: ProofOnly<List<RockTest>>,
 }
   claim search.is_true_of(@base, @board) and @from <= @board.tiles.size
   claim covers(@tests, @board, @from) and is_tally_of(@tally, @tests)
 
-pub fn Survey.new(board: Board, take base: Verdict) -> Survey {
+fn Survey.new(board: Board, take base: Verdict) -> Survey {
   proved require search.is_true_of(base, board)
   claim result.board.value == board and result.tests.is_empty()
 
   Survey { board: Frozen.of(board), base, tests: proof_only([]) }
 }
 
-pub fn Survey.next_rock(self) -> Size? { first_from(@board, @from) }
+fn Survey.next_rock(self) -> Size? { first_from(@board, @from) }
 
-pub fn Survey.final_tally(self) -> Tally {
+fn Survey.final_tally(self) -> Tally {
   proved require @next_rock() is none
   claim covers(@tests, @board, @board.tiles.size) and is_tally_of(result, @tests)
 
@@ -144,7 +146,7 @@ pub fn Survey.final_tally(self) -> Tally {
 }
 
 // Ends the test of the rock on `square`, given the verdict without it.
-pub fn Survey.settle(self, square: Size, take verdict: Verdict) -> (RockTest, Survey) {
+fn Survey.settle(self, square: Size, take verdict: Verdict) -> (RockTest, Survey) {
   proved require @next_rock() == square, search.is_true_of(verdict, cleared(@board, square))
   claim is_true_of(result.0, @board) and result.0.verdict == verdict
   claim result.1.board == @board and result.1.tests == @tests + [result.0]
@@ -153,4 +155,37 @@ pub fn Survey.settle(self, square: Size, take verdict: Verdict) -> (RockTest, Su
   found = judge(@board, @base, square, verdict)
   tests: ProofOnly<List<RockTest>> = proof_only(@tests + [found])
   (found, Survey { ..self, tally: @tally.plus(found.effect), from: square + 1, tests })
+}
+
+// The survey's tests are what the job has reported, and any search is without the next rock.
+pub spec fn Survey.can_be_at(self, running: Search?, job: Job, reported: [Event]) -> Bool {
+  job.question is :rocks
+    and @board.value == job.board
+    and has_reported(reported, tests: @tests, listed: [], trials: [])
+    and if running is some(current) {
+      @next_rock() is some(square)
+        and current.board == cleared(@board, square)
+        and current.found.is_empty()
+    }
+}
+
+pub fn after_first_search(job: Job, finding: Finding) -> (Event?, Stage?) {
+  proved require search.is_true_of(finding.verdict(), job.board)
+
+  base = finding.verdict()
+  (:base(base), :between_searches(:rocks(Survey.new(job.board, base))))
+}
+
+// Each rock's search has the whole budget, so that one hard rock doesn't leave the rest undecided.
+pub fn Survey.next_search(self, budget: Size) -> (Event?, Stage?) {
+  square = @next_rock() else return (:done(:tally(@final_tally())), none)
+  (none, :later_search(:rocks(self), Search.new(without_rock(@board, square), budget)))
+}
+
+pub fn Survey.after_search(self, finding: Finding) -> (Event?, Stage?) {
+  proved require @next_rock() is some(rock)
+    and search.is_true_of(finding.verdict(), cleared(@board, rock))
+
+  (found, next) = @settle(@next_rock() else never, finding.verdict())
+  (:rock(found), :between_searches(:rocks(next)))
 }

@@ -1,9 +1,12 @@
 // A list gives a level's first shortest solutions, and says whether it has any others.
 import ./board { Board }
+import ./jobs { Event }
 import ./rules
+import ./search { Finding }
 import ./skating { Direction }
+import ./steps { Stage }
 
-pub const max_listed = 32
+const max_listed = 32
 
 pub type Extent = all | more | undecided
 
@@ -21,8 +24,23 @@ pub spec fn is_true_of(summary: Summary, listed: [List<Direction>], board: Board
     }
 }
 
-pub fn summarize(listed: [List<Direction>], extent: Extent) -> Summary {
+fn summarize(listed: [List<Direction>], extent: Extent) -> Summary {
   require not listed.is_empty()
 
   Summary { length: listed[0].size, count: listed.size, extent }
+}
+
+// A list is one search, which goes on from each solution that it finds.
+pub fn after_search(listed: [List<Direction>], finding: Finding) -> (Event?, Stage?) {
+  extent: Extent = match finding {
+    :solution(moves, rest) => {
+      if listed.size < max_listed { return (:solution(moves), :first_search(rest)) }
+      :more
+    }
+    _ if listed.is_empty() => return (:done(:verdict(finding.verdict())), none)
+    :no_more => :all
+    :undecided(_) => :undecided
+  }
+
+  (:done(:listed(summarize(listed, extent))), none)
 }

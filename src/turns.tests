@@ -1,6 +1,7 @@
 import ./helpers { events_until, moves_in, work_on }
 import ./jobs { Question }
 import ./samples { dead_end, trap }
+import ./search { Verdict }
 
 // It has no solution, and the rock at 0 0 is walled in. A separate program counted 617,433 slides
 // to rule out 30 moves, of which the last round takes 210,420, so that round has to pause.
