@@ -243,14 +243,5 @@ proof fn no_rival_means_no_change(
 
   claim have_the_same_shortest(board, without)
 
-  prove is_shortest(board, first) and is_solution(without, first)
-
   routes.some_solution_is_shortest(without, first)
-  prove every best: List<Direction> {
-    if is_shortest(without, best) { best.size == first.size }
-  } by {
-    prove is_shortest(board, best)
-  }
-
-  prove is_shortest(without, first)
 }

@@ -151,7 +151,7 @@ pub spec fn is_sound_step(
     and is_honest(news, next, job, earlier)
 }
 
-pub spec fn is_honest(news: Event?, next: Stage?, job: Job, earlier: [Event]) -> Bool {
+spec fn is_honest(news: Event?, next: Stage?, job: Job, earlier: [Event]) -> Bool {
   opaque
 
   if news is some(event)

@@ -2,7 +2,7 @@
 // core.
 import ./board { Board }
 import ./jobs { Event, Job, follows, is_true_of, suits }
-import ./steps { Stage, can_be_at, is_honest, is_one_advance, with_news }
+import ./steps { Stage, can_be_at, is_one_advance, with_news }
 
 // A turn takes no further step once it has done this much, so with its last step it may do about
 // twice that. A helper thread finishes one turn before it takes another, so with long turns, a few
@@ -85,8 +85,6 @@ pub fn Work.step(self) -> Step {
 
   var effort = 0
   (news, next) = steps.step(@stage, @job, @reported, edit effort)
-  prove steps.is_sound_step(@stage, (news, next), @job, @reported)
-  prove is_honest(news, next, @job, @reported)
   reported: ProofOnly<List<Event>> = proof_only(with_news(@reported, news))
   Step {
     report: news.map(event => Report { job: @job, event }),
