@@ -203,13 +203,13 @@ pub fn Pruning.next_search(self, budget: Size, edit effort: Int) -> (Event?, Sta
 }
 
 // Each listed solution still works, so any difference shows as a solution that isn't listed.
-pub fn Pruning.after_search(self, current: Search, finding: Finding) -> (Event?, Stage?) {
+pub fn Pruning.after_search(self, current: Search, take finding: Finding) -> (Event?, Stage?) {
   proved require @is_trial(current)
   proved require if finding is :solution(moves, _) { is_shortest(current.board, moves) }
   proved require finding is not :no_more or are_the_shortest(current.board, current.found)
 
   square = @next_rock() else never
-  match finding {
+  match take finding {
     :solution(moves, rest) if @listed.has(moves) => (none, :later_search(:prune(self), rest))
     :solution(_, _) => @end_trial(square, :needed)
     :no_more => {

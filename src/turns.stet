@@ -88,7 +88,10 @@ pub fn Work.step(self) -> Step {
   reported: ProofOnly<List<Event>> = proof_only(with_news(@reported, news))
   Step {
     report: news.map(event => Report { job: @job, event }),
-    rest: next.map(stage => Work { job: @job, stage, reported }),
+    rest: match take next {
+      some(stage) => Work { job: @job, stage, reported }
+      none => none
+    },
     effort,
   }
 }
