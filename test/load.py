@@ -13,6 +13,11 @@ MAX_BUDGET = 1_000_000_000
 CORES = 2  # With few cores, the searches outnumber them on any machine.
 PORT = int(os.environ["PORT"])
 
+# A busy editor has this many searches. It isn't a limit, just so many more than the cores that a
+# question which waited behind them all would be plainly late.
+BUSY_SEARCHES = 32
+LAST_TAG = f"s{BUSY_SEARCHES - 1}"
+
 
 class Editor:
     def __init__(self):
@@ -67,6 +72,12 @@ def corridor(bands=21):
     return drawing(rows), moves
 
 
+def there_and_back():
+    """The corridor on ice that can be crossed twice, the moves through it, and the moves back."""
+    board, there = corridor()
+    return board.replace(",", "."), there, there[::-1].translate(str.maketrans("UDLR", "DURL"))
+
+
 def corridor_to_a_ladder():
     """A corridor that ends in five rungs with two ways over each, and its 32 shortest solutions."""
     board, moves = corridor(bands=20)
@@ -96,6 +107,33 @@ def garden():
     return drawing(rows.split())
 
 
+def pipe_in(commands):
+    editor = Editor()
+    editor.send(commands)
+    editor.finish_sending()
+    lines = editor.lines.read().splitlines()
+    editor.close()
+    return lines
+
+
+def start_crowd(editor_count, board, search="solve", budget=MAX_BUDGET):
+    """Returns busy editors, once each has drawn the board as b and started its searches of it."""
+    crowd = [Editor() for _ in range(editor_count)]
+    for editor in crowd:
+        editor.ask(f"board b {board}", "ok")
+    for editor in crowd:
+        editor.send("\n".join(f"{search} s{number} b {budget}" for number in range(BUSY_SEARCHES)))
+    for editor in crowd:
+        editor.read_until(f"started {LAST_TAG} ")
+    return crowd
+
+
+def cancel_searches(editor):
+    """Drops a busy editor's board, and expects that none of its searches had ended."""
+    editor.send("drop b")
+    assert all(editor.read_until("done")[-1].endswith(" 1 canceled") for _ in range(BUSY_SEARCHES))
+
+
 def check_the_longest_solution():
     board, moves = corridor()
     editor = Editor()
@@ -109,8 +147,7 @@ def check_the_longest_solution():
 
 
 def check_the_longest_way_back():
-    board, there = corridor()
-    board, back = board.replace(",", "."), there[::-1].translate(str.maketrans("UDLR", "DURL"))
+    board, there, back = there_and_back()
     assert pipe_in(f"board b {board}\nhint h b {there}{back}")[2:] == [
         "started h 1",
         f"done h 1 back {len(back)} solved",
@@ -136,11 +173,9 @@ def check_the_longest_list_and_its_prune():
 
 
 def check_that_prunes_hold_up_nobody(server):
-    editor = Editor()
-    editor.send(f"board b {corridor_to_a_ladder()[0]}")
-    editor.send("\n".join(f"prune p{number} b {MAX_BUDGET}" for number in range(31)))
+    [editor] = start_crowd(1, corridor_to_a_ladder()[0], "prune")
     tags_in_trials = set()
-    while len(tags_in_trials) < 31:
+    while len(tags_in_trials) < BUSY_SEARCHES:
         lines = editor.read_until("trial")
         assert not any(line.startswith("done") for line in lines), lines
         tags_in_trials.add(lines[-1].split()[1])
@@ -149,8 +184,7 @@ def check_that_prunes_hold_up_nobody(server):
     for asker in [editor, Editor()]:
         asker.send("board small S##G/....")
         assert asker.ask("prune q small", "done") == "done q 1 pruned 1 1 0 S.#G/...."
-    editor.send("drop b")
-    assert all(editor.read_until("done")[-1].endswith(" 1 canceled") for _ in range(31))
+    cancel_searches(editor)
     check_that_the_searches_stopped(server)
     editor.close()
 
@@ -175,15 +209,6 @@ def check_a_full_connection():
             endings.append(ending)
     assert all(ending.endswith(f" 201 shortest {len(moves)} {moves}") for ending in endings)
     editor.close()
-
-
-def pipe_in(commands):
-    editor = Editor()
-    editor.send(commands)
-    editor.finish_sending()
-    lines = editor.lines.read().splitlines()
-    editor.close()
-    return lines
 
 
 def check_that_a_script_gets_its_answers():
@@ -221,11 +246,7 @@ def check_that_a_whole_pack_is_answered():
 
 
 def check_a_busy_server():
-    editors = [Editor() for _ in range(3)]
-    for editor in editors:
-        editor.send(f"board b {trap()}")
-        for number in range(31):
-            editor.ask(f"solve s{number} b {MAX_BUDGET}", "started")
+    editors = start_crowd(3, trap())
 
     # Each of those searches takes about half a minute, even with a core to itself.
     started = time.monotonic()
@@ -234,33 +255,31 @@ def check_a_busy_server():
         assert editor.ask("hint h small D", "done") == "done h 1 hint R 3"
     assert time.monotonic() - started < 10
 
-    # A search that's too long to skip the line still gets its share of the cores.
+    # A search that takes several turns still gets its share of the cores.
     assert editors[0].ask("solve s b 500000", "done").startswith("done s 1 undecided ")
     assert time.monotonic() - started < 40
 
     for editor in editors[:2]:
         editor.send(f"edit b {SIDE - 2} {SIDE - 2} ~")
-        endings = [editor.read_until("done")[-1].split()[2:] for _ in range(62)]
-        assert endings == [["1", "outdated"]] * 31 + [["2", "impossible"]] * 31, endings
+        endings = [editor.read_until("done")[-1].split()[2:] for _ in range(2 * BUSY_SEARCHES)]
+        assert endings[:BUSY_SEARCHES] == [["1", "outdated"]] * BUSY_SEARCHES, endings
+        assert endings[BUSY_SEARCHES:] == [["2", "impossible"]] * BUSY_SEARCHES, endings
     editors[2].close()
 
 
 def check_that_a_crowd_holds_up_nobody(editor_count, budget, question, ending):
-    """While some editors each start 32 searches, another's question is answered before most end."""
-    newcomer, crowd = Editor(), [Editor() for _ in range(editor_count)]
-    for editor in [newcomer] + crowd:
-        editor.ask(f"board b {trap()}", "ok")
-    for editor in crowd:
-        editor.send("\n".join(f"solve s{number} b {budget}" for number in range(32)))
-    for editor in crowd:
-        editor.read_until("started s31")
+    """A newcomer's question is answered before half of the busy editors' searches have ended."""
+    newcomer = Editor()
+    newcomer.ask(f"board b {trap()}", "ok")
+    crowd = start_crowd(editor_count, trap(), budget=budget)
 
     assert newcomer.ask(question, "done").startswith(f"done q 1 {ending}")
     for editor in crowd:
         editor.send("drop b\nboard b SG")
     lines = [line for editor in crowd for line in editor.read_until("ok 1")]
     unfinished = sum(line.endswith(" canceled") for line in lines)
-    assert unfinished > 16 * editor_count, f"`{question}` outlasted all but {unfinished} searches"
+    half = editor_count * BUSY_SEARCHES // 2
+    assert unfinished > half, f"`{question}` outlasted all but {unfinished} searches"
     for editor in [newcomer] + crowd:
         editor.close()
 
@@ -276,34 +295,30 @@ def check_that_editors_share_the_cores():
 
 
 def check_that_short_searches_pass_their_editors_long_ones():
-    board, there = corridor()
-    back = there[::-1].translate(str.maketrans("UDLR", "DURL"))[:20]
-    quiet, crowd = Editor(), [Editor() for _ in range(10)]
+    board, there, back = there_and_back()
+    quiet, crowd = Editor(), start_crowd(10, trap())
     for editor in [quiet, crowd[0]]:
-        editor.send(f"board q {garden()}\nboard c {board.replace(',', '.')}")
+        editor.send(f"board q {garden()}\nboard c {board}")
     for editor in crowd:
-        editor.send(f"board b {trap()}")
-        editor.send("\n".join(f"solve s{number} b {MAX_BUDGET}" for number in range(31)))
-    for editor in crowd:
-        editor.read_until("depth s30 1 19")
+        editor.read_until(f"depth {LAST_TAG} 1 19")
 
     def time_taken(editor, question, ending):
         started = time.monotonic()
         assert editor.ask(question, "done").startswith(f"done q 1 {ending}")
         return time.monotonic() - started
 
-    for search in [("prune q q", "pruned 43 8 0 "), (f"hint q c {there}{back}", "back 20 solved")]:
+    prune, hint = ("prune q q", "pruned 43 8 0 "), (f"hint q c {there}{back[:20]}", "back 20 solved")
+    for search in [prune, hint]:
         alone, busy = [
             statistics.median(time_taken(editor, *search) for _ in range(5))
             for editor in [quiet, crowd[0]]
         ]
-        # The first limit is for 4 free cores, and the second for a machine that's slow or loaded.
+        # The first limit is for a machine that's otherwise idle, and the second for a slow or busy one.
         assert busy < max(0.1, 4 * alone), f"`{search[1]}` took {busy:.3f} s, and {alone:.3f} s alone"
 
     crowd[0].read_until("depth")  # The long searches go on.
     for editor in crowd:
-        editor.send("drop b")
-        assert all(editor.read_until("done")[-1].endswith(" 1 canceled") for _ in range(31))
+        cancel_searches(editor)
     for editor in [quiet] + crowd:
         editor.close()
 
