@@ -1,13 +1,31 @@
 # Thin Ice Level Checker
 
-A TCP server that checks the levels of a skating puzzle for its editor. It finds and lists shortest
-solutions, gives hints, tests which rocks matter and prunes those that don't, side by side on one
-connection.
+This is a TCP server that checks the levels of a skating puzzle, for a level editor or a script. It
+finds the shortest solutions, gives hints to a player, and works out which rocks a level needs.
+
+## Check a level
+Run this in bash, from the top of the project. It builds and starts the server, sends it a level of
+three rows, asks for a solution, and stops the server.
 
     stet build
-    tmp/main --listen 127.0.0.1:7070
+    tmp/main --listen 127.0.0.1:7070 &
+    sleep 1
+    exec 3<>/dev/tcp/127.0.0.1/7070
+    printf 'board pond #S#/G../#..\nsolve s pond\n' >&3
+    sed '/^done/q' <&3
+    kill $!
 
-It saves nothing and has no sign-in. Boards and searches belong to their connection, and end with it.
+After the build's own lines, it prints this.
+
+    listening on 127.0.0.1:7070
+    ok 1
+    ok
+    started s 1
+    depth s 1 3
+    done s 1 shortest 4 DRUL
+
+The last line says that the level takes four moves: down, right, up and left. The server saves nothing
+and has no sign-in. Boards and searches belong to their connection, and end with it.
 
 ## The game
 A move is `U`, `D`, `L` or `R`. The skater slides until a rock or the edge blocks them, and wins by
@@ -18,7 +36,7 @@ A board is drawn as rows with `/` between them, up to 64 by 64. `.` is ice, `,` 
 is water and `#` is a rock. There's one start, `S`, and one goal, `G`, and both are on ice.
 
 ## A session
-Lines with `>` are the editor's.
+An editor keeps one connection open, and its searches run side by side. Lines with `>` are the editor's.
 
     > board pond #S#/G../#..
     ok 1
@@ -61,6 +79,48 @@ Lines with `>` are the editor's.
     trial p 1 3 0 needed
     done p 1 pruned 1 1 0 S.G#./.....
 
+## What you can rely on
+These are proved for every board and budget, against the rules of the game in src/rules.stet.
+
+- **Solutions work.** Each one replays legally and ends on the goal, and never crosses broken ice.
+- **Shortest means shortest.** No solution is shorter, and none of the same length comes earlier in the
+  order U, D, L, R. Every solution from the position that's searched is longer than any reported depth.
+- **Impossible means impossible.** Running out of budget never gives that verdict.
+- **Hints lead to the goal.** A hint is the first move of the first shortest solution, so following it
+  leaves one move fewer. `back` gives the fewest moves to take back, `stuck` is said only of a position
+  that can't be won, and `illegal` names the first illegal move and its cause.
+- **Rocks are judged rightly.** Removing one rock that `matters` changes whether the level can be
+  solved, or in how few moves, and removing one that's `spare` changes neither. Each is reported once.
+- **Lists skip nothing.** A list gives the shortest solutions in order. It's called `all` only if none
+  is missing, and `more` only if there's a 33rd.
+- **Pruning keeps the puzzle.** After each `cleared`, the board has the same shortest solutions as
+  yours, and a rock is `needed` only if removing it would change them. Nothing but the cleared rocks is
+  changed, and the last pass tries every rock that remains.
+- **Budgets are honored.** Each board or position that's searched gets the whole budget, and its search
+  gives up only once that's all spent.
+- **Answers are about the current board.** An edit changes only what you drew. It restarts that board's
+  running searches and watches, drops anything more that they find on the old board, and leaves other
+  boards and searches alone. For each tag, `started` and `done` alternate.
+- **There's room for a pack.** Nothing is refused for room below 256 boards and 256 searches. A line
+  that can't be read as a command changes no board or search.
+
+The proofs cover what a search finds, and what a connection does with a command or a finding once it has
+it. The rest is only tested:
+
+- The server reads commands and drawings, starts and stops searches, and writes each finding as a line.
+  Tests compare its lines with a slow, separate model of the game, as small boards are edited.
+- Searches come to an end, report depths as deep as they can, and nearly always settle a level on the
+  default budget. test/drawn.py asks all five about 500 drawn levels. A hint after a good one may still
+  be `undecided`, even on the same budget.
+- Long searches use all of the cores and share them evenly, and neither they nor a slow editor hold
+  anyone up. test/load.py loads the built server with the largest boards and packs of 256.
+- A script gets the same lines as an editor that stays, a stray line leaves the connection open, and the
+  limits on time, memory and a line's length hold.
+
+It isn't proved that nothing panics. Indexes, sums and a few other assumptions are checked as the
+server runs. A search that fails such a check, or runs out of memory, ends with `failed`, though the
+tests only try running out of memory.
+
 ## The protocol
 Each command is a line of up to 16 KB, and gets one reply, in order: `ok …` or `error CODE MESSAGE`.
 An empty line or an unknown command gets `error not_a_command`, and changes nothing. As a connection's
@@ -73,7 +133,7 @@ connection short for another reason, such as a line over 16 KB, it sends `bye RE
 | `edit NAME COLUMN ROW SYMBOL` | Redraws a square, or moves `S` or `G` there. `0 0` is the top left. The reply is `ok REVISION`. |
 | `show NAME` | The reply is `ok REVISION DRAWING`. |
 | `drop NAME` | Forgets a board, and cancels its searches. |
-| `solve TAG NAME [BUDGET]` | Looks for a shortest solution. |
+| `solve TAG NAME [BUDGET]` | Looks for the first shortest solution in the order U, D, L, R. |
 | `hint TAG NAME MOVES [BUDGET]` | Looks for the best move after `MOVES`, which is `-` for none, or for how many of them to take back. |
 | `rocks TAG NAME [BUDGET]` | Solves the level, and then again without each rock in turn. |
 | `solutions TAG NAME [BUDGET]` | Lists the shortest solutions in the order U, D, L, R, up to 32 of them. |
@@ -82,8 +142,14 @@ connection short for another reason, such as a line over 16 KB, it sends `bye RE
 | `cancel TAG` | Ends a search or a watch. |
 
 The editor chooses names and tags, of 1 to 64 letters, digits, `.`, `-` or `_`. A connection may have
-256 boards and 256 searches. A budget is the number of slides that a search may try, from 1 to
-1,000,000,000. The default is 1,000,000, which takes about 30 ms.
+256 boards and 256 searches. A board's revision starts at 1, and goes up by one whenever the board
+changes, so an edit that changes nothing restarts no search. An edit can't cover the start or the goal.
+
+A budget is the number of slides that a search may try, from 1 to 1,000,000,000. The default is
+1,000,000, which takes about 30 ms. Each board or position that's searched gets all of it: the level
+without each rock in `rocks`, each trial of a prune, each earlier position in a hint, and the new board
+after an edit. So one command may spend its budget many times. Playing a hint's moves, replaying a
+prune's solutions and estimating distances to the goal cost none of it.
 
 Searches send these lines at any time. Each has the tag and the board's revision after its first word.
 
@@ -97,7 +163,8 @@ Searches send these lines at any time. Each has the tag and the board's revision
 | `trial TAG REV COLUMN ROW OUTCOME` | A prune has tried removing the rock, which is `cleared`, `needed` or `undecided`. |
 | `done TAG REV ENDING` | The last line after each `started`. |
 
-A verdict is `shortest LENGTH MOVES`, `impossible`, or `undecided DEPTH` if the budget ran out.
+A verdict is `shortest LENGTH MOVES`, `impossible`, or `undecided DEPTH` if the budget ran out. A
+rock matters if removing it alone changes whether the level can be solved, or its shortest length.
 
 | Ending | From |
 |-|-|
@@ -132,18 +199,19 @@ fewest of the last moves to take back so that the level can be won again, with t
 `ADVICE` is what a hint says in that earlier position, and its `MOVES_LEFT` counts from there. A hint
 ends `impossible` only if taking back every move wouldn't help, so the level is broken.
 
-Each position gets the full budget, and the earlier ones send no `depth` lines. If the budget runs out
-on one of them, the hint ends `stuck COUNT undecided DEPTH`. `COUNT` is the number of moves taken back
-to reach that position, so taking back fewer won't help, and `DEPTH` is that position's depth. It
-doesn't promise that taking back `COUNT` moves is enough, or that the level can be won. Ask again with
-more. A plain `undecided DEPTH` is always about the player's own position.
+Once its own position is known to be lost, a hint tries the earlier ones from the latest to the start,
+and sends no `depth` lines for them. If the budget runs out on one of them, the hint ends
+`stuck COUNT undecided DEPTH`. `COUNT` is the number of moves taken back to reach that position, so
+taking back fewer won't help, and `DEPTH` is that position's depth. It doesn't promise that taking back
+`COUNT` moves is enough, or that the level can be won. Ask again with more. A plain `undecided DEPTH` is
+always about the player's own position.
 
 ## Lists and prunes
 One budget covers a whole list. Its extent is `all` if there's no other shortest solution, `more` if
 there's a 33rd, or `undecided` if the budget ran out first.
 
 If its list is `all`, a prune tries removing each rock, row by row from the top left, from the board as
-pruned so far. Each trial gets the full budget.
+pruned so far.
 
 | Outcome | Without the rock |
 |-|-|
@@ -151,15 +219,16 @@ pruned so far. Each trial gets the full budget.
 | `needed` | They would differ. If a listed one no longer works, that's so whatever the budget. |
 | `undecided` | The budget ran out before any difference was found. The rock stays. |
 
-It goes over the remaining rocks again until a whole pass clears none. `CLEARED` counts all of the
-passes, and `NEEDED` and `UNDECIDED` count the last. A rock that `rocks` calls `spare` may still be
-`needed`, since `spare` only means that the shortest length is the same without it.
+It goes over all of the remaining rocks again, even the undecided ones, until a whole pass clears none.
+`CLEARED` counts all of the passes, and `NEEDED` and `UNDECIDED` count the last. A rock that `rocks`
+calls `spare` may still be `needed`, since `spare` only means that the shortest length is the same
+without it.
 
 Pruning only suggests. To accept, send `DRAWING` back with `board`. If you cut a prune short, you can
 still remove the rocks that it has `cleared`.
 
 ## From a script
-Send the commands, close the sending side and read to the end.
+Send the commands, close the sending side and read to the end, as netcat does with `-N`.
 
     printf 'board pond #S#/G../#..\nsolve s pond\n' | nc -N 127.0.0.1 7070
 
@@ -179,109 +248,19 @@ with the largest budget a search may be silent for about a minute, or longer on 
 may be silent that long for each move that it takes back. To stop them at once, send `cancel` or `drop`
 before you close.
 
-## What's proved
-These hold for every board and budget, by the rules in src/rules.stet. A *job* is one run of a search
-on one revision of a board, and its *reports* become the lines that the editor gets.
-
-The proofs cover what a job reports, and what a connection does with a command or a report once it has
-it. The steps between are only tested: reading and passing on commands, starting jobs, collecting their
-reports and writing the lines. So it isn't proved that every report reaches the editor. Nor is it proved
-that a search ever ends, that it won't end `undecided` or `failed`, or that nothing panics.
-
-**Answers**
-- Every solution replays legally and ends on the goal. Legal moves never take the skater onto water,
-  onto cracked ice twice, or onto any square three times.
-- A solution called shortest has no shorter rival, and is the first of its length in the order U, D,
-  L, R. A hint is the first move of that solution.
-- A level called impossible has no solution, so running out of budget never gives that verdict.
-- Every solution is longer than any reported depth. For a hint, both count from its position.
-- A hint's `back COUNT` is the fewest moves to take back, and its advice is the hint for that earlier
-  position. A hint says `impossible` only if the level can't be won from its start, or after any of
-  the moves.
-- A hint says `stuck COUNT` only if its position can't be won, even with fewer than `COUNT` moves taken
-  back, and the budget ran out on the position with `COUNT` taken back. Every solution from there is
-  longer than its depth. A plain `undecided` means that it ran out on the hint's own position.
-- A hint's move is legal and leaves a position that can be won. The next hint there has one move
-  fewer left, or is `solved` if that was the last. But it may be `undecided`, even on the same budget.
-- `illegal` names the first illegal move, and says rightly whether it was blocked or met water.
-- Removing a rock that `matters` changes whether the level can be solved, or in how few moves.
-  Removing a `spare` one changes neither. That's for one rock alone, and not for several at once.
-- `rocks` reports each rock once, in order, and then gives the counts of those reports.
-
-**Lists and prunes**
-- Each listed solution is a shortest one, and is the first in the order U, D, L, R that hasn't been
-  listed yet. A list has at most 32, and its ending gives their length and their number.
-- A list is called `all` only if none is missing, and `more` only if it has 32 and there's another.
-- A prune tries rocks only once it has listed every shortest solution.
-- After each `cleared`, the board as pruned so far has the same shortest solutions as the editor's.
-- A rock is `needed` only if removing it from that board would change them, and `undecided` only if
-  every listed solution works without it.
-- The pruned board differs from the editor's only by the cleared rocks. The last pass tried each rock
-  that remains once, in order, and cleared none. The counts are of the trials that were reported.
-
-**Budgets**
-- Each board or position that's searched gets the whole budget that was requested: each earlier position
-  in a hint, the board without each rock in `rocks` or a trial, and the new board after an edit. So one
-  command may spend its budget many times.
-- Each new slide that's searched comes out of that budget. A verdict, a list or a trial is `undecided`
-  only once it's all spent.
-- A job searches at most 100,000 new slides at a time, and then goes on from where it paused.
-- Those counts leave out playing a hint's moves, replaying the listed solutions in a trial, estimating
-  distances to the goal, and retracing the route to where a job paused or found its last solution.
-- Once it has begun, a search estimates again at most 16 times. For each of those, it has spent four
-  slides of its budget for every square of the board.
-
-**A connection's boards and searches**
-- Editing a square changes only that square, and the start or the goal if that's what is drawn. A
-  board refuses it only if the square is off the board, or it would cover the start or the goal.
-- A revision starts at 1, and goes up by one just when its board changes.
-- When a board changes, each of its running searches and watches gets a new job on the new board.
-  Reports from a job that's outdated, canceled or done are dropped, and no others are.
-- A well-formed new board is refused only at the limit of 256. A well-formed search is refused only at
-  the limit of 256, or if its tag is in use or its board is unknown. Such a refusal changes nothing.
-- `cancel` and `drop` close their searches, and say `canceled` of those that were running. Starting,
-  canceling, editing and dropping leave all other boards and searches untouched.
-- For each tag, `started` and `done` alternate. Its other lines come between the two, with the same
-  revision, and a search stops running only with a `done`.
-- Whenever a job's work ends, even by a panic or a memory limit, it reports a `done`.
-- A line that can't be read as a command changes no board or search. That the connection then stays
-  open is only tested.
-- Once the server sees that an editor has finished sending, it waits until none of that editor's
-  searches is running, unless a shutdown or a failure ends the connection. Seeing it is only tested.
-
-## What's checked as it runs
-Indexes, sums and conversions that the compiler couldn't prove safe. That only a hint takes moves back,
-and that the moves that it keeps are still legal. If such a check fails in a job, that search ends with
-`failed`.
-
-## What's only tested
-- That searches do reach an answer within their budget, that reported depths are as deep as they
-  could be, and that a rock isn't left `undecided` when its verdicts settle it. test/drawn.py asks all
-  five searches about 500 drawn levels.
-- That estimating takes limited time and memory, since a square keeps at most 16 ways to the goal.
-- That a hint sends no depths for earlier positions.
-- That a list sends the depths that `solve` would, and needs no more budget for its first solution.
-  That a trial ends at the first difference, and that a prune's earlier passes go in order too.
-- Reading commands and drawings, passing each command to the session, and writing the lines that are
-  sent. The server's lines are compared with a slow, separate model of the game, as small boards are
-  edited.
-- That jobs really start and stop, and that their reports reach the editor. That includes `failed`
-  for a job that runs out of memory. No test makes a job panic, or the runtime refuse one of its turns.
-- That an editor that has finished sending gets the same lines as one that hasn't, and then the close.
-  That its searches stop once a line can't be delivered is only tested by test/load.py.
-- That a long search, a prune or a slow editor holds up nobody else: a job's turn at a core is short,
-  editors share the cores evenly however many searches each has, short searches pass long ones
-  without stopping them, and jobs pause while 64 reports wait for their editor to read. test/load.py
-  loads the built server, with the largest boards and packs of 256.
-- That long searches run side by side on all of the cores. test/load.py looks at the built server's
-  threads for this, which it can only do on Linux with two cores or more.
-- The limits on a line's length and on time.
-
 ## The code
-| In src/ | |
+| In src/ | What it holds |
 |-|-|
 | board, skating | Boards and moves |
-| estimates, search, hints, rocks, solutions, pruning | The solver, which is IDA* that can pause and sharpen its estimates, and what's built on it |
-| rules, wear, routes | The rules as the proofs see them, and lemmas about them |
-| jobs, workers, rota | A search as a series of short turns, the tasks that run them, and whose turn is next |
+| search, estimates | The solver, which is IDA* that can pause and sharpen its estimates |
+| hints, rocks, solutions, pruning | What each command makes of the solver's findings, and what it searches next |
+| jobs | One run of a command on one board, and what each of its reports means |
+| steps, turns | A job as a series of short steps, and how many of them make a turn at a core |
+| workers, rota | The tasks that run jobs, and whose turn is next |
 | session, protocol, talk, main | One connection's state, its lines, its loop, and the listener |
+| rules, wear, routes | The rules as the proofs see them, and lemmas about them |
+| scenes/ | Tests of the whole server on a simulated network, with a file for each topic |
+| model, samples, helpers, crowds | The tests' slow model of the game, their boards, and their helpers |
+
+`stet prove` checks the proofs, and `stet test --scripts` runs the tests. NOTES.md has the rules that
+must always hold.
